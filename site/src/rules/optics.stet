@@ -60,6 +60,21 @@ pub fn Place.behind(feet: Point, depth: Depth) -> Place {
   Place { across: (feet.x - flame.x) * depth, up: (flame.y - feet.y) * depth, depth }
 }
 
+// Slides the puppet along its ray, so that the shadow changes size where it stands.
+pub fn Place.at_depth(self, depth: Depth) -> Place {
+  claim result.shadow().feet == @shadow().feet and result.depth == depth
+
+  // Rounding to a whole unit at every tick would make him drift to the left as he walks.
+  fraction = min(@across.floor_mod(@depth), depth - 1)
+  on_ray = Place.behind(@shadow().feet, depth)
+  Place { ..on_ray, across: on_ray.across + fraction }
+}
+
+// Moves the puppet just enough to move its shadow by this much.
+pub fn Place.shifted(self, right: Int = 0, down: Int = 0) -> Place {
+  Place { across: @across + right * @depth, up: @up - down * @depth, depth: @depth }
+}
+
 // The part of the cloth that the shadow takes up. Its width is also the length of his stride.
 pub fn Shadow.body(self) -> Rect {
   Rect {

@@ -1,0 +1,127 @@
+// One scene as it's being played. Every movement is only a proposal, which `move_to` accepts if the
+// shadow has room there.
+import ./cue { Cue, Event, Pull, Side }
+import ./geometry { Point, cloth_height }
+import ./optics { Depth, Place, Shadow, farthest, nearest }
+import ./scene { Piece, Scene }
+
+// The hand always moves at this speed, so it's the lamp that makes a large shadow fast.
+const hand_speed = 2200
+const climb_speed = 7
+const fastest_fall = 18
+const lost_below = cloth_height + 200
+
+// After a fall he's put back at least this far from the edge.
+const safe_margin = 40
+
+pub type Play {
+  pub readonly scene: Frozen<Scene>,
+  pub readonly place: Place,
+  footing: Place,
+  fall_speed: Int where 0 <= it <= fastest_fall = 0,
+}
+  // The shadow is never in solid scenery, and it's among thorns only while it's misty.
+  claim every piece in @scene.pieces {
+    if piece.rect.overlaps(@place.shadow().body()) {
+      piece.kind == :thorns and @place.shadow().focus() == :misty
+    }
+  }
+  // There's always somewhere to put him back after a fall.
+  claim @scene.has_room(@footing.shadow())
+
+pub fn Play.new(take scene: Scene) -> Play {
+  require scene.has_room(scene.entrance.shadow())
+
+  place = copy scene.entrance
+  Play { scene: Frozen.of(scene), place, footing: place }
+}
+
+pub fn Play.shadow(self) -> Shadow { @place.shadow() }
+
+pub fn Play.step(edit self, cue: Cue) -> List<Event> {
+  var events = List<Event>()
+  if cue.pull is some(pull) { @draw(pull, edit events) }
+  height_before = @place.up
+  if cue.walk is some(side) { @walk(side, edit events) }
+  is_climbing = @place.up > height_before
+  if not is_climbing { @fall(edit events) }
+  events
+}
+
+fn Play.move_to(edit self, place: Place) -> Bool {
+  claim result == old @scene.has_room(place.shadow())
+  claim if result { @place == place } else { identical(self, old self) }
+
+  if not @scene.has_room(place.shadow()) { return false }
+  @place = place
+  true
+}
+
+// A shadow that grows against a wall is eased away from it. Under a roof it stops growing.
+fn Play.draw(edit self, pull: Pull, edit events: List<Event>) {
+  wanted = @place.at_depth(next_depth(@place.depth, pull))
+  growth = wanted.shadow().half_width - @shadow().half_width
+  for right in [0, growth, -growth] {
+    if @move_to(wanted.shifted(right: right)) { return }
+  }
+
+  is_thorns = @scene.obstacle(wanted.shadow())?.kind == :thorns
+  events.push(if pull == :toward_cloth and is_thorns { :held_by_thorns } else { :no_room_to_grow })
+}
+
+// The step is in proportion to the depth, so the shadow grows at an even rate.
+fn next_depth(depth: Depth, pull: Pull) -> Depth {
+  match pull {
+    :toward_lamp => max(depth - depth / 70, nearest)
+    :toward_cloth => min(depth + depth / 70, farthest)
+  }
+}
+
+fn Play.walk(edit self, side: Side, edit events: List<Event>) {
+  ahead = Place { ..@place, across: @place.across + side.sign * hand_speed }
+  if @move_to(ahead) or @fall_speed > 0 { return }
+  obstacle = @scene.obstacle(ahead.shadow()) else return
+  if not @climb(obstacle, ahead) { events.push(why_stopped(obstacle, @shadow())) }
+}
+
+// He can climb a ledge that comes up to a third of his height, if he'd fit on top of it.
+fn Play.climb(edit self, ledge: Piece, ahead: Place) -> Bool {
+  rise = @shadow().feet.y - ledge.rect.top
+  on_top = ahead.shifted(down: -rise)
+  if rise * 3 > @shadow().height or not @scene.has_room(on_top.shadow()) { return false }
+  @move_to(if rise <= climb_speed { on_top } else { @place.shifted(down: -climb_speed) })
+}
+
+fn why_stopped(obstacle: Piece, shadow: Shadow) -> Event {
+  if obstacle.kind == :thorns { return :caught_by_thorns }
+  if obstacle.rect.bottom < shadow.feet.y { :too_tall } else { :too_short }
+}
+
+// Any part of his stride will hold him up, so he crosses a chasm that's narrower than he is.
+fn Play.fall(edit self, edit events: List<Event>) {
+  @fall_speed = min(@fall_speed + 1, fastest_fall)
+  for _ in 0..copy @fall_speed {
+    if not @move_to(@place.shifted(down: 1)) {
+      @land()
+      return
+    }
+  }
+
+  if @shadow().feet.y > lost_below {
+    _ = @move_to(copy @footing)
+    @fall_speed = 0
+    events.push(:fell)
+  }
+}
+
+fn Play.land(edit self) {
+  @fall_speed = 0
+  shadow = @shadow()
+  span = shadow.half_width + safe_margin
+  is_firm = [-span, 0, span].all(right => @scene.is_solid_at(Point {
+    x: shadow.feet.x + right,
+    y: shadow.feet.y,
+  }))
+
+  if is_firm and @scene.has_room(shadow) { @footing = @place }
+}

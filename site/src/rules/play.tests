@@ -1,0 +1,103 @@
+import ./geometry { Rect }
+import ./scene { Kind }
+
+const floor = 540
+const right = Cue { walk: :right }
+const grow = Cue { pull: :toward_lamp }
+const shrink = Cue { pull: :toward_cloth }
+
+fn piece(kind: Kind, left: Int, top: Int, right_edge: Int, bottom: Int) -> Piece {
+  Piece { kind, rect: Rect { left, top, right: right_edge, bottom } }
+}
+
+fn ground(from: Int, to: Int, top: Int = floor) -> Piece { piece(:ground, from, top, to, 1000) }
+
+fn stage(x: Int, depth: Depth, pieces: [Piece]) -> Play {
+  Play(Scene { entrance: Place.behind(Point { x, y: floor }, depth), pieces })
+}
+
+fn hold(edit play: Play, cue: Cue, ticks: Int) -> List<Event> {
+  var events = List<Event>()
+  for _ in 0..ticks { events.append(play.step(cue)) }
+  events
+}
+
+test "in a second, a shadow that's twice the size goes twice as far" {
+  for (depth, distance) in [(800, 165), (400, 330)] {
+    var play = stage(200, depth, [ground(0, 1500)])
+    expect hold(edit play, right, 60).is_empty()
+    expect play.shadow().feet == Point { x: 200 + distance, y: floor }
+  }
+}
+
+test "he grows and shrinks where he stands, as far as the arm can reach" {
+  var play = stage(300, 500, [ground(0, 1500)])
+  _ = hold(edit play, grow, 200)
+  expect play.shadow().body() == Rect { left: 200, top: 140, right: 400, bottom: floor }
+  _ = hold(edit play, shrink, 200)
+  expect play.shadow().body() == Rect { left: 269, top: 415, right: 331, bottom: floor }
+}
+
+test "a door stops a tall shadow, lets a small one in, and keeps it small inside" {
+  var play = stage(200, 500, [ground(0, 1500), piece(:tower, 400, 0, 600, 390)])
+  expect hold(edit play, right, 100).last() == :too_tall
+  expect play.shadow().body().right <= 400
+  _ = hold(edit play, shrink, 60)
+  expect hold(edit play, right, 50).is_empty()
+  expect hold(edit play, grow, 100).last() == :no_room_to_grow
+  expect 147 <= play.shadow().height <= 150
+}
+
+test "growing beside a wall eases him away from it" {
+  var play = stage(369, 800, [ground(0, 1500), piece(:tower, 400, 0, 600, floor)])
+  expect hold(edit play, grow, 200).is_empty()
+  expect play.shadow().body() == Rect { left: 200, top: 140, right: 400, bottom: floor }
+}
+
+test "a wide stride crosses a chasm, and a short one falls and is put back" {
+  banks = [ground(0, 500), ground(640, 1500)]
+  var giant = stage(300, 320, banks)
+  expect hold(edit giant, right, 80).is_empty()
+  expect giant.shadow().feet == Point { x: 850, y: floor }
+
+  var child = stage(300, 500, banks)
+  expect hold(edit child, right, 60).is_empty()
+  expect hold(edit child, Cue {}, 60) == [:fell]
+  expect child.shadow().feet == Point { x: 405, y: floor }
+}
+
+test "shrinking astride a chasm drops him into it" {
+  var play = stage(570, 300, [ground(0, 500), ground(640, 1500)])
+  expect hold(edit play, shrink, 45).has(:fell)
+}
+
+test "he climbs a ledge only if it's within a third of his height" {
+  steps = [ground(0, 500), ground(500, 1500, top: 460)]
+  var child = stage(400, 420, steps)
+  expect hold(edit child, right, 60).last() == :too_short
+  expect child.shadow().feet.y == floor
+
+  var youth = stage(400, 416, steps)
+  expect hold(edit youth, right, 60).is_empty()
+  expect youth.shadow().feet.y == 460
+}
+
+test "only a misty shadow gets into thorns, and it can't sharpen until it's out" {
+  var play = stage(200, 313, [ground(0, 1500), piece(:thorns, 400, 0, 600, floor)])
+  expect hold(edit play, right, 60).last() == :caught_by_thorns
+  _ = play.step(grow)
+  expect hold(edit play, right, 25).is_empty()
+  expect hold(edit play, shrink, 60).last() == :held_by_thorns
+  expect play.shadow().focus() == :misty
+  _ = hold(edit play, right, 40)
+  expect hold(edit play, shrink, 100).is_empty()
+  expect play.shadow().height == 125
+}
+
+test "he can't be walked off either edge of the cloth" {
+  var play = stage(200, 250, [ground(0, 1500)])
+  _ = hold(edit play, Cue { walk: :left }, 100)
+  expect 0 <= play.shadow().feet.x < 9
+  _ = hold(edit play, right, 300)
+  expect 1491 < play.shadow().feet.x <= 1500
+}
