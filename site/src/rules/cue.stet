@@ -1,4 +1,5 @@
 // What the puppeteer does in one tick, and what can come of it.
+import ./scene { Thing }
 
 pub const ticks_a_second = 60
 
@@ -9,6 +10,20 @@ pub table Side | sign: Int {
 
 pub type Pull = toward_lamp | toward_cloth
 
-pub data Cue { walk: Side? = none, pull: Pull? = none }
+// `uses_hand` lifts what's in reach, or else puts down what he's carrying.
+pub data Cue { walk: Side? = none, pull: Pull? = none, uses_hand: Bool = false }
 
-pub type Event = too_tall | too_short | no_room_to_grow | caught_by_thorns | held_by_thorns | fell
+pub type Event =
+  | too_tall
+  | too_short
+  | no_room_to_grow
+  | caught_by_thorns
+  | held_by_thorns
+  | fell
+  | lifted(Thing)
+  | put_down(Thing)
+  | swapped(from: Thing, to: Thing)
+  | let_slip(Thing)
+  | too_blurred_to_lift(Thing)
+  | nothing_in_reach
+  | errand_done

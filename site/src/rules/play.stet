@@ -3,7 +3,8 @@
 import ./cue { Cue, Event, Pull, Side }
 import ./geometry { Point, cloth_height }
 import ./optics { Depth, Place, Shadow, farthest, nearest }
-import ./scene { Piece, Scene }
+import ./props { Props }
+import ./scene { Errand, Piece, Scene }
 
 // The hand always moves at this speed, so it's the lamp that makes a large shadow fast.
 const hand_speed = 2200
@@ -17,45 +18,65 @@ const safe_margin = 40
 pub type Play {
   pub readonly scene: Frozen<Scene>,
   pub readonly place: Place,
+  pub readonly props: Props,
+  pub readonly done: Size = 0,
   footing: Place,
   fall_speed: Int where 0 <= it <= fastest_fall = 0,
 }
   // The shadow is never in solid scenery, and it's among thorns only while it's misty.
   claim every piece in @scene.pieces {
-    if piece.rect.overlaps(@place.shadow().body()) {
+    if piece.is_on_stage(@done) and piece.rect.overlaps(@place.shadow().body()) {
       piece.kind == :thorns and @place.shadow().focus() == :misty
     }
   }
-  // There's always somewhere to put him back after a fall.
-  claim @scene.has_room(@footing.shadow())
+  // He carries a thing only while the shadow is sharp.
+  claim if @props.carried is not none { @place.shadow().focus() == :sharp }
+  // He has room where he is, and there's always somewhere to put him back after a fall.
+  claim @scene.has_room(@place.shadow(), @done)
+  claim @scene.has_room(@footing.shadow(), @done)
 
 pub fn Play.new(take scene: Scene) -> Play {
-  require scene.has_room(scene.entrance.shadow())
+  require scene.has_room(scene.entrance.shadow(), 0)
 
   place = copy scene.entrance
-  Play { scene: Frozen.of(scene), place, footing: place }
+  props = Props(scene.props)
+  Play { scene: Frozen.of(scene), place, props, footing: place }
 }
 
 pub fn Play.shadow(self) -> Shadow { @place.shadow() }
 
+// The errand that he's on, which is none once the scene is over.
+pub fn Play.errand(self) -> Errand? { @scene.errands.get(@done) }
+
 pub fn Play.step(edit self, cue: Cue) -> List<Event> {
   var events = List<Event>()
+  if cue.uses_hand { events.push(@use_hand()) }
+  carried = copy @props.carried
   if cue.pull is some(pull) { @draw(pull, edit events) }
   height_before = @place.up
   if cue.walk is some(side) { @walk(side, edit events) }
   is_climbing = @place.up > height_before
   if not is_climbing { @fall(edit events) }
+  if carried is some(prop) and @props.carried is none { events.push(:let_slip(prop.thing)) }
+  if @finish_errand() { events.push(:errand_done) }
   events
 }
 
-fn Play.move_to(edit self, place: Place) -> Bool {
-  claim result == old @scene.has_room(place.shadow())
-  claim if result { @place == place } else { identical(self, old self) }
+fn Play.has_room(self, place: Place) -> Bool { @scene.has_room(place.shadow(), @done) }
 
-  if not @scene.has_room(place.shadow()) { return false }
+fn Play.move_to(edit self, place: Place) -> Bool {
+  claim result == old @has_room(place)
+  claim if result { @place == place } else { identical(self, old self) }
+  claim if place.shadow().focus() == :sharp { identical(@props, old @props) }
+
+  if not @has_room(place) { return false }
+  if place.shadow().focus() != :sharp { @props.put_down(@landing()) }
   @place = place
   true
 }
+
+// Where a thing would land if he let go of it now.
+fn Play.landing(self) -> Point? { @scene.resting_point(@shadow().feet, @done) }
 
 // A shadow that grows against a wall is eased away from it. Under a roof it stops growing.
 fn Play.draw(edit self, pull: Pull, edit events: List<Event>) {
@@ -65,7 +86,7 @@ fn Play.draw(edit self, pull: Pull, edit events: List<Event>) {
     if @move_to(wanted.shifted(right: right)) { return }
   }
 
-  is_thorns = @scene.obstacle(wanted.shadow())?.kind == :thorns
+  is_thorns = @scene.obstacle(wanted.shadow(), @done)?.kind == :thorns
   events.push(if pull == :toward_cloth and is_thorns { :held_by_thorns } else { :no_room_to_grow })
 }
 
@@ -80,7 +101,7 @@ fn next_depth(depth: Depth, pull: Pull) -> Depth {
 fn Play.walk(edit self, side: Side, edit events: List<Event>) {
   ahead = Place { ..@place, across: @place.across + side.sign * hand_speed }
   if @move_to(ahead) or @fall_speed > 0 { return }
-  obstacle = @scene.obstacle(ahead.shadow()) else return
+  obstacle = @scene.obstacle(ahead.shadow(), @done) else return
   if not @climb(obstacle, ahead) { events.push(why_stopped(obstacle, @shadow())) }
 }
 
@@ -88,7 +109,7 @@ fn Play.walk(edit self, side: Side, edit events: List<Event>) {
 fn Play.climb(edit self, ledge: Piece, ahead: Place) -> Bool {
   rise = @shadow().feet.y - ledge.rect.top
   on_top = ahead.shifted(down: -rise)
-  if rise * 3 > @shadow().height or not @scene.has_room(on_top.shadow()) { return false }
+  if rise * 3 > @shadow().height or not @has_room(on_top) { return false }
   @move_to(if rise <= climb_speed { on_top } else { @place.shifted(down: -climb_speed) })
 }
 
@@ -116,12 +137,43 @@ fn Play.fall(edit self, edit events: List<Event>) {
 
 fn Play.land(edit self) {
   @fall_speed = 0
-  shadow = @shadow()
-  span = shadow.half_width + safe_margin
-  is_firm = [-span, 0, span].all(right => @scene.is_solid_at(Point {
-    x: shadow.feet.x + right,
-    y: shadow.feet.y,
-  }))
+  span = @shadow().half_width + safe_margin
+  is_firm = [-span, 0, span].all(right => @is_over_ground(@place.shifted(right: right)))
+  if is_firm { @footing = @place }
+}
 
-  if is_firm and @scene.has_room(shadow) { @footing = @place }
+fn Play.is_over_ground(self, place: Place) -> Bool {
+  @scene.is_solid_at(place.shadow().feet, @done)
+}
+
+fn Play.use_hand(edit self) -> Event {
+  // A sharp shadow always gets a thing that's in reach.
+  claim if old @shadow().focus() == :sharp and old @props.in_reach(@shadow()) is some(near) {
+    @props.carried == near.prop
+  }
+
+  in_hand = @props.carried.map(prop => prop.thing)
+  near = copy @props.in_reach(@shadow()) else {
+    @props.put_down(@landing())
+    return in_hand.map(thing => Event.put_down(thing)) else :nothing_in_reach
+  }
+
+  thing = near.prop.thing
+  if @shadow().focus() != :sharp { return :too_blurred_to_lift(thing) }
+  @props.lift(near, @landing())
+  in_hand.map(other => Event.swapped(from: other, to: thing)) else :lifted(thing)
+}
+
+// An errand that would bring a piece on where he's standing waits until he has stepped clear.
+fn Play.finish_errand(edit self) -> Bool {
+  errand = copy @errand() else return false
+  if not errand.zone.overlaps(@shadow().body()) { return false }
+  if errand.needs is some(thing) and @props.carried?.thing != thing { return false }
+  if not @scene.has_room(@shadow(), @done + 1) { return false }
+  if not @scene.has_room(@footing.shadow(), @done + 1) { @footing = @place }
+
+  if errand.needs is not none { @props.give() }
+  @done += 1
+  @props.uncover(@scene, @done)
+  true
 }

@@ -1,10 +1,11 @@
 import ./geometry { Rect }
-import ./scene { Kind }
+import ./scene { Kind, Prop, Thing }
 
 const floor = 540
 const right = Cue { walk: :right }
 const grow = Cue { pull: :toward_lamp }
 const shrink = Cue { pull: :toward_cloth }
+const hand = Cue { uses_hand: true }
 
 fn piece(kind: Kind, left: Int, top: Int, right_edge: Int, bottom: Int) -> Piece {
   Piece { kind, rect: Rect { left, top, right: right_edge, bottom } }
@@ -12,9 +13,23 @@ fn piece(kind: Kind, left: Int, top: Int, right_edge: Int, bottom: Int) -> Piece
 
 fn ground(from: Int, to: Int, top: Int = floor) -> Piece { piece(:ground, from, top, to, 1000) }
 
-fn stage(x: Int, depth: Depth, pieces: [Piece]) -> Play {
-  Play(Scene { entrance: Place.behind(Point { x, y: floor }, depth), pieces })
+fn stage(
+  x: Int,
+  depth: Depth,
+  pieces: [Piece],
+  props: [Prop] = [],
+  errands: [Errand] = [],
+) -> Play {
+  Play(Scene { entrance: Place.behind(Point { x, y: floor }, depth), pieces, props, errands })
 }
+
+fn prop(thing: Thing, x: Int, y: Int = floor) -> Prop { Prop { thing, home: Point { x, y } } }
+
+fn lying(play: Play) -> List<(Thing, Int, Int)> {
+  play.props.lying.map(it => (it.prop.thing, it.at.x, it.at.y))
+}
+
+fn zone(from: Int, to: Int) -> Rect { Rect { left: from, top: 0, right: to, bottom: floor } }
 
 fn hold(edit play: Play, cue: Cue, ticks: Int) -> List<Event> {
   var events = List<Event>()
@@ -100,4 +115,72 @@ test "he can't be walked off either edge of the cloth" {
   expect 0 <= play.shadow().feet.x < 9
   _ = hold(edit play, right, 300)
   expect 1491 < play.shadow().feet.x <= 1500
+}
+
+test "he lifts a thing, carries it along and puts it down" {
+  var play = stage(200, 800, [ground(0, 1500)], props: [prop(:key, 250)])
+  expect play.step(hand) == [:lifted(:key)]
+  expect lying(play).is_empty()
+  _ = hold(edit play, right, 60)
+  expect play.step(hand) == [:put_down(:key)]
+  expect lying(play) == [(:key, 365, floor)]
+  _ = hold(edit play, right, 60)
+  expect play.step(hand) == [:nothing_in_reach]
+}
+
+test "a thing that hangs high takes a tall shadow, but not a blurred one" {
+  cases: List<(Depth, Event)> = [
+    (600, :nothing_in_reach),
+    (397, :lifted(:star)),
+    (396, :too_blurred_to_lift(:star)),
+    (250, :too_blurred_to_lift(:star)),
+  ]
+
+  for (depth, outcome) in cases {
+    var play = stage(200, depth, [ground(0, 1500)], props: [prop(:star, 200, y: 320)])
+    expect play.step(hand) == [outcome]
+  }
+}
+
+test "a thing slips from his hand as he blurs" {
+  var play = stage(200, 500, [ground(0, 1500)], props: [prop(:key, 230)])
+  _ = play.step(hand)
+  expect hold(edit play, grow, 100) == [:let_slip(:key)]
+  expect lying(play) == [(:key, 200, floor)]
+}
+
+test "lifting a second thing puts down the first" {
+  var play = stage(200, 500, [ground(0, 1500)], props: [prop(:oil, 240), prop(:key, 190)])
+  expect play.step(hand) == [:lifted(:key)]
+  expect play.step(hand) == [:swapped(from: :key, to: :oil)]
+  expect lying(play) == [(:key, 200, floor)]
+}
+
+test "a thing that's dropped down a chasm is put back where it began" {
+  var play = stage(440, 400, [ground(0, 500), ground(600, 1500)], props: [prop(:key, 400)])
+  _ = play.step(hand)
+  _ = hold(edit play, right, 20)
+  expect play.step(hand) == [:put_down(:key)]
+  expect lying(play) == [(:key, 400, floor)]
+}
+
+test "a gate opens for its key, and for nothing else" {
+  gate = Piece { ..piece(:gate, 600, 0, 640, floor), stay: :until(1) }
+  errands = [Errand { zone: zone(580, 600), needs: :key }]
+  for (thing, x_after) in [(Thing.oil, 548), (Thing.key, 772)] {
+    var play = stage(200, 500, [ground(0, 1500), gate], props: [prop(thing, 200)], errands: errands)
+    _ = play.step(hand)
+    expect hold(edit play, right, 130).has(:errand_done) == (thing == :key)
+    expect (play.shadow().feet.x - x_after).abs() <= 1
+    expect (play.props.carried is none) == (thing == :key)
+  }
+}
+
+test "a step waits for him to stand clear, and a thing that it would cover ends up on top" {
+  step = Piece { ..piece(:step, 150, 480, 250, floor), stay: :after(1) }
+  errands = [Errand { zone: zone(100, 300) }]
+  var play = stage(200, 500, [ground(0, 1500), step], props: [prop(:jar, 200)], errands: errands)
+  expect hold(edit play, Cue {}, 5).is_empty()
+  expect hold(edit play, right, 30) == [:errand_done]
+  expect lying(play) == [(:jar, 200, 480)]
 }

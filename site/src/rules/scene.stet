@@ -1,26 +1,76 @@
-// What stands on the cloth in one scene, and where a shadow has room among it.
+// What stands on the cloth in one scene, what the prince has to do there, and where a shadow has
+// room. Much of this depends on `done`, which is how many of the scene's errands he has finished.
 import ./geometry { Point, Rect, cloth_width }
 import ./optics { Place, Shadow }
 
 // Everything but thorns is solid. The other kinds differ only in how they're drawn.
-pub type Kind = ground | tower | crag | thorns
+pub type Kind = ground | tower | crag | thorns | gate | bridge | step | elephant | tiger | heron
 
-pub data Piece { kind: Kind, rect: Rect }
+// Finishing an errand can take a piece away or bring one on. Errands are counted from 1.
+pub type Stay = throughout | until(errand: Int) | after(errand: Int)
 
-pub data Scene { entrance: Place, pieces: List<Piece> }
+pub data Piece { kind: Kind, rect: Rect, stay: Stay = :throughout }
 
-pub fn Piece.stops(self, shadow: Shadow) -> Bool {
-  @rect.overlaps(shadow.body()) and (@kind != :thorns or shadow.focus() != :misty)
+pub table Thing | label: Str {
+  pomegranate   | "the pomegranate"
+  key           | "the key"
+  drum          | "the drum"
+  jar           | "the water jar"
+  sickle        | "the sickle"
+  oil           | "the oil"
+  star          | "the star"
 }
 
-pub fn Scene.obstacle(self, shadow: Shadow) -> Piece? {
-  @pieces.first_where(piece => piece.stops(shadow))
+// A prop's point is the middle of its base.
+pub data Prop { thing: Thing, home: Point }
+
+// An errand is done when the shadow touches its zone, carrying the thing that it needs, if any.
+pub data Errand { zone: Rect, needs: Thing? = none }
+
+// The errands are done in order, and the scene ends with the last.
+pub data Scene {
+  entrance: Place,
+  pieces: List<Piece>,
+  props: List<Prop> = [],
+  errands: List<Errand> = [],
 }
 
-pub fn Scene.has_room(self, shadow: Shadow) -> Bool {
-  0 <= shadow.feet.x <= cloth_width and not @pieces.any(piece => piece.stops(shadow))
+pub fn Piece.is_on_stage(self, done: Int) -> Bool {
+  match @stay {
+    :throughout => true
+    :until(errand) => done < errand
+    :after(errand) => done >= errand
+  }
 }
 
-pub fn Scene.is_solid_at(self, point: Point) -> Bool {
-  @pieces.any(piece => piece.kind != :thorns and piece.rect.has(point))
+fn Piece.stops(self, shadow: Shadow, done: Int) -> Bool {
+  @is_on_stage(done)
+    and @rect.overlaps(shadow.body())
+    and (@kind != :thorns or shadow.focus() != :misty)
+}
+
+fn Piece.is_solid(self, done: Int) -> Bool { @is_on_stage(done) and @kind != :thorns }
+
+pub fn Scene.obstacle(self, shadow: Shadow, done: Int) -> Piece? {
+  @pieces.first_where(piece => piece.stops(shadow, done))
+}
+
+pub fn Scene.has_room(self, shadow: Shadow, done: Int) -> Bool {
+  0 <= shadow.feet.x <= cloth_width and not @pieces.any(piece => piece.stops(shadow, done))
+}
+
+pub fn Scene.is_solid_at(self, point: Point, done: Int) -> Bool {
+  @pieces.any(piece => piece.is_solid(done) and piece.rect.has(point))
+}
+
+// Where a thing that's let go at `point` comes to rest, or none if that's over a chasm. If the
+// point is inside a piece, the thing rests on top of it.
+pub fn Scene.resting_point(self, point: Point, done: Int) -> Point? {
+  beneath = @pieces.filter(
+    piece => piece.is_solid(done)
+      and piece.rect.left <= point.x < piece.rect.right
+      and point.y <= piece.rect.bottom
+  )
+
+  Point { x: point.x, y: try beneath.map(piece => piece.rect.top).min() }
 }
