@@ -1,0 +1,72 @@
+import ./rules/cue { Cue }
+import ./rules/play { Play }
+import ./walkthrough { Move, cues_for, make }
+
+fn played(chapter: Chapter, moves: [Move]) -> Play {
+  var play = Play(chapter.script().scene)
+  for move in moves { _ = make(edit play, move) }
+  play
+}
+
+fn push_right(edit play: Play) {
+  for _ in 0..600 { _ = play.step(Cue { walk: :right }) }
+}
+
+test "every scene can be finished without a fall or a dropped prop" {
+  chapter = each(Chapter.all)
+  var play = Play(chapter.script().scene)
+  for cue in cues_for(chapter) {
+    expect not play.step(cue).any(event => event is :fell | :let_slip(_))
+  }
+
+  expect play.errand() is none
+  expect play.props.lying.is_empty() and play.props.carried is none
+}
+
+test "no scene can be finished by walking right at one size" {
+  chapter = each(Chapter.all)
+  var play = played(chapter, [each(Move.shrink(125), Move.grow(245), Move.grow(400))])
+  push_right(edit play)
+  expect play.errand() is not none
+}
+
+test "the key can't be carried over the gorge without the bridge" {
+  var play = played(:gorge, [:shrink(140), :right(340), :lift, :right(520), :grow(248)])
+  push_right(edit play)
+  expect play.props.carried?.thing == :key
+  expect play.shadow().feet.x < 790
+}
+
+test "the jar can't be carried up the cliff without the drum" {
+  var play = played(:well, [:right(260), :lift, :grow(248)])
+  push_right(edit play)
+  expect play.props.carried?.thing == :jar
+  expect play.shadow().feet.y == 540
+}
+
+test "the tiger isn't frightened by a shadow that only just climbed the stair" {
+  var play = played(:stair, [:grow(230), :right(380), :shrink(130), :right(740), :grow(300)])
+  push_right(edit play)
+  expect play.done == 1 and play.shadow().feet.y == 410
+}
+
+test "however he's moved, he never jumps, sticks in the air, or leaves a prop inside scenery" (
+  chapter: Chapter,
+  stretches: List<(Cue, u8)>,
+) {
+  var play = Play(chapter.script().scene)
+  for (cue, ticks) in stretches {
+    for _ in 0..ticks / 4 {
+      before = play.shadow().feet
+      if play.step(cue).has(:fell) { continue }
+      after = play.shadow().feet
+      expect (after.x - before.x).abs() <= 12 and (after.y - before.y).abs() <= 18
+    }
+  }
+
+  for _ in 0..60 { _ = play.step(Cue {}) }
+  expect not play.scene.has_room(play.place.shifted(down: 1).shadow(), play.done)
+  for it in play.props.lying {
+    expect not play.scene.is_solid_at(Point { x: it.at.x, y: it.at.y - 1 }, play.done)
+  }
+}

@@ -1,0 +1,67 @@
+// A way through each scene, for the tests of the tale and of the page.
+import ./rules/cue { Cue }
+import ./rules/play { Play }
+import ./tale { Chapter }
+
+// He walks until his feet have passed a point, or changes until his shadow has passed a height.
+pub type Move = right(Int) | left(Int) | grow(Int) | shrink(Int) | lift
+
+pub fn moves_for(chapter: Chapter) -> List<Move> {
+  match chapter {
+    :palace => [:shrink(140), :right(740), :grow(330), :right(1130), :shrink(170), :right(1500)]
+    :orchard => [:grow(220), :right(380), :lift, :right(770), :shrink(140), :right(1500)]
+    :wood => [:grow(340), :right(620), :shrink(135), :right(980), :grow(360), :right(1500)]
+    :gorge => [
+      :shrink(140), :right(520), :grow(390), :right(1000), :shrink(140), :left(350), :lift,
+      :right(1500),
+    ]
+    :stair => [
+      :grow(230), :right(380), :shrink(130), :right(740), :grow(390), :right(1030), :right(1500),
+    ]
+    :well => [:grow(390), :right(980), :shrink(225), :lift, :left(280), :lift, :right(1500)]
+    :summit => [
+      :grow(340), :right(710), :shrink(135), :right(1000), :lift, :left(120), :lift, :right(1040),
+      :grow(225), :right(1250), :left(1040), :shrink(135), :left(300), :grow(225), :lift,
+      :shrink(135), :right(1040), :grow(225), :right(1300),
+    ]
+  }
+}
+
+// Makes the move, or as much of it as comes before the scene's end, and returns the cues it took.
+pub fn make(edit play: Play, move: Move) -> List<Cue> {
+  var cues = List<Cue>()
+  while play.errand() is not none and not is_made(move, play, cues.size) {
+    if cues.size > 900 { panic("he's stuck at {play.shadow().feet.x}") }
+    _ = play.step(cue_for(move))
+    cues.push(cue_for(move))
+  }
+
+  cues
+}
+
+// Every cue of the way through a scene, one for each tick.
+pub fn cues_for(chapter: Chapter) -> List<Cue> {
+  var play = Play(chapter.script().scene), cues = List<Cue>()
+  for move in moves_for(chapter) { cues.append(make(edit play, move)) }
+  cues
+}
+
+fn is_made(move: Move, play: Play, ticks: Int) -> Bool {
+  match move {
+    :right(x) => play.shadow().feet.x >= x
+    :left(x) => play.shadow().feet.x <= x
+    :grow(height) => play.shadow().height >= height
+    :shrink(height) => play.shadow().height <= height
+    :lift => ticks > 0
+  }
+}
+
+fn cue_for(move: Move) -> Cue {
+  match move {
+    :right(_) => Cue { walk: :right }
+    :left(_) => Cue { walk: :left }
+    :grow(_) => Cue { pull: :toward_lamp }
+    :shrink(_) => Cue { pull: :toward_cloth }
+    :lift => Cue { uses_hand: true }
+  }
+}
