@@ -1,6 +1,7 @@
 // One scene as it's being played. Every movement is only a proposal, which `move_to` accepts if the
 // shadow has room there.
 import ./cue { Cue, Event, Pull, Side }
+import ./gait { Gait }
 import ./geometry { Point, cloth_height }
 import ./optics { Depth, Place, Shadow, farthest, nearest }
 import ./props { Props }
@@ -20,6 +21,7 @@ pub type Play {
   pub readonly place: Place,
   pub readonly props: Props,
   pub readonly done: Size = 0,
+  pub readonly gait: Gait = Gait {},
   footing: Place,
   fall_speed: Int where 0 <= it <= fastest_fall = 0,
 }
@@ -52,14 +54,20 @@ pub fn Play.step(edit self, cue: Cue) -> List<Event> {
   var events = List<Event>()
   if cue.uses_hand { events.push(@use_hand()) }
   carried = copy @props.carried
-  if cue.pull is some(pull) { @draw(pull, edit events) }
-  height_before = @place.up
-  if cue.walk is some(side) { @walk(side, edit events) }
-  is_climbing = @place.up > height_before
-  if not is_climbing { @fall(edit events) }
+  @steer(cue, edit events)
   if carried is some(prop) and @props.carried is none { events.push(:let_slip(prop.thing)) }
   if @finish_errand() { events.push(:errand_done) }
   events
+}
+
+fn Play.steer(edit self, cue: Cue, edit events: List<Event>) {
+  if cue.pull is some(pull) { @draw(pull, edit events) }
+  before = copy @place
+  if cue.walk is some(side) { @walk(side, edit events) }
+  is_moving = @place != before
+  is_climbing = @place.up > before.up
+  if not is_climbing { @fall(edit events) }
+  @gait.advance(cue.walk, is_moving, @fall_speed == 0 and not @is_over_ground(@place))
 }
 
 fn Play.has_room(self, place: Place) -> Bool { @scene.has_room(place.shadow(), @done) }
