@@ -1,11 +1,13 @@
+import ./backstage { Backstage }
 import ./cloth { Cloth }
-import ./rules/play { Play }
-import ./tale { Chapter }
-
-var play = Play(Chapter.palace.script().scene)
+import ./controls
+import ./journey
 
 view Page() {
-  <main>
-    <div class="stage"><Cloth play={@play}/></div>
+  <main on.keydown={controls.press_key(event)} on.keyup={controls.release(event.code)}>
+    <div class="stage">
+      <Cloth play={journey.play}/>
+      <Backstage play={journey.play}/>
+    </div>
   </main>
 }

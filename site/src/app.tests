@@ -1,9 +1,48 @@
-import test_tabs { css, open_tab }
+import test_tabs { open_tab, wait }
+import ./puppeteer { hold, shadow_blur, shadow_height, shadow_x, transform_of }
 
 with test_tabs
 
-test "the shadow is drawn where the lamp throws it" {
+test "the shadow is drawn where the lamp throws it, at both ends of the arm's reach" {
   tab = open_tab("/")
-  expect tab.attribute(css(".shadow"), "transform") == "translate(230 540)"
-  expect tab.attribute(css(".shadow .figure"), "transform") == "scale(0.595 0.595)"
+  hold(tab, "down", 2s)
+  expect transform_of(tab, ".puppet") == (620.0, 772.5)
+  expect transform_of(tab, ".shadow") == (230.0, 540.0)
+  expect shadow_height(tab) == 400.0 and shadow_blur(tab) == "8.16"
+
+  hold(tab, "up", 2s)
+  expect transform_of(tab, ".puppet") == (334.0, 602.0)
+  expect transform_of(tab, ".shadow") == (230.0, 540.0)
+  expect shadow_height(tab) == 125.0 and shadow_blur(tab) == "0.06"
+}
+
+test "he walks while a key is held, faces the way he's going, and stops when it's let go" {
+  tab = open_tab("/")
+  hold(tab, "w", 2s)
+  hold(tab, "d", 1s)
+  expect shadow_x(tab).is_near(395.0, 3.0)
+  hold(tab, "left", 1s)
+  wait(1s)
+  expect shadow_x(tab).is_near(230.0, 3.0)
+  expect transform_of(tab, ".shadow .figure").0 < 0.0
+}
+
+test "opposite keys cancel, and two keys for one direction are let go separately" {
+  tab = open_tab("/")
+  tab.key_down("left")
+  hold(tab, "right", 1s)
+  expect shadow_x(tab) == 230.0
+  tab.key_down("a")
+  tab.key_up("a")
+  wait(200ms)
+  expect shadow_x(tab) < 200.0
+}
+
+test "he stops when the window loses the focus with a key held" {
+  tab = open_tab("/")
+  tab.key_down("left")
+  tab.hide()
+  tab.show()
+  wait(1s)
+  expect shadow_x(tab) == 230.0
 }

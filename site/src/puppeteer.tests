@@ -1,0 +1,24 @@
+// Helpers for the page tests, which work the puppet and read the picture back.
+import test_tabs { BrowserTab, css, wait }
+
+pub fn hold(tab: BrowserTab, key: Str, time: Duration) {
+  tab.key_down(key)
+  wait(time)
+  tab.key_up(key)
+}
+
+// The two numbers in a transform such as "translate(230 540)".
+pub fn transform_of(tab: BrowserTab, selector: Str) -> (F64, F64) {
+  transform = tab.attribute(css(selector), "transform") else panic("there's no transform")
+  (_, some(rest)) = transform.cut('(') else panic("the transform has no numbers")
+  (first, some(second)) = rest.cut(')').0.cut(' ') else panic("the transform has one number")
+  (first.to_float() else panic("not a number"), second.to_float() else panic("not a number"))
+}
+
+pub fn shadow_x(tab: BrowserTab) -> F64 { transform_of(tab, ".shadow").0 }
+
+pub fn shadow_height(tab: BrowserTab) -> F64 {
+  (transform_of(tab, ".shadow .figure").1 * 400.0).round()
+}
+
+pub fn shadow_blur(tab: BrowserTab) -> Text? { tab.attribute(css("#penumbra > *"), "stdDeviation") }
