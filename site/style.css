@@ -17,7 +17,7 @@ body { background: var(--night) }
 .stage { position: relative; aspect-ratio: 1500 / 900 }
 .layer { position: absolute; inset: 0; width: 100%; height: 100% }
 .moving { will-change: transform }
-.ink { fill: var(--ink) }
+.ink { fill: var(--ink); fill-rule: evenodd }
 
 .cloth {
   position: absolute;
@@ -26,3 +26,12 @@ body { background: var(--night) }
   overflow: hidden;
   background: radial-gradient(ellipse 72% 125% at 50% 88%, #fff3cf, #fbd68b 42%, #e9a24f 74%, #a9542a);
 }
+
+/* Each scene's backdrop is cut from leather of its own color. */
+.palace { --dye: #a8323c }
+.orchard { --dye: #4f7a2c }
+.wood { --dye: #1f6a5c }
+.gorge { --dye: #35598f }
+.stair { --dye: #b04a17 }
+.well { --dye: #1f7486 }
+.summit { --dye: #56388c }

@@ -1,4 +1,4 @@
-import test_tabs { open_tab, wait }
+import test_tabs { css, open_tab, wait }
 import ./puppeteer { hold, shadow_blur, shadow_height, shadow_x, transform_of }
 
 with test_tabs
@@ -45,4 +45,13 @@ test "he stops when the window loses the focus with a key held" {
   tab.show()
   wait(1s)
   expect shadow_x(tab) == 230.0
+}
+
+test "the door that stops him is drawn where it stops him" {
+  tab = open_tab("/")
+  hold(tab, "right", 2s)
+  expect (tab.attribute(css(".tower:nth-of-type(3) path"), "d") else "").starts_with(
+    "M450 190H610V390H450Z"
+  )
+  expect 445.0 < shadow_x(tab) + shadow_height(tab) / 4.0 <= 451.0
 }

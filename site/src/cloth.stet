@@ -3,16 +3,17 @@ import ./art/prince { Pose, Prince, drawn_height }
 import ./rules/geometry { cloth_height, cloth_width }
 import ./rules/optics { Shadow }
 import ./rules/play { Play }
+import ./scenery { Scenery }
+import ./tale { Chapter }
 
 const whole_cloth = "0 0 {cloth_width} {cloth_height}"
 
-pub view Cloth(play: Play) {
-  <div class="cloth">
-    <svg class="layer ink" viewBox={whole_cloth} aria-hidden="true">
-      for i, piece in play.scene.pieces key i {
-        rect = piece.rect
-        <rect x={rect.left} y={rect.top} width={rect.width()} height={rect.height()}/>
-      }
+pub view Cloth(chapter: Chapter, play: Play) {
+  live pieces = chapter.script().scene.pieces
+
+  <div class="cloth {chapter.name}">
+    <svg class="layer ink" viewBox={whole_cloth} aria-hidden="true" key={chapter}>
+      <Scenery pieces={@pieces} done={play.done}/>
     </svg>
     <PrinceShadow play={play}/>
   </div>

@@ -1,0 +1,17 @@
+/* Whatever is dark can be touched, and whatever is dyed is only a picture. */
+.doorway { fill: var(--dye); opacity: 0.5 }
+
+.piece { transform-box: fill-box; transition: transform 1.1s ease-in-out, opacity 1.1s, fill 1.1s }
+
+.thorns { fill: #4a0f1f; fill-rule: nonzero; transform-origin: bottom }
+.thorns .stems { fill: none; stroke: #4a0f1f; stroke-width: 4; stroke-linejoin: round }
+.thorns.off { transform: scaleY(0.05); transition-duration: 0.5s; opacity: 0.6 }
+
+.gate { transform-origin: top }
+.gate.off { transform: scaleY(0); transition-duration: 0.4s; transition-timing-function: ease-out }
+
+.bridge { transform-origin: right top; transition-duration: 0.5s }
+.bridge.off { transform: rotate(78deg); fill: var(--dye); opacity: 0.6 }
+
+.step { transition-duration: 0.2s }
+.step.off { fill: none; stroke: var(--ink); stroke-width: 2; stroke-dasharray: 4 6; opacity: 0.5 }
