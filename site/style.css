@@ -18,6 +18,7 @@ body { background: var(--night) }
 .layer { position: absolute; inset: 0; width: 100%; height: 100% }
 .moving { will-change: transform }
 .ink { fill: var(--ink); fill-rule: evenodd }
+.dyed { fill: var(--dye); fill-rule: evenodd; will-change: transform }
 
 .cloth {
   position: absolute;

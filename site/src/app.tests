@@ -1,5 +1,7 @@
 import test_tabs { css, open_tab, wait }
-import ./puppeteer { hold, shadow_blur, shadow_height, shadow_x, transform_of }
+import ./puppeteer {
+  hold, play_moves, play_scene, shadow_blur, shadow_height, shadow_x, transform_of,
+}
 
 with test_tabs
 
@@ -54,4 +56,15 @@ test "the door that stops him is drawn where it stops him" {
     "M450 190H610V390H450Z"
   )
   expect 445.0 < shadow_x(tab) + shadow_height(tab) / 4.0 <= 451.0
+}
+
+test "the pomegranate leaves its branch for his hand, and falls to the ground when he blurs" {
+  tab = open_tab("/")
+  play_scene(tab, :palace)
+  expect transform_of(tab, ".lying") == (400.0, 335.0)
+  play_moves(tab, :orchard, [:grow(220), :right(380), :lift])
+  expect tab.count(css(".lying")) == 0 and tab.count(css(".carried .pomegranate")) == 1
+  hold(tab, "down", 1s)
+  expect tab.count(css(".carried")) == 0
+  expect transform_of(tab, ".lying") == (shadow_x(tab), 540.0)
 }

@@ -25,17 +25,16 @@ pub view Backstage(play: Play) {
 
   <svg class="layer moving" viewBox="0 0 {cloth_width} {stage_height}" aria-hidden="true">
     <Beam play={play}/>
-    <Hand feet={@feet} wrist={wrist_of(@feet, @pose, @facing)} depth={play.place.depth}/>
+    <Hand
+      feet={@feet}
+      wrist={@pose.hand_at(@feet, puppet_scale, @facing)}
+      depth={play.place.depth}
+    />
     <g class="puppet" transform="translate({xy(@feet)})">
       <g transform="scale({puppet_scale * @facing} {puppet_scale})"><Prince pose={@pose}/></g>
     </g>
   </svg>
   <Lamp/>
-}
-
-fn wrist_of(feet: Spot, pose: Pose, facing: F64) -> Spot {
-  (x, y) = pose.front_hand()
-  (feet.0 + x * puppet_scale * facing, feet.1 + y * puppet_scale)
 }
 
 // The wedge of light that passes the puppet on its way to his shadow's feet.

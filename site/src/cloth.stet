@@ -1,5 +1,9 @@
 // The lit cloth, and everything whose shadow falls on it.
+import ./art/lace { xy }
 import ./art/prince { Pose, Prince, drawn_height }
+import ./art/things { ThingShape }
+import ./backdrop { Backdrop }
+import ./landmarks { Landmarks }
 import ./rules/geometry { cloth_height, cloth_width }
 import ./rules/optics { Shadow }
 import ./rules/play { Play }
@@ -12,8 +16,17 @@ pub view Cloth(chapter: Chapter, play: Play) {
   live pieces = chapter.script().scene.pieces
 
   <div class="cloth {chapter.name}">
+    <svg class="layer dyed" viewBox={whole_cloth} aria-hidden="true">
+      <Backdrop chapter={chapter}/>
+    </svg>
     <svg class="layer ink" viewBox={whole_cloth} aria-hidden="true" key={chapter}>
       <Scenery pieces={@pieces} done={play.done}/>
+      <Landmarks chapter={chapter} done={play.done}/>
+      for it in play.props.lying key it.prop.thing {
+        <g class="lying" transform="translate({it.at.x} {it.at.y})">
+          <ThingShape thing={it.prop.thing}/>
+        </g>
+      }
     </svg>
     <PrinceShadow play={play}/>
   </div>
@@ -27,6 +40,8 @@ view PrinceShadow(play: Play) {
   live shadow = play.shadow()
   live scale = F64(@shadow.height) / drawn_height
   live pose = Pose(play.gait, play.props.carried is not none)
+  live facing = F64(play.gait.facing.sign)
+  live hand = @pose.hand_at((F64(@shadow.feet.x), F64(@shadow.feet.y)), @scale, @facing)
 
   <svg class="layer ink moving" viewBox={whole_cloth} aria-hidden="true">
     <filter id="penumbra" x="-30%" y="-10%" width="160%" height="120%">
@@ -38,9 +53,12 @@ view PrinceShadow(play: Play) {
       opacity={(1.0 - softness(@shadow) * 0.05).to_fixed(2)}
       transform="translate({@shadow.feet.x} {@shadow.feet.y})"
     >
-      <g class="figure" transform="scale({@scale * F64(play.gait.facing.sign)} {@scale})">
+      <g class="figure" transform="scale({@scale * @facing} {@scale})">
         <Prince pose={@pose}/>
       </g>
     </g>
+    if play.props.carried is some(prop) {
+      <g class="carried" transform="translate({xy(@hand)})"><ThingShape thing={prop.thing}/></g>
+    }
   </svg>
 }

@@ -1,5 +1,8 @@
 // Helpers for the page tests, which work the puppet and read the picture back.
 import test_tabs { BrowserTab, css, wait }
+import ./rules/play { Play }
+import ./tale { Chapter }
+import ./walkthrough { Move, make, moves_for }
 
 pub fn hold(tab: BrowserTab, key: Str, time: Duration) {
   tab.key_down(key)
@@ -22,3 +25,25 @@ pub fn shadow_height(tab: BrowserTab) -> F64 {
 }
 
 pub fn shadow_blur(tab: BrowserTab) -> Text? { tab.attribute(css("#penumbra > *"), "stdDeviation") }
+
+// Plays the scene that's open, from its start, by holding the keys of the walkthrough.
+pub fn play_scene(tab: BrowserTab, chapter: Chapter) {
+  play_moves(tab, chapter, moves_for(chapter))
+}
+
+// The moves are rehearsed off the page, to find how long each key has to be held.
+pub fn play_moves(tab: BrowserTab, chapter: Chapter, moves: [Move]) {
+  var rehearsal = Play(chapter.script().scene)
+  for move in moves {
+    ticks = make(edit rehearsal, move).size
+    hold(tab, key_for(move), Duration.from_ms((ticks * 1000 + 30) / 60))
+  }
+}
+
+table key_for(move: Move) -> Str {
+  :right(_)  => "right"
+  :left(_)   => "left"
+  :grow(_)   => "down"
+  :shrink(_) => "up"
+  :lift      => "space"
+}

@@ -15,3 +15,12 @@
 
 .step { transition-duration: 0.2s }
 .step.off { fill: none; stroke: var(--ink); stroke-width: 2; stroke-dasharray: 4 6; opacity: 0.5 }
+
+/* A beast is no longer solid once its errand is done, so it's quick to fade as it goes. */
+.elephant, .tiger, .heron { transform-origin: center; transition: transform 1.6s ease-in, opacity 1.4s ease-out }
+.elephant.off { transform: translateX(380px); opacity: 0 }
+.tiger.off { transform: translate(420px, -70px) rotate(14deg); opacity: 0; transition-duration: 0.5s, 1.4s }
+.heron.off { transform: translate(160px, -380px) rotate(25deg); opacity: 0 }
+.piece :global(.tail), .piece :global(.legs) { fill: none; stroke: var(--ink); stroke-linecap: round; stroke-linejoin: round }
+.piece :global(.tail) { stroke-width: 11 }
+.piece :global(.legs) { stroke-width: 4.5 }

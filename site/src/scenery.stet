@@ -1,4 +1,5 @@
 // The pieces that the shadow can touch. They're drawn from the same list that the rules read.
+import ./art/beasts
 import ./art/masonry
 import ./art/plants
 import ./rules/geometry { Rect }
@@ -26,14 +27,13 @@ view CutOut(piece: Piece) {
     :bridge => <path d={masonry.bridge(rect)}/>
     :step => <path d={masonry.drum(rect)}/>
     :thorns => <Thorns rect={rect}/>
-    :elephant | :tiger | :heron => <rect
-      x={rect.left}
-      y={rect.top}
-      width={rect.width()}
-      height={rect.height()}
-    />
+    :elephant => <g transform={corner_of(rect)}><beasts.Elephant/></g>
+    :tiger => <g transform={corner_of(rect)}><beasts.Tiger/></g>
+    :heron => <g transform={corner_of(rect)}><beasts.Heron/></g>
   }
 }
+
+fn corner_of(rect: Rect) -> Text { "translate({rect.left} {rect.bottom})" }
 
 view Thorns(rect: Rect) {
   briar = plants.briar(rect)

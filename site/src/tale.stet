@@ -2,7 +2,7 @@
 //
 // The sizes that the puzzles turn on are these. The shadow is 125 to 400 high, and half as wide.
 // It's sharp up to 251, and misty from 320. It climbs a third of its height.
-import ./rules/geometry { Point, Rect, cloth_width }
+import ./rules/geometry { Point, Rect, cloth_height, cloth_width }
 import ./rules/optics { Depth, Place }
 import ./rules/scene { Errand, Kind, Piece, Prop, Scene, Stay, Thing }
 
@@ -92,7 +92,7 @@ fn wood() -> Script {
     ground(1280, cloth_width),
     piece(:thorns, 300, 110, 500, floor),
     piece(:crag, 740, 0, 870, 395),
-    piece(:thorns, 1090, 110, 1330, floor),
+    piece(:thorns, 1090, 110, 1330, cloth_height),
   ])
 
   script.add(

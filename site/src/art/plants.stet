@@ -60,15 +60,10 @@ pub data Briar { stems: Text = "", spines: Text = "" }
 
 pub fn briar(rect: Rect) -> Briar {
   var chance = random.new(rect.left), grown = Briar {}
-  for x in (rect.left + 30)..=(rect.right - 28) by 22 {
-    top = F64(rect.top) + 40.0 + wobble(edit chance, 36.0)
-    grown.climb(
-      F64(x),
-      F64(rect.bottom),
-      top,
-      chance.float() * 2.0 * pi,
-      0.024 + wobble(edit chance, 0.008),
-    )
+  for x in (rect.left + 28)..=(rect.right - 28) by 13 {
+    top = F64(rect.top) + 75.0 + wobble(edit chance, 70.0)
+    twist = 0.026 + wobble(edit chance, 0.01)
+    grown.climb(F64(x), F64(rect.bottom), top, F64(x) * 0.185, twist)
   }
 
   grown

@@ -87,10 +87,11 @@ pub fn Pose.new(gait: Gait, is_carrying: Bool) -> Pose {
   }
 }
 
-pub fn Pose.front_hand(self) -> Spot {
+// Where his front hand is when he stands at `feet`. `facing` is 1 for right, and -1 for left.
+pub fn Pose.hand_at(self, feet: Spot, scale: F64, facing: F64) -> Spot {
   elbow = toward(front_shoulder, (90.0 - @front_arm.upper).to_radians(), upper_arm_length)
   hand = toward(elbow, (90.0 - @front_arm.lower).to_radians(), forearm_length)
-  (hand.0, hand.1 + @crouch)
+  (feet.0 + hand.0 * scale * facing, feet.1 + (hand.1 + @crouch) * scale)
 }
 
 pub view Prince(pose: Pose) {
