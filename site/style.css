@@ -7,11 +7,40 @@
   --night: #120a08;
   --ink: #1d0e09;
   --lamplight: #ffdf9e;
+  --parchment: #ecd7b4;
   --font-sans: "Iowan Old Style", "Palatino Linotype", Palatino, Georgia, "Liberation Serif", serif;
   --font-heading: var(--font-sans);
 }
 
-body { background: var(--night) }
+body { display: grid; place-items: start center; min-height: 100dvh; margin: 0; background: var(--night) }
+
+main { position: relative; container-type: inline-size; width: 100%; outline: 0 }
+
+@media (orientation: landscape) {
+  body { align-items: center }
+  main { width: min(100vw - 2rem, (100dvh - 6.75rem) * 1500 / 900) }
+}
+
+@media (orientation: landscape) and (max-height: 520px) {
+  main { width: min(100vw - 14.5rem, (100dvh - 4.75rem) * 1500 / 900) }
+}
+
+.line {
+  display: grid;
+  place-items: center;
+  height: 5rem;
+  margin: 0;
+  padding: 0 1rem 0.5rem;
+  color: var(--lamplight);
+  font-size: clamp(1rem, 1.75cqw, 1.6rem);
+  font-style: italic;
+  line-height: 1.2;
+  text-align: center;
+  text-wrap: balance;
+}
+
+@media (orientation: landscape) { .line { height: 3.25rem } }
+@media (orientation: landscape) and (max-height: 520px) { .line { height: 2.4rem; font-size: 0.8rem } }
 
 /* The stage is 1500 by 900 in the picture's units, and the cloth is the top 620 of that. */
 .stage { position: relative; aspect-ratio: 1500 / 900 }
@@ -25,8 +54,24 @@ body { background: var(--night) }
   inset: 0 0 auto;
   aspect-ratio: 1500 / 620;
   overflow: hidden;
+  outline: 0.35cqw solid #5d3418;
   background: radial-gradient(ellipse 72% 125% at 50% 88%, #fff3cf, #fbd68b 42%, #e9a24f 74%, #a9542a);
 }
+
+/* Night lies along the top of the cloth, and the weave shows all over it. */
+.cloth::before, .cloth::after { content: ""; position: absolute; inset: 0 }
+.cloth::before {
+  background: radial-gradient(ellipse 80% 120% at 50% 100%, #0000 45%, color-mix(in srgb, var(--dye) 55%, #140a24));
+  opacity: 0.8;
+  transition: opacity 4s;
+}
+.cloth::after {
+  background:
+    repeating-linear-gradient(0deg, #3a1a0009 0 1px, #0000 1px 3px),
+    repeating-linear-gradient(90deg, #3a1a0009 0 1px, #0000 1px 3px);
+  box-shadow: inset 0 0 2.5cqw #2a0f05b0;
+}
+.cloth:has(.lit)::before { opacity: 0 }
 
 /* Each scene's backdrop is cut from leather of its own color. */
 .palace { --dye: #a8323c }

@@ -1,4 +1,4 @@
-.puppet { stroke: #2a1208; stroke-width: 2.5; stroke-linejoin: round }
+.puppet { filter: drop-shadow(0 0 3px #120a08) drop-shadow(0 0 6px #120a08); stroke: #2a1208; stroke-width: 2.5; stroke-linejoin: round }
 .puppet :global(.dye-red) { fill: #d8452f }
 .puppet :global(.dye-green) { fill: #2f9c83 }
 .puppet :global(.dye-gold) { fill: #f4bf45 }

@@ -12,7 +12,7 @@ table direction_of(code: Str) -> Direction? {
   else                   => none
 }
 
-// What each held key asks for. Two keys can ask for the same thing, and be let go separately.
+// What each held key or button asks for. Two can ask for the same thing, and be let go separately.
 var held = Map<Text, Direction>()
 var wants_hand = false
 
@@ -21,15 +21,19 @@ pub fn is_held(direction: Direction) -> Bool { @held.any((_, it) => it == direct
 pub fn press_key(event: KeyEvent) {
   if event.ctrl or event.meta or event.alt { return }
   if direction_of(event.code) is some(direction) {
-    @held[event.code] = direction
+    hold(event.code, direction)
   } else if event.code == "Space" {
-    if not event.repeat { @wants_hand = true }
+    if not event.repeat { use_hand() }
   } else {
     return
   }
 
   event.prevent_default()
 }
+
+pub fn hold(source: Str, direction: Direction) { @held[source] = direction }
+
+pub fn use_hand() { @wants_hand = true }
 
 pub fn release(source: Str) { _ = @held.swap_remove(source) }
 

@@ -16,6 +16,7 @@ pub data Cue { walk: Side? = none, pull: Pull? = none, uses_hand: Bool = false }
 pub type Event =
   | too_tall
   | too_short
+  | barred
   | no_room_to_grow
   | caught_by_thorns
   | held_by_thorns

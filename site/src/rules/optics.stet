@@ -18,6 +18,8 @@ const puppet_half_width = 25
 const flame_width = 40
 pub const sharp_limit = 60
 pub const misty_limit = 88
+pub const least_blur = flame_width * (cloth_depth - farthest) / farthest
+pub const most_blur = flame_width * (cloth_depth - nearest) / nearest
 
 // Where the puppet's feet are held. `across` and `up` are measured from the flame, in thousandths
 // of the cloth's unit, so that the hand can put the shadow on any point of the cloth.

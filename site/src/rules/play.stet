@@ -110,7 +110,7 @@ fn Play.walk(edit self, side: Side, edit events: List<Event>) {
   ahead = Place { ..@place, across: @place.across + side.sign * hand_speed }
   if @move_to(ahead) or @fall_speed > 0 { return }
   obstacle = @scene.obstacle(ahead.shadow(), @done) else return
-  if not @climb(obstacle, ahead) { events.push(why_stopped(obstacle, @shadow())) }
+  if not @climb(obstacle, ahead) { events.push(why_stopped(obstacle)) }
 }
 
 // He can climb a ledge that comes up to a third of his height, if he'd fit on top of it.
@@ -121,9 +121,13 @@ fn Play.climb(edit self, ledge: Piece, ahead: Place) -> Bool {
   @move_to(if rise <= climb_speed { on_top } else { @place.shifted(down: -climb_speed) })
 }
 
-fn why_stopped(obstacle: Piece, shadow: Shadow) -> Event {
-  if obstacle.kind == :thorns { return :caught_by_thorns }
-  if obstacle.rect.bottom < shadow.feet.y { :too_tall } else { :too_short }
+fn why_stopped(obstacle: Piece) -> Event {
+  match obstacle.kind {
+    :thorns => :caught_by_thorns
+    :tower | :crag => :too_tall
+    :ground | :step | :bridge => :too_short
+    :gate | :elephant | :tiger | :heron => :barred
+  }
 }
 
 // Any part of his stride will hold him up, so he crosses a chasm that's narrower than he is.

@@ -1,0 +1,59 @@
+.desk { display: grid; gap: 0.9rem; padding: 0.75rem 1rem; color: var(--parchment) }
+.desk p { margin: 0 }
+
+.advice { display: grid; gap: 0.4em; align-content: end; line-height: 1.3; min-height: 6.9em }
+.remark { color: #ff9d7a; font-style: italic }
+.tools { display: grid; gap: 0.6em; align-content: end }
+.power { font-size: 0.9em; padding-bottom: 0.35em }
+
+.scale { position: relative; display: grid; grid-template-columns: var(--sharp) 1fr var(--misty) }
+.scale span { border: 1px solid #5b3c22; color: #b39572; font-size: 0.85em; line-height: 1.6; text-align: center }
+.scale span + span { border-left: 0 }
+.scale .current { background: #f0b95a; color: var(--ink) }
+.needle { position: absolute; top: -0.4em; margin-left: -0.45em; border: 0.45em solid #0000; border-top: 0.7em solid #fff }
+
+.pad, .walking, .reaching { display: flex; gap: 0.35em }
+.walking { flex: 2 }
+.reaching { flex: 3.6 }
+.pad button {
+  display: grid;
+  flex: 1;
+  gap: 0.1em;
+  place-content: center;
+  justify-items: center;
+  min-height: 5em;
+  padding: 0.35em 0;
+  border: 1px solid #5b3c22;
+  border-radius: 0.45em;
+  background: #24140c;
+  color: var(--parchment);
+  font-size: 0.85em;
+  white-space: nowrap;
+  touch-action: none;
+  user-select: none;
+  -webkit-touch-callout: none;
+}
+.pad button.held, .pad button:active { background: #f0b95a; color: var(--ink) }
+
+/* With room to spare, the desk lies over the two corners that the puppet never reaches. */
+@media (orientation: landscape) {
+  .desk {
+    position: absolute;
+    inset: auto 0 0;
+    grid-template-columns: 31% 29%;
+    justify-content: space-between;
+    padding: 0 0.4em 0.5em;
+    font-size: clamp(0.75rem, 1.5cqw, 1.3rem);
+    pointer-events: none;
+  }
+  .pad button { min-height: 0; pointer-events: auto }
+}
+
+/* A phone on its side has its buttons under each thumb, beside the stage. */
+@media (orientation: landscape) and (max-height: 520px) {
+  .desk { grid-template-columns: 42% 36%; font-size: 0.7rem }
+  .walking, .reaching { position: absolute; bottom: 0.5rem; width: 6.5rem }
+  .walking { right: calc(100% + 0.5rem) }
+  .reaching { left: calc(100% + 0.5rem); flex-direction: column; width: 5rem }
+  .pad button { flex: auto; height: 4.2rem; font-size: 0.8rem }
+}

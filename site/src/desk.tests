@@ -1,0 +1,70 @@
+import test_tabs { BrowserTab, css, open_tab, role, wait }
+import ./puppeteer { hold, play_moves, play_scene, shadow_height, shadow_x }
+
+with test_tabs
+
+fn remark(tab: BrowserTab) -> Text { tab.texts(css(".remark")).join("") }
+
+fn gauge(tab: BrowserTab) -> List<Text> {
+  reading = tab.attribute(css(".scale"), "aria-valuenow") else panic("the gauge has no reading")
+  [reading] + tab.texts(css(".scale .current")) + tab.texts(css(".power"))
+}
+
+test "the gauge follows the shadow from sharp to misty" {
+  tab = open_tab("/")
+  expect gauge(tab) == ["40", "sharp", "He can lift things."]
+  hold(tab, "down", 200ms)
+  expect gauge(tab)[1..] == ["soft", "Too blurred to lift, too sharp for thorns."]
+  hold(tab, "down", 2s)
+  expect gauge(tab) == ["100", "misty", "He can slip through thorns."]
+  hold(tab, "up", 2s)
+  expect gauge(tab) == ["0", "sharp", "He can lift things."]
+}
+
+test "being stopped is explained, and the remark fades" {
+  tab = open_tab("/")
+  hold(tab, "right", 2s)
+  expect remark(tab) == "He’s too tall to go under. Move him toward the cloth."
+  wait(3100ms)
+  expect remark(tab) == ""
+}
+
+test "the hint moves on once he's through the door, and a fall is explained" {
+  tab = open_tab("/")
+  expect tab.has_text(css(".hint"), "Press ↑")
+  play_moves(tab, :palace, [:shrink(140), :right(920)])
+  expect tab.has_text(css(".hint"), "Press ↓") and tab.has_text(css(".line"), "drawbridge")
+  wait(1s)
+  expect remark(tab) == "His stride was too short. You fish him out."
+  expect shadow_x(tab).is_near(795.0, 3.0)
+}
+
+test "holding Space lifts once, and the desk says what he has" {
+  tab = open_tab("/")
+  play_scene(tab, :palace)
+  play_moves(tab, :orchard, [:grow(220), :right(380)])
+  tab.key_down("space")
+  wait(100ms)
+  tab.key_repeat("space")
+  wait(100ms)
+  tab.key_up("space")
+  expect gauge(tab)[2] == "He’s carrying the pomegranate."
+  tab.click("Put down")
+  wait(100ms)
+  hold(tab, "down", 1s)
+  tab.click("Lift")
+  wait(100ms)
+  expect remark(tab) == "He’s too blurred to lift the pomegranate."
+}
+
+test "two fingers work the buttons at once, and an interrupted touch lets go" {
+  tab = open_tab("/")
+  tab.finger_down(role(:button, "To cloth"), 5.0, 5.0)
+  tab.finger_down(role(:button, "Right"), 5.0, 5.0, finger: 2)
+  wait(1s)
+  expect shadow_height(tab) == 125.0 and shadow_x(tab) > 400.0
+  tab.cancel_touch()
+  stopped_at = shadow_x(tab)
+  wait(1s)
+  expect shadow_x(tab) == stopped_at
+}
