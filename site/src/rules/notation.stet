@@ -1,0 +1,60 @@
+// Writes cues as short text, to be saved. Each run of one cue is a letter and a count, as in
+// "g40b12".
+import ./cue { Cue, Pull, Side }
+
+// A short limit on a run means that damaged text can't ask for an endless performance.
+const longest_run = 99
+const letters = "abcdefghijklmnopqr"
+const walks: List<Side?> = [none, :left, :right]
+const pulls: List<Pull?> = [none, :toward_lamp, :toward_cloth]
+
+// These are in the order of their letters, which saved journeys depend on.
+const all_cues = List.filled_by(letters.size, i => Cue {
+  walk: walks[i % 3],
+  pull: pulls[i / 3 % 3],
+  uses_hand: i >= 9,
+})
+
+pub fn write(cues: [Cue]) -> Text {
+  var text = "", run = 0
+  for i, cue in cues {
+    run += 1
+    if run < longest_run and cues.get(i + 1) == cue { continue }
+    position = all_cues.find(cue) else panic("a cue has no letter")
+    text.add("{Char(letters[position])}{run}")
+    run = 0
+  }
+
+  text
+}
+
+pub fn read(text: Str) -> List<Cue>? {
+  var cues = List<Cue>(), at = 0
+  while at < text.size {
+    cue = all_cues[try letters.bytes.find(text[at])]
+    end = text.bytes.skip(at + 1, digits)
+    run = try (try text.bytes[at + 1..end].utf8()).to_int()
+    if not (1 <= run <= longest_run) { return none }
+    cues.grow_by(run, cue)
+    at = end
+  }
+
+  cues
+}
+
+const digits = ascii_set("0123456789")
+
+expect write([Cue {}, Cue {}, Cue { walk: :right, pull: :toward_lamp }, Cue { uses_hand: true }])
+  == "a2f1j1"
+
+expect write(List.filled(200, Cue { walk: :left })) == "b99b99b2"
+
+expect ["a", "a0", "a100", "z1", "1", "a1é", "a99999999999999999999"].all(
+  text => read(text) is none
+)
+
+test "whatever is written reads back" (cues: List<Cue>) { expect read(write(cues)) == cues }
+
+test "no text can ask for more than fifty ticks a letter" (text: Text) {
+  expect (read(text)?.size else 0) <= text.size * 50
+}
