@@ -22,7 +22,14 @@ pub fn Chapter.next(self) -> Chapter? { Chapter.all.get(Int(self) + 1) }
 pub data Passage { line: Text, hint: Text }
 
 // There's a passage for each of the scene's errands, in the same order.
-pub data Script { scene: Scene, passages: List<Passage> }
+pub data Script { scene: Scene, passages: List<Passage>, epilogue: Text? = none }
+
+// The line at each position is spoken once that many errands are done.
+pub fn Script.lines(self) -> List<Text> {
+  var lines = @passages.map(passage => passage.line)
+  if @epilogue is some(epilogue) { lines.push(epilogue) }
+  lines
+}
 
 pub fn Chapter.script(self) -> Script {
   match self {
@@ -35,9 +42,6 @@ pub fn Chapter.script(self) -> Script {
     :summit => summit()
   }
 }
-
-pub const ending =
-  "And that was morning. If your shadow is long at dawn, it is only remembering him."
 
 fn palace() -> Script {
   var script = opening(230, depth: 420, pieces: [
@@ -211,6 +215,8 @@ fn summit() -> Script {
     "Then he picked the lowest star, which nobody would miss, and held it to the wick.",
     "Pick the low star, and light the lamp with it.",
   )
+  script.epilogue =
+    "And that was morning. If your shadow is long at dawn, it is only remembering him."
   script
 }
 

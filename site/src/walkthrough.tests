@@ -1,5 +1,6 @@
 // A way through each scene, for the tests of the tale and of the page.
 import ./rules/cue { Cue }
+import ./rules/notation
 import ./rules/play { Play }
 import ./tale { Chapter }
 
@@ -44,6 +45,11 @@ pub fn cues_for(chapter: Chapter) -> List<Cue> {
   var play = Play(chapter.script().scene), cues = List<Cue>()
   for move in moves_for(chapter) { cues.append(make(edit play, move)) }
   cues
+}
+
+// The whole journey, as it would be saved.
+pub fn takes() -> List<Text> {
+  Chapter.all.map(chapter => notation.write(cues_for(chapter)))
 }
 
 fn is_made(move: Move, play: Play, ticks: Int) -> Bool {

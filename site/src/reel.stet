@@ -1,0 +1,105 @@
+// The finished takes, joined into one performance that can be played or wound to any moment.
+import ./rules/cue { Cue, Event }
+import ./rules/notation
+import ./rules/play { Play }
+import ./tale { Chapter }
+
+// Each act waits this long for its title to fade, and ends with this long for the curtain.
+const overture_ticks = 70
+const curtain_ticks = 50
+const reading_ticks_a_letter = 3
+
+// One scene as the audience sees it. `line_starts` has the tick at which each line is spoken.
+pub type Act {
+  pub readonly chapter: Chapter,
+  pub readonly cues: List<Cue>,
+  line_starts: List<Int>,
+  length: Int,
+}
+
+// This is none unless the cues finish the scene, with the last of them.
+pub fn Act.of(chapter: Chapter, cues: [Cue]) -> Act? {
+  script = chapter.script()
+  var play = Play(script.scene), turning_points: List<Int> = [0]
+  for tick, cue in cues {
+    if play.errand() is none { return none }
+    if play.step(cue).has(:errand_done) { turning_points.push(overture_ticks + tick + 1) }
+  }
+
+  if play.errand() is not none { return none }
+
+  // A line waits for its moment in the story, and for the line before it to have been read.
+  var line_starts = List<Int>(), read_by = overture_ticks
+  for i, line in script.lines() {
+    start = max(turning_points[i], read_by)
+    line_starts.push(start)
+    read_by = start + line.char_count() * reading_ticks_a_letter
+  }
+
+  length = max(read_by, overture_ticks + cues.size) + curtain_ticks
+  Act { chapter, cues, line_starts, length }
+}
+
+// Reads a take for each scene in order, and stops at the first that's missing or damaged.
+pub fn read_acts(takes: [Text]) -> List<Act> {
+  var acts = List<Act>()
+  for i, chapter in Chapter.all {
+    written = takes.get(i) else break
+    cues = notation.read(written) else break
+    acts.push(Act.of(chapter, cues) else break)
+  }
+
+  acts
+}
+
+pub type Reel {
+  acts: Frozen<List<Act>>,
+  act_number: Int = 0,
+  tick: Int = 0,
+  pub readonly play: Play,
+}
+
+// There's no performance until every scene has been played.
+pub fn Reel.of(acts: [Act]) -> Reel? {
+  if acts.size != Chapter.all.size { return none }
+  var all = List<Act>()
+  all.extend(acts)
+  Reel { acts: Frozen.of(all), play: Play(acts[0].chapter.script().scene) }
+}
+
+fn Reel.act(self) -> read Act { @acts[@act_number] }
+
+pub fn Reel.chapter(self) -> Chapter { @act().chapter }
+pub fn Reel.length(self) -> Int { @acts.sum(act => act.length) }
+pub fn Reel.start_of(self, chapter: Chapter) -> Int { @acts[..Int(chapter)].sum(act => act.length) }
+pub fn Reel.position(self) -> Int { @start_of(@chapter()) + @tick }
+pub fn Reel.is_over(self) -> Bool { @position() >= @length() }
+
+// The last scene stays in view when it's over.
+pub fn Reel.is_closing(self) -> Bool {
+  @chapter().next() is not none and @tick >= @act().length - curtain_ticks
+}
+
+pub fn Reel.line_number(self) -> Int? {
+  @act().line_starts.find_last_where(start => start <= @tick)
+}
+
+pub fn Reel.advance(edit self) -> List<Event> {
+  if @is_over() { return [] }
+  cue = copy @act().cues.get(@tick - overture_ticks) else Cue {}
+  events = if @tick < overture_ticks { List<Event>() } else { @play.step(cue) }
+  @tick += 1
+  if @tick >= @act().length and @chapter().next() is some(next) { @open(next) }
+  events
+}
+
+pub fn Reel.wind_to(edit self, position: Int) {
+  @open(Chapter.all.last_where(chapter => @start_of(chapter) <= position) else :palace)
+  for _ in 0..min(position, @length()) - @position() { _ = @advance() }
+}
+
+fn Reel.open(edit self, chapter: Chapter) {
+  @act_number = Int(chapter)
+  @tick = 0
+  @play = Play(chapter.script().scene)
+}

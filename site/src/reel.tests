@@ -1,0 +1,53 @@
+import ./walkthrough { cues_for, takes }
+
+fn whole_reel() -> Reel {
+  Reel.of(read_acts(takes())) else panic("a walkthrough doesn't finish")
+}
+
+test "the audience sees every movement that the puppeteer made, in order" {
+  var reel = whole_reel()
+  for chapter in Chapter.all {
+    reel.wind_to(reel.start_of(chapter) + overture_ticks)
+    var play = Play(chapter.script().scene)
+    for cue in cues_for(chapter) {
+      expect reel.advance() == play.step(cue)
+      expect reel.chapter() == chapter and reel.play == play
+    }
+  }
+}
+
+test "winding to a moment gives the same picture as watching up to it" {
+  var watched = whole_reel(), wound = whole_reel()
+  while not watched.is_over() {
+    _ = watched.advance()
+    if watched.tick % 400 == 0 or watched.is_over() {
+      wound.wind_to(watched.position())
+      expect wound == watched
+    }
+  }
+
+  wound.wind_to(watched.length() + 1000)
+  expect wound == watched
+  wound.wind_to(-5)
+  expect wound == whole_reel()
+}
+
+test "every line is spoken in turn, for at least two seconds, and never ahead of the story" {
+  var reel = whole_reel(), ticks_spoken = Map<(Chapter, Int), Int>()
+  while not reel.is_over() {
+    _ = reel.advance()
+    line = reel.line_number() else continue
+    expect line <= reel.play.done
+    ticks_spoken.get_or_insert((reel.chapter(), line), 0) += 1
+  }
+
+  expect ticks_spoken.size == 20
+  expect ticks_spoken.all((_, ticks) => ticks >= 120)
+}
+
+test "a damaged take loses its scene and those after it, and leaves no performance" {
+  var damaged = takes()
+  damaged[2] = each("", "nonsense", "c99", takes()[2] + "c1", takes()[1])
+  expect read_acts(damaged).map(act => act.chapter) == [:palace, :orchard]
+  expect Reel.of(read_acts(damaged)) is none
+}
