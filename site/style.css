@@ -25,25 +25,6 @@ main { position: relative; container-type: inline-size; width: 100%; outline: 0 
   main { width: min(100vw - 14.5rem, (100dvh - 4.75rem) * 1500 / 900) }
 }
 
-.line {
-  display: grid;
-  place-items: center;
-  height: 5rem;
-  margin: 0;
-  padding: 0 1rem 0.5rem;
-  color: var(--lamplight);
-  font-size: clamp(1rem, 1.75cqw, 1.6rem);
-  font-style: italic;
-  line-height: 1.2;
-  text-align: center;
-  text-wrap: balance;
-}
-
-@media (orientation: landscape) { .line { height: 3.25rem } }
-@media (orientation: landscape) and (max-height: 520px) { .line { height: 2.4rem; font-size: 0.8rem } }
-
-/* The stage is 1500 by 900 in the picture's units, and the cloth is the top 620 of that. */
-.stage { position: relative; aspect-ratio: 1500 / 900 }
 .layer { position: absolute; inset: 0; width: 100%; height: 100% }
 .moving { will-change: transform }
 .ink { fill: var(--ink); fill-rule: evenodd }

@@ -1,70 +1,98 @@
 import test_tabs { css, open_tab, wait }
 import ./puppeteer {
-  hold, play_moves, play_scene, shadow_blur, shadow_height, shadow_x, transform_of,
+  begin, hold, play_moves, play_scene, return_with, shadow_height, shadow_x, title,
 }
+import ./walkthrough { moves_for, takes }
 
 with test_tabs
 
-test "the shadow is drawn where the lamp throws it, at both ends of the arm's reach" {
+test "the prince grows and shrinks behind the title, and keys don't move him there" {
   tab = open_tab("/")
-  hold(tab, "down", 2s)
-  expect transform_of(tab, ".puppet") == (620.0, 772.5)
-  expect transform_of(tab, ".shadow") == (230.0, 540.0)
-  expect shadow_height(tab) == 400.0 and shadow_blur(tab) == "8.16"
-
-  hold(tab, "up", 2s)
-  expect transform_of(tab, ".puppet") == (334.0, 602.0)
-  expect transform_of(tab, ".shadow") == (230.0, 540.0)
-  expect shadow_height(tab) == 125.0 and shadow_blur(tab) == "0.06"
-}
-
-test "he walks while a key is held, faces the way he's going, and stops when it's let go" {
-  tab = open_tab("/")
-  hold(tab, "w", 2s)
-  hold(tab, "d", 1s)
-  expect shadow_x(tab).is_near(395.0, 3.0)
-  hold(tab, "left", 1s)
-  wait(1s)
-  expect shadow_x(tab).is_near(230.0, 3.0)
-  expect transform_of(tab, ".shadow .figure").0 < 0.0
-}
-
-test "opposite keys cancel, and two keys for one direction are let go separately" {
-  tab = open_tab("/")
-  tab.key_down("left")
-  hold(tab, "right", 1s)
-  expect shadow_x(tab) == 230.0
-  tab.key_down("a")
-  tab.key_up("a")
-  wait(200ms)
-  expect shadow_x(tab) < 200.0
-}
-
-test "he stops when the window loses the focus with a key held" {
-  tab = open_tab("/")
-  tab.key_down("left")
-  tab.hide()
-  tab.show()
-  wait(1s)
-  expect shadow_x(tab) == 230.0
-}
-
-test "the door that stops him is drawn where it stops him" {
-  tab = open_tab("/")
+  expect title(tab) == "The Prince and the Lamp" and tab.is_focused("Begin")
   hold(tab, "right", 2s)
-  expect (tab.attribute(css(".tower:nth-of-type(3) path"), "d") else "").starts_with(
-    "M450 190H610V390H450Z"
-  )
-  expect 445.0 < shadow_x(tab) + shadow_height(tab) / 4.0 <= 451.0
+  expect shadow_height(tab) == 400.0 and shadow_x(tab) == 230.0
+  wait(3s)
+  expect shadow_height(tab) == 125.0
 }
 
-test "the pomegranate leaves its branch for his hand, and falls to the ground when he blurs" {
+test "he can't be moved until the curtain has lifted" {
   tab = open_tab("/")
+  tab.press("space")
+  hold(tab, "right", 900ms)
+  expect title(tab) == "The Little Door" and shadow_x(tab) == 230.0
+  hold(tab, "right", 500ms)
+  expect shadow_x(tab) > 300.0
+}
+
+test "finishing a scene opens the next, and that's remembered after a reload" {
+  tab = begin()
+  expect tab.is_disabled("Scene 2")
   play_scene(tab, :palace)
-  expect transform_of(tab, ".lying") == (400.0, 335.0)
-  play_moves(tab, :orchard, [:grow(220), :right(380), :lift])
-  expect tab.count(css(".lying")) == 0 and tab.count(css(".carried .pomegranate")) == 1
-  hold(tab, "down", 1s)
-  expect tab.count(css(".carried")) == 0
-  expect transform_of(tab, ".lying") == (shadow_x(tab), 540.0)
+  expect title(tab) == "The Elephant’s Toll"
+  expect tab.is_enabled("Scene 2") and tab.is_disabled("Scene 3")
+  tab.reload()
+  tab.click("Go on to scene 2")
+  expect title(tab) == "The Elephant’s Toll" and shadow_x(tab) == 130.0
+}
+
+test "starting a scene again puts everything back, and Space then lifts as usual" {
+  tab = return_with(takes()[..1])
+  tab.click("Go on to scene 2")
+  for _ in 0..2 {
+    wait(1100ms)
+    play_moves(tab, :orchard, [:grow(220), :right(380), :lift])
+    expect tab.count(css(".carried")) == 1
+    tab.click("Start this scene again")
+    expect tab.count(css(".carried")) == 0 and shadow_x(tab) == 130.0
+  }
+}
+
+test "choosing a scene while the curtain is closing isn't undone when it has closed" {
+  tab = begin()
+  play_moves(tab, :palace, moves_for(:palace))
+  hold(tab, "right", 100ms)
+  expect tab.count(css(".closing")) == 1
+  tab.click("Scene 1")
+  wait(2s)
+  expect title(tab) == "The Little Door" and tab.count(css(".closing")) == 0
+  expect tab.is_enabled("Scene 2")
+}
+
+test "playing an early scene again keeps the later ones" {
+  tab = return_with(takes()[..4])
+  tab.click("Go on to scene 5")
+  tab.click("Scene 1")
+  wait(1100ms)
+  play_scene(tab, :palace)
+  tab.click("Back to the title")
+  expect tab.is_visible("Go on to scene 5")
+}
+
+test "a damaged journey goes on from its last whole scene" {
+  tab = return_with([takes()[0], "c5", takes()[2]])
+  expect tab.is_visible("Go on to scene 2")
+  tab.store(:local, "prince-and-lamp", "not JSON")
+  tab.reload()
+  expect tab.is_visible("Begin")
+}
+
+test "the journey goes on when the browser can't save it" {
+  tab = begin()
+  tab.set_storage_full(true)
+  play_scene(tab, :palace)
+  play_scene(tab, :orchard)
+  expect title(tab) == "The Thorn Wood" and tab.is_enabled("Scene 3")
+}
+
+test "two tabs that finish different scenes both keep their takes" {
+  one = return_with(takes()[..1])
+  other = open_tab("/")
+  one.click("Go on to scene 2")
+  other.click("Go on to scene 2")
+  other.click("Scene 1")
+  wait(1100ms)
+  play_scene(one, :orchard)
+  play_scene(other, :palace)
+  other.reload()
+  expect other.is_visible("Go on to scene 3")
 }

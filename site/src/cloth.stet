@@ -19,7 +19,7 @@ pub view Cloth(chapter: Chapter, play: Play) {
     <svg class="layer dyed" viewBox={whole_cloth} aria-hidden="true">
       <Backdrop chapter={chapter}/>
     </svg>
-    <svg class="layer ink" viewBox={whole_cloth} aria-hidden="true" key={chapter}>
+    <svg class="layer ink" viewBox={whole_cloth} aria-hidden="true">
       <Scenery pieces={@pieces} done={play.done}/>
       <Landmarks chapter={chapter} done={play.done}/>
       for it in play.props.lying key it.prop.thing {

@@ -9,7 +9,7 @@ pub view Desk() {
   <div class="desk">
     <div class="advice">
       <p class="remark" role="status">{journey.remark else ""}</p>
-      <p class="hint" aria-live="polite">{journey.passage?.hint else ""}</p>
+      <p class="hint" aria-live="polite">{journey.hint else ""}</p>
     </div>
     <div class="tools">
       <Gauge shadow={journey.play.shadow()}/>

@@ -1,5 +1,5 @@
-import test_tabs { BrowserTab, css, open_tab, role, wait }
-import ./puppeteer { hold, play_moves, play_scene, shadow_height, shadow_x }
+import test_tabs { BrowserTab, css, role, wait }
+import ./puppeteer { begin, hold, play_moves, play_scene, shadow_height, shadow_x }
 
 with test_tabs
 
@@ -11,7 +11,7 @@ fn gauge(tab: BrowserTab) -> List<Text> {
 }
 
 test "the gauge follows the shadow from sharp to misty" {
-  tab = open_tab("/")
+  tab = begin()
   expect gauge(tab) == ["40", "sharp", "He can lift things."]
   hold(tab, "down", 200ms)
   expect gauge(tab)[1..] == ["soft", "Too blurred to lift, too sharp for thorns."]
@@ -22,7 +22,7 @@ test "the gauge follows the shadow from sharp to misty" {
 }
 
 test "being stopped is explained, and the remark fades" {
-  tab = open_tab("/")
+  tab = begin()
   hold(tab, "right", 2s)
   expect remark(tab) == "He’s too tall to go under. Move him toward the cloth."
   wait(3100ms)
@@ -30,7 +30,7 @@ test "being stopped is explained, and the remark fades" {
 }
 
 test "the hint moves on once he's through the door, and a fall is explained" {
-  tab = open_tab("/")
+  tab = begin()
   expect tab.has_text(css(".hint"), "Press ↑")
   play_moves(tab, :palace, [:shrink(140), :right(920)])
   expect tab.has_text(css(".hint"), "Press ↓") and tab.has_text(css(".line"), "drawbridge")
@@ -40,7 +40,7 @@ test "the hint moves on once he's through the door, and a fall is explained" {
 }
 
 test "holding Space lifts once, and the desk says what he has" {
-  tab = open_tab("/")
+  tab = begin()
   play_scene(tab, :palace)
   play_moves(tab, :orchard, [:grow(220), :right(380)])
   tab.key_down("space")
@@ -58,7 +58,7 @@ test "holding Space lifts once, and the desk says what he has" {
 }
 
 test "two fingers work the buttons at once, and an interrupted touch lets go" {
-  tab = open_tab("/")
+  tab = begin()
   tab.finger_down(role(:button, "To cloth"), 5.0, 5.0)
   tab.finger_down(role(:button, "Right"), 5.0, 5.0, finger: 2)
   wait(1s)

@@ -1,37 +1,69 @@
 // The state of the journey, as the puppeteer plays it.
 import ./controls
-import ./metronome { Metronome }
+import ./house
 import ./remarks { remark_on }
-import ./rules/play { Play }
+import ./rules/cue { Cue }
+import ./rules/take { Take }
+import ./saved
 import ./tale { Chapter }
 
 pub var chapter = Chapter.palace
-pub var play = Play(Chapter.palace.script().scene)
 pub var remark: Text? = none
+pub var is_closing = false
 
-live passages = @chapter.script().passages
-pub live passage = @passages.get(@play.done)
+// This counts the scenes that have been opened, so that opening the same one again is a change.
+pub var openings = 0
+
+var recording = Take(Chapter.palace.script().scene)
+
+pub live play = @recording.play
+
+live script = @chapter.script()
+live done = @play.done
+pub live hint = @script.passages.get(@done)?.hint
+live lines = @script.lines()
+pub live line = @lines.get(@done) else @lines[@done - 1]
 
 pub fn open(next: Chapter) {
-  @remark = none
   @chapter = next
-  @play = Play(next.script().scene)
+  @recording = Take(next.script().scene)
+  @remark = none
+  @is_closing = false
+  @openings += 1
+  raise_curtain()
 }
 
-task perform {
-  var metronome = Metronome(await Window.next_frame())
-  loop {
-    now = await Window.next_frame()
-    for _ in 0..metronome.ticks_until(now) { tick() }
+// He can't be moved while the cloth is still dark, or a key that's held could walk him into a pit.
+action raise_curtain() {
+  restart if running
+
+  await sleep(1s)
+}
+
+pub fn tick() {
+  cue = controls.next_cue()
+  if raise_curtain.running { return }
+  if @play.errand() is none {
+    // These last ticks only let his limbs come to rest. The take has already been kept.
+    _ = @recording.step(Cue {})
+    return
   }
-}
 
-fn tick() {
-  for event in @play.step(controls.next_cue()) {
+  for event in @recording.step(cue) {
     if remark_on(event) is some(words) { say_briefly(words) } else { @remark = none }
   }
 
-  if @play.errand() is none and @chapter.next() is some(next) { open(next) }
+  if @play.errand() is none { finish() }
+}
+
+pub action finish() {
+  skip if running
+
+  saved.keep(@chapter, @recording.cues)
+  if @script.epilogue is not none { await sleep(6s) }
+  @is_closing = true
+  await sleep(850ms)
+  if @chapter.next() is some(next) { open(next) } else { house.go_to_foyer() }
 }
 
 action say_briefly(words: Text) {

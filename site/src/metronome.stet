@@ -5,11 +5,18 @@ import ./rules/cue { ticks_a_second }
 const longest_gap_ms = 100.0
 
 // Starting half a tick in keeps a 60 Hz screen's jitter from doubling or skipping a tick.
-pub type Metronome { last_frame: F64, owed: F64 = 0.5 }
+type Metronome { last_frame: F64, owed: F64 = 0.5 }
 
-pub fn Metronome.new(now: F64) -> Metronome { Metronome { last_frame: now } }
+// Calls `tick` sixty times a second, for as long as the task that awaits this lasts.
+pub fn every_tick(tick: fn()) {
+  var metronome = Metronome { last_frame: await Window.next_frame() }
+  loop {
+    now = await Window.next_frame()
+    for _ in 0..metronome.ticks_until(now) { tick() }
+  }
+}
 
-pub fn Metronome.ticks_until(edit self, now: F64) -> Int {
+fn Metronome.ticks_until(edit self, now: F64) -> Int {
   @owed += min(now - @last_frame, longest_gap_ms) * F64(ticks_a_second) / 1000.0
   @last_frame = now
   ticks = @owed.floor()
@@ -19,7 +26,7 @@ pub fn Metronome.ticks_until(edit self, now: F64) -> Int {
 
 test "a second is sixty ticks at any frame rate" {
   rate = each(30, 60, 144)
-  var metronome = Metronome(0.0), ticks = 0
+  var metronome = Metronome { last_frame: 0.0 }, ticks = 0
   for frame in 1..=rate {
     ticks += metronome.ticks_until(F64(frame) * 1000.0 / F64(rate))
   }

@@ -1,8 +1,27 @@
 // Helpers for the page tests, which work the puppet and read the picture back.
-import test_tabs { BrowserTab, css, wait }
+import json
+import test_tabs { BrowserTab, css, open_tab, wait }
 import ./rules/play { Play }
 import ./tale { Chapter }
 import ./walkthrough { Move, make, moves_for }
+
+// Opens the first scene, and waits for the curtain.
+pub fn begin() -> BrowserTab {
+  tab = open_tab("/")
+  tab.click("Begin")
+  wait(1100ms)
+  tab
+}
+
+// Opens the page as someone who has played these takes before.
+pub fn return_with(takes: [Text]) -> BrowserTab {
+  tab = open_tab("/")
+  tab.store(:local, "prince-and-lamp", "\{\"takes\":{json.encode(takes)}}")
+  tab.reload()
+  tab
+}
+
+pub fn title(tab: BrowserTab) -> Text { tab.texts(css("h1")).join("") }
 
 pub fn hold(tab: BrowserTab, key: Str, time: Duration) {
   tab.key_down(key)
@@ -26,9 +45,12 @@ pub fn shadow_height(tab: BrowserTab) -> F64 {
 
 pub fn shadow_blur(tab: BrowserTab) -> Text? { tab.attribute(css("#penumbra > *"), "stdDeviation") }
 
-// Plays the scene that's open, from its start, by holding the keys of the walkthrough.
+// Plays the scene that's open, from its start, by holding the keys of the walkthrough. Then it
+// waits for the next scene's curtain.
 pub fn play_scene(tab: BrowserTab, chapter: Chapter) {
   play_moves(tab, chapter, moves_for(chapter))
+  hold(tab, "right", 100ms)
+  wait(2s)
 }
 
 // The moves are rehearsed off the page, to find how long each key has to be held.

@@ -1,0 +1,68 @@
+// The first screen, where the prince is shown growing and shrinking behind the title.
+import ./backstage { Backstage }
+import ./cloth { Cloth }
+import ./house
+import ./metronome { every_tick }
+import ./rules/cue { Cue }
+import ./rules/play { Play }
+import ./saved
+import ./stage { Line, Stage }
+import ./tale { Chapter }
+
+table demonstration(tick: Int) -> Cue {
+  60..=105  => Cue { pull: :toward_lamp }
+  190..=280 => Cue { pull: :toward_cloth }
+  360..=404 => Cue { pull: :toward_lamp }
+  else      => Cue {}
+}
+
+pub view Foyer() {
+  var play = Play(Chapter.palace.script().scene)
+  var ticks = 0
+  var is_still = Window.matches_media("(prefers-reduced-motion: reduce)")
+
+  fn tick() {
+    @ticks = (@ticks + 1) % 420
+    _ = @play.step(demonstration(@ticks))
+  }
+
+  task demonstrate {
+    run while not @is_still
+
+    await every_tick(() => tick())
+  }
+
+  <Line words="A shadow play in seven scenes, and you are the puppeteer."/>
+  <Stage focus={@play.shadow().feet.x}>
+    <Cloth chapter={:palace} play={@play}/>
+    <Backstage play={@play}/>
+  </Stage>
+  <div class="bill">
+    <h1>"The Prince " <span>"and the"</span> " Lamp"</h1>
+    <div class="choices"><Choices/></div>
+  </div>
+  <div class="notes">
+    <p>
+      "You hold a leather prince between a flame and a cloth. Only his shadow touches the scenery."
+    </p>
+    <p>
+      "Draw him toward the lamp, and it grows larger, faster and softer. Use the arrow keys, or "
+      "drag him."
+    </p>
+  </div>
+}
+
+view Choices() {
+  match saved.first_unplayed {
+    some(:palace) | none => <button
+      class="primary"
+      autofocus
+      on.click={house.go_backstage(:palace)}
+    >
+      "Begin"
+    </button>
+    some(chapter) => <button class="primary" autofocus on.click={house.go_backstage(chapter)}>
+      "Go on to scene {Int(chapter) + 1}"
+    </button>
+  }
+}

@@ -1,0 +1,27 @@
+// What the browser keeps between visits.
+import json { Json }
+import storage
+import ./reel { read_acts }
+import ./rules/cue { Cue }
+import ./rules/notation
+import ./tale { Chapter }
+
+// There's one take for each scene that has been finished, in order.
+data Saved { takes: List<Text> = [] }
+Saved is Json
+
+live slot = storage.slot("prince-and-lamp", Saved {})
+
+pub live acts = read_acts(@slot.value.takes)
+
+// This is none once the whole journey has been played.
+pub live first_unplayed = Chapter.all.get(@acts.size)
+
+// A scene that's played again replaces its old take, and leaves the others alone.
+pub fn keep(chapter: Chapter, cues: [Cue]) {
+  written = notation.write(cues)
+  @slot.change(it => {
+    while it.takes.size <= Int(chapter) { it.takes.push("") }
+    it.takes[Int(chapter)] = written
+  })
+}

@@ -1,0 +1,31 @@
+.line {
+  display: grid;
+  place-items: center;
+  height: 5rem;
+  margin: 0;
+  padding: 0 1rem 0.5rem;
+  color: var(--lamplight);
+  font-size: clamp(1rem, 1.75cqw, 1.6rem);
+  font-style: italic;
+  line-height: 1.2;
+  text-align: center;
+  text-wrap: balance;
+}
+
+@media (orientation: landscape) { .line { height: 3.25rem } }
+@media (orientation: landscape) and (max-height: 520px) { .line { height: 2.4rem; font-size: 0.8rem } }
+
+@property --focus { syntax: "<number>"; inherits: false; initial-value: 0 }
+
+/* The stage is 1500 by 900 in the picture's units, and the cloth is the top 620 of that. */
+.proscenium { overflow: clip; overflow-clip-margin: 0.4cqw; border-bottom: 0.35cqw solid #5d3418 }
+.stage { position: relative; aspect-ratio: 1500 / 900; user-select: none }
+
+@media (orientation: portrait) {
+  .proscenium { overflow-clip-margin: 0px }
+  .stage {
+    --width: clamp(100cqw, (100dvh - 22rem) * 1500 / 900, 180cqw);
+    width: var(--width);
+    translate: clamp(100cqw - var(--width), 50cqw - var(--focus) * var(--width), 0px);
+  }
+}
