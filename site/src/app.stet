@@ -1,10 +1,12 @@
 import icons { Icon }
+import ./audience { Audience }
 import ./booth { Booth }
 import ./controls
 import ./foyer { Foyer }
 import ./house
 import ./journey
 import ./saved
+import ./show
 import ./tale { Chapter }
 
 view Page() {
@@ -19,6 +21,7 @@ view Page() {
     match house.room {
       :foyer => <Foyer/>
       :backstage => <Booth/>
+      :audience => if show.reel is some(reel) { <Audience reel={reel}/> }
     }
   </main>
 }
@@ -26,27 +29,27 @@ view Page() {
 // Space presses a button that has been tabbed to, and doesn't also reach the prince.
 view Header() {
   <header on.keydown.space={event.stop_propagation()}>
-    if house.room == :backstage {
-      <button
-        class="ghost icon"
-        aria-label="Back to the title"
-        title="Back to the title"
-        on.click={house.go_to_foyer()}
-      >
+    if house.room != :foyer {
+      <Tool label="Back to the title" on.click={house.go_to_foyer()}>
         <Icon name={icons.flame}/>
-      </button>
+      </Tool>
+    }
+    if house.room == :audience { <h1>"From the audience’s side"</h1> }
+    if house.room == :backstage {
       <h1>{journey.chapter.title}</h1>
       <Scenes/>
-      <button
-        class="ghost icon"
-        aria-label="Start this scene again"
-        title="Start this scene again"
-        on.click={house.go_backstage(journey.chapter)}
-      >
+      <Tool label="Start this scene again" on.click={house.go_backstage(journey.chapter)}>
         <Icon name={icons.rotate_ccw}/>
-      </button>
+      </Tool>
+      if saved.first_unplayed is none {
+        <Tool label="Watch your play" on.click={house.take_a_seat()}><Icon name={icons.eye}/></Tool>
+      }
     }
   </header>
+}
+
+view Tool(label: Str, children: view(), ...button) {
+  <button class="ghost icon" aria-label={label} title={label} ...>children()</button>
 }
 
 view Scenes() {

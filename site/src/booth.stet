@@ -13,7 +13,12 @@ pub view Booth() {
   <Line words={journey.line}/>
   <Stage focus={journey.play.shadow().feet.x}>
     <Cloth chapter={journey.chapter} play={journey.play} key={journey.openings}/>
-    <Curtain chapter={journey.chapter} is_closing={journey.is_closing} key={journey.openings}/>
+    <Curtain
+      chapter={journey.chapter}
+      is_opening={not journey.is_closing}
+      is_closing={journey.is_closing}
+      key={journey.openings}
+    />
     <Backstage play={journey.play}/>
   </Stage>
   <Desk/>

@@ -1,5 +1,5 @@
 .curtain { position: absolute; inset: 0 0 auto; aspect-ratio: 1500 / 620; overflow: hidden; pointer-events: none }
-.fan { position: absolute; inset: 0; width: 100%; height: 100%; fill: var(--ink); opacity: 0; animation: withdraw 1.6s }
+.fan { position: absolute; inset: 0; width: 100%; height: 100%; fill: var(--ink); opacity: 0 }
 
 .blackout {
   position: absolute;
@@ -10,11 +10,12 @@
   color: var(--lamplight);
   text-align: center;
   opacity: 0;
-  animation: lighten 1.2s;
 }
 .blackout small { font-size: max(0.8rem, 1.5cqw); letter-spacing: 0.3em; text-transform: uppercase }
 .blackout strong { font-size: max(1.6rem, 4.6cqw); font-style: italic; font-weight: 400 }
 
+.opening .fan { animation: withdraw 1.6s }
+.opening .blackout { animation: lighten 1.2s }
 .closing .fan { animation: loom 0.85s ease-in forwards }
 .closing .blackout { color: #0000; animation: darken 0.85s forwards }
 

@@ -25,9 +25,8 @@ fn fan() -> Text {
   path
 }
 
-// This is drawn afresh for each scene, which starts its animation.
-pub view Curtain(chapter: Chapter, is_closing: Bool) {
-  <div class="curtain" class.closing={is_closing} aria-hidden="true">
+pub view Curtain(chapter: Chapter, is_opening: Bool, is_closing: Bool) {
+  <div class="curtain" class.opening={is_opening} class.closing={is_closing} aria-hidden="true">
     <svg class="fan" viewBox="-200 -300 400 630"><path fill-rule="evenodd" d={fan()}/></svg>
     <div class="blackout">
       <small>"Scene {Int(chapter) + 1}"</small>

@@ -54,15 +54,14 @@ pub view Foyer() {
 
 view Choices() {
   match saved.first_unplayed {
-    some(:palace) | none => <button
-      class="primary"
-      autofocus
-      on.click={house.go_backstage(:palace)}
-    >
-      "Begin"
-    </button>
-    some(chapter) => <button class="primary" autofocus on.click={house.go_backstage(chapter)}>
-      "Go on to scene {Int(chapter) + 1}"
-    </button>
+    some(chapter) => {
+      <button class="primary" autofocus on.click={house.go_backstage(chapter)}>
+        if chapter == :palace { "Begin" } else { "Go on to scene {Int(chapter) + 1}" }
+      </button>
+    }
+    none => {
+      <button class="primary" autofocus on.click={house.take_a_seat()}>"Watch your play"</button>
+      <button on.click={house.go_backstage(:palace)}>"Perform again"</button>
+    }
   }
 }

@@ -1,9 +1,12 @@
 // Which part of the playhouse the visitor is in.
 import ./controls
 import ./journey
+import ./reel { Reel }
+import ./saved
+import ./show
 import ./tale { Chapter }
 
-pub type Room = foyer | backstage
+pub type Room = foyer | backstage | audience
 
 pub var room = Room.foyer
 
@@ -21,4 +24,11 @@ pub fn go_to_foyer() { enter(:foyer) }
 pub fn go_backstage(chapter: Chapter) {
   enter(:backstage)
   journey.open(chapter)
+}
+
+// Another tab may have changed what's saved, so that there's no whole performance to watch.
+pub fn take_a_seat() {
+  reel = Reel.of(saved.acts) else return go_to_foyer()
+  enter(:audience)
+  show.start(reel)
 }

@@ -63,7 +63,7 @@ pub action finish() {
   if @script.epilogue is not none { await sleep(6s) }
   @is_closing = true
   await sleep(850ms)
-  if @chapter.next() is some(next) { open(next) } else { house.go_to_foyer() }
+  if @chapter.next() is some(next) { open(next) } else { house.take_a_seat() }
 }
 
 action say_briefly(words: Text) {

@@ -5,7 +5,7 @@ import ./rules/play { Play }
 import ./tale { Chapter }
 
 // Each act waits this long for its title to fade, and ends with this long for the curtain.
-const overture_ticks = 70
+const overture_ticks = 96
 const curtain_ticks = 50
 const reading_ticks_a_letter = 3
 
@@ -74,6 +74,8 @@ pub fn Reel.length(self) -> Int { @acts.sum(act => act.length) }
 pub fn Reel.start_of(self, chapter: Chapter) -> Int { @acts[..Int(chapter)].sum(act => act.length) }
 pub fn Reel.position(self) -> Int { @start_of(@chapter()) + @tick }
 pub fn Reel.is_over(self) -> Bool { @position() >= @length() }
+
+pub fn Reel.is_opening(self) -> Bool { @tick < overture_ticks }
 
 // The last scene stays in view when it's over.
 pub fn Reel.is_closing(self) -> Bool {

@@ -41,8 +41,9 @@ pub fn make(edit play: Play, move: Move) -> List<Cue> {
 }
 
 // Every cue of the way through a scene, one for each tick.
-pub fn cues_for(chapter: Chapter) -> List<Cue> {
+pub fn cues_for(chapter: Chapter, start: [Cue] = []) -> List<Cue> {
   var play = Play(chapter.script().scene), cues = List<Cue>()
+  for cue in start { _ = play.step(cue) }
   for move in moves_for(chapter) { cues.append(make(edit play, move)) }
   cues
 }
@@ -50,6 +51,11 @@ pub fn cues_for(chapter: Chapter) -> List<Cue> {
 // The whole journey, as it would be saved.
 pub fn takes() -> List<Text> {
   Chapter.all.map(chapter => notation.write(cues_for(chapter)))
+}
+
+// What has to be added to the start of a take, for the walkthrough to finish it.
+pub fn finishing_from(chapter: Chapter, start: Str) -> Text {
+  notation.write(cues_for(chapter, start: notation.read(start) else panic("that isn't a take")))
 }
 
 fn is_made(move: Move, play: Play, ticks: Int) -> Bool {

@@ -1,0 +1,24 @@
+.mirror { position: absolute; inset: 0; scale: -1 1 }
+.floor { position: absolute; inset: 68.9% 0 0; background: radial-gradient(ellipse 62% 115% at 50% 0, #b8642a, #57240f 55%, var(--night)) }
+
+.the-end {
+  position: absolute;
+  inset: 22% 35% auto 45%;
+  margin: 0;
+  color: var(--ink);
+  font-size: max(1.6rem, 5cqw);
+  font-style: italic;
+  white-space: nowrap;
+  animation: appear 1.5s;
+}
+
+.transport { display: flex; flex-wrap: wrap; gap: 0.75rem; align-items: center; justify-content: center; padding: 1rem }
+.transport input { flex: 1 1 8rem; width: auto }
+.transport .primary { min-width: 6.5rem }
+.clock { color: var(--parchment); font-variant-numeric: tabular-nums }
+
+@media (orientation: landscape) {
+  .transport { position: absolute; inset: auto 0 0; flex-wrap: nowrap; padding: 1.2cqw 2cqw }
+}
+
+@keyframes appear { from { opacity: 0 } }

@@ -1,0 +1,71 @@
+// The audience's side of the cloth. Nothing from backstage is drawn here, and left and right have
+// changed places.
+import icons { Icon }
+import ./art/crowd { Crowd, Valance }
+import ./backstage { stage_height }
+import ./cloth { Cloth }
+import ./curtain { Curtain }
+import ./house
+import ./metronome { every_tick }
+import ./reel { Reel }
+import ./rules/cue { ticks_a_second }
+import ./rules/geometry { cloth_width }
+import ./show
+import ./stage { Line, Stage }
+
+pub view Audience(reel: Reel) {
+  live chapter = reel.chapter()
+  live lines = @chapter.script().lines()
+
+  task project {
+    run while show.is_running
+
+    await every_tick(() => show.tick())
+  }
+
+  <Line words={reel.line_number().map(number => copy @lines[number]) else ""}/>
+  <Stage focus={cloth_width - reel.play.shadow().feet.x}>
+    <div class="floor"></div>
+    <div class="mirror"><Cloth chapter={@chapter} play={reel.play} key={@chapter}/></div>
+    if show.is_running {
+      <Curtain chapter={@chapter} is_closing={reel.is_closing()} is_opening={reel.is_opening()}/>
+    }
+    <svg class="layer moving" viewBox="0 0 {cloth_width} {stage_height}" aria-hidden="true">
+      <Valance/>
+      <Crowd is_applauding={reel.is_over()}/>
+    </svg>
+    if reel.is_over() { <p class="the-end">"The End"</p> }
+  </Stage>
+  <Transport position={reel.position()} length={reel.length()}/>
+}
+
+fn clock(ticks: Int) -> Text {
+  seconds = ticks / ticks_a_second
+  "{seconds / 60}:{(seconds % 60).zero_pad(2)}"
+}
+
+expect clock(59) == "0:00" and clock(60 * 125) == "2:05"
+
+view Transport(position: Int, length: Int) {
+  <div class="transport">
+    <button class="primary" on.click={show.play_or_pause()}>
+      if show.is_running {
+        <Icon name={icons.pause}/>"Pause"
+      } else {
+        <Icon name={icons.play}/>
+        if position >= length { "Watch again" } else { "Play" }
+      }
+    </button>
+    <input
+      type="range"
+      aria-label="Time"
+      aria-valuetext={clock(position)}
+      min="0"
+      max={length}
+      value={position}
+      on.input={show.wind_to(value)}
+    />
+    <span class="clock">"{clock(position)} / {clock(length)}"</span>
+    <button on.click={house.go_backstage(:palace)}>"Go backstage"</button>
+  </div>
+}

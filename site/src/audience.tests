@@ -1,0 +1,73 @@
+import test_tabs { BrowserTab, css, wait }
+import ./puppeteer { begin, play_scene, return_with, shadow_height, shadow_x, title }
+import ./tale { Chapter }
+import ./walkthrough { finishing_from, takes }
+
+with test_tabs
+
+const backstage_things = ".puppet, .hand, .rod, .beam, .lamp, .hint, .gauge"
+
+fn seated() -> BrowserTab {
+  tab = return_with(takes())
+  tab.click("Watch your play")
+  tab
+}
+
+fn time(tab: BrowserTab) -> Text { tab.texts(css(".clock")).join("").cut(' ').0 }
+
+test "the whole journey, played by keyboard, ends with its performance from the other side" {
+  set_time_limit(120s)
+  tab = begin()
+  for chapter in Chapter.all {
+    expect title(tab) == chapter.title
+    play_scene(tab, chapter)
+  }
+
+  expect tab.has_text(css(".line"), "And that was morning") and tab.count(css(".lit")) == 1
+  expect tab.count(css(backstage_things)) == 8 and tab.count(css(".mirror")) == 0
+  wait(5s)
+  expect title(tab) == "From the audience’s side"
+  expect tab.count(css(".mirror .shadow")) == 1
+
+  tab.set_frame_rate(10)
+  expect not tab.is_visible("The End")
+  always(() => tab.count(css(backstage_things)) == 0, () => wait(150s))
+  expect tab.is_visible("The End") and tab.count(css(".lit")) == 1
+}
+
+test "the performance is the one that was played" {
+  // After the 96 ticks of the overture, he grows for 99, shrinks for 99, and walks for 60.
+  tab = return_with(["d99g99c60" + finishing_from(:palace, "d99g99c60")] + takes()[1..])
+  tab.click("Watch your play")
+  tab.click("Pause")
+  tab.type("Time", "195")
+  expect shadow_height(tab) == 400.0 and shadow_x(tab) == 230.0
+  tab.type("Time", "354")
+  expect shadow_height(tab) == 125.0 and shadow_x(tab) == 395.0
+}
+
+test "it can be paused, wound on, and watched again when it's over" {
+  tab = seated()
+  wait(3100ms)
+  tab.click("Pause")
+  x = shadow_x(tab)
+  wait(2s)
+  expect time(tab) == "0:03" and shadow_x(tab) == x
+  expect tab.has_text(css(".line"), "One day the sun did not rise")
+
+  tab.type("Time", tab.attribute(css("input"), "max") else panic("the slider has no end"))
+  expect tab.is_visible("The End")
+  tab.click("Watch again")
+  wait(1100ms)
+  expect time(tab) == "0:01" and tab.count(css(".palace")) == 1 and not tab.is_visible("The End")
+}
+
+test "keys don't move the prince for the audience, or wait for him backstage" {
+  tab = seated()
+  tab.key_down("left")
+  wait(1s)
+  expect shadow_x(tab) == 230.0
+  tab.click("Go backstage")
+  wait(2s)
+  expect title(tab) == "The Little Door" and shadow_x(tab) == 230.0
+}
