@@ -14,7 +14,7 @@
 
 body { display: grid; place-items: start center; min-height: 100dvh; margin: 0; background: var(--night) }
 
-main { position: relative; container-type: inline-size; width: 100%; outline: 0 }
+main { position: relative; container-type: inline-size; width: 100%; outline: 0; background: none }
 
 @media (orientation: landscape) {
   body { align-items: center }

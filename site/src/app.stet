@@ -31,7 +31,7 @@ view Header() {
   <header on.keydown.space={event.stop_propagation()}>
     if house.room != :foyer {
       <Tool label="Back to the title" on.click={house.go_to_foyer()}>
-        <Icon name={icons.flame}/>
+        <Icon name={icons.house}/>
       </Tool>
     }
     if house.room == :audience { <h1>"From the audience’s side"</h1> }

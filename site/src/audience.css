@@ -3,10 +3,10 @@
 
 .the-end {
   position: absolute;
-  inset: 22% 35% auto 45%;
+  inset: 70% auto auto 17%;
   margin: 0;
-  color: var(--ink);
-  font-size: max(1.6rem, 5cqw);
+  color: #fff6dc;
+  font-size: 2.2rem;
   font-style: italic;
   white-space: nowrap;
   animation: appear 1.5s;
@@ -18,6 +18,7 @@
 .clock { color: var(--parchment); font-variant-numeric: tabular-nums }
 
 @media (orientation: landscape) {
+  .the-end { inset: 20% auto auto 54%; color: var(--ink); font-size: 6.4cqw }
   .transport { position: absolute; inset: auto 0 0; flex-wrap: nowrap; padding: 1.2cqw 2cqw }
 }
 

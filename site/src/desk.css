@@ -1,4 +1,4 @@
-.desk { display: grid; gap: 0.9rem; padding: 0.75rem 1rem; color: var(--parchment) }
+.desk { display: grid; gap: 0.5rem; padding: 0.25rem 1rem 0.75rem; color: var(--parchment) }
 .desk p { margin: 0 }
 
 .advice { display: grid; gap: 0.4em; align-content: end; line-height: 1.3; min-height: 6.9em }
@@ -51,7 +51,7 @@
 
 /* A phone on its side has its buttons under each thumb, beside the stage. */
 @media (orientation: landscape) and (max-height: 520px) {
-  .desk { grid-template-columns: 42% 36%; font-size: 0.7rem }
+  .desk { grid-template-columns: 37% 36%; font-size: 0.7rem }
   .walking, .reaching { position: absolute; bottom: 0.5rem; width: 6.5rem }
   .walking { right: calc(100% + 0.5rem) }
   .reaching { left: calc(100% + 0.5rem); flex-direction: column; width: 5rem }

@@ -16,10 +16,9 @@ const heads: List<Text> = [
   "M-30-14L-25-52H25L30-14C36 44-36 44-30-14Z",
 ]
 
-const raised_arms = "M-56 80L-88 10L-40-70M56 80L88 10L40-70"
-
 pub view Crowd(is_applauding: Bool) {
   <g class="crowd" class.applauding={is_applauding}>
+    if is_applauding { <Flowers/> }
     <g class="front-row">
       for seat in 0..13 {
         <Person seat={seat} x={40 + seat * 118} y={672 + seat * 7 % 4 * 9} scale={0.72}/>
@@ -35,10 +34,25 @@ pub view Crowd(is_applauding: Bool) {
 
 view Person(seat: Int, x: Int, y: Int, scale: F64) {
   <g transform="translate({x} {y}) scale({scale})" style.--delay="{seat * 137 % 500}ms">
-    if seat % 3 != 1 { <path class="arms" d={raised_arms}/> }
-    <path d={shoulders}/>
-    <path transform="rotate({seat * 11 % 15 - 7})" d={heads[seat.floor_mod(heads.size)]}/>
+    <g class="person">
+      <path d={shoulders}/>
+      <path transform="rotate({seat * 11 % 15 - 7})" d={heads[seat.floor_mod(heads.size)]}/>
+    </g>
   </g>
+}
+
+// The audience throws these at the end.
+view Flowers() {
+  for i in 0..36 {
+    <g transform="translate({30 + i * 41} 780)" style.--delay="{i * 731 % 2600}ms">
+      <path
+        class="flower"
+        class.pale={i % 3 == 0}
+        style.--height="{-280 - i * 97 % 320}px"
+        d={rosette((0.0, 0.0), 17.0, petals: 8)}
+      />
+    </g>
+  }
 }
 
 pub view Valance() {
