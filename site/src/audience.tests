@@ -5,7 +5,7 @@ import ./walkthrough { finishing_from, takes }
 
 with test_tabs
 
-const backstage_things = ".puppet, .hand, .rod, .beam, .lamp, .hint, .gauge"
+const backstage_things = ".puppet, .hand, .rod, .beam, .lamp, .hint, .gauge, .pointer, .prompt"
 
 fn seated() -> BrowserTab {
   tab = return_with(takes())

@@ -11,7 +11,7 @@ import ./rules/play { Play }
 pub const stage_height = 900
 const puppet_scale = F64(puppet_height) / drawn_height
 
-fn feet_of(place: Place) -> Spot {
+pub fn feet_of(place: Place) -> Spot {
   (
     F64(flame.x) + F64(place.across) / F64(cloth_depth),
     F64(flame.y) - F64(place.up) / F64(cloth_depth),

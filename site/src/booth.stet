@@ -3,6 +3,8 @@ import ./backstage { Backstage }
 import ./cloth { Cloth }
 import ./curtain { Curtain }
 import ./desk { Desk }
+import ./dragging
+import ./guides { Guides }
 import ./journey
 import ./metronome { every_tick }
 import ./stage { Line, Stage }
@@ -11,7 +13,14 @@ pub view Booth() {
   task perform { await every_tick(() => journey.tick()) }
 
   <Line words={journey.line}/>
-  <Stage focus={journey.play.shadow().feet.x}>
+  <Stage
+    focus={journey.play.shadow().feet.x}
+    class="draggable"
+    on.pointerdown={dragging.take_hold(event)}
+    on.pointermove={dragging.follow(event)}
+    on.pointerup={dragging.end(event)}
+    on.pointercancel={dragging.end(event, is_canceled: true)}
+  >
     <Cloth chapter={journey.chapter} play={journey.play} key={journey.openings}/>
     <Curtain
       chapter={journey.chapter}
@@ -20,6 +29,7 @@ pub view Booth() {
       key={journey.openings}
     />
     <Backstage play={journey.play}/>
+    if not journey.raise_curtain.running { <Guides play={journey.play} target={dragging.target}/> }
   </Stage>
   <Desk/>
 }

@@ -1,5 +1,8 @@
 // Turns whatever is being held into a cue for each tick.
+import ./dragging
 import ./rules/cue { Cue, Pull, Side }
+import ./rules/optics { Place }
+import ./rules/steering { cue_toward }
 
 pub type Direction = left | right | toward_lamp | toward_cloth
 
@@ -40,6 +43,7 @@ pub fn release(source: Str) { _ = @held.swap_remove(source) }
 pub fn release_all() {
   @held = Map<Text, Direction>()
   @wants_hand = false
+  dragging.let_go()
 }
 
 // A key that's let go in another window is never reported.
@@ -50,9 +54,14 @@ task release_on_blur {
   }
 }
 
-pub fn next_cue() -> Cue {
+// A key or a button that's held wins over a drag.
+pub fn next_cue(place: Place) -> Cue {
   uses_hand = copy @wants_hand
   @wants_hand = false
+  if @held.is_empty() and dragging.target is some(target) {
+    return Cue { ..cue_toward(place, target), uses_hand }
+  }
+
   Cue { walk: held_side(), pull: held_pull(), uses_hand }
 }
 

@@ -49,7 +49,7 @@ view Gauge(shadow: Shadow) {
 // These buttons show which keys to press, and stand in for them on a touch screen.
 view Pad() {
   live is_carrying = journey.play.props.carried is not none
-  live can_reach = journey.play.props.in_reach(journey.play.shadow()) is not none
+  live can_reach = journey.play.in_reach() is not none
 
   <div class="pad" on.contextmenu.prevent={}>
     <div class="walking">

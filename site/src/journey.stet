@@ -1,5 +1,6 @@
 // The state of the journey, as the puppeteer plays it.
 import ./controls
+import ./dragging
 import ./house
 import ./remarks { remark_on }
 import ./rules/cue { Cue }
@@ -30,18 +31,19 @@ pub fn open(next: Chapter) {
   @remark = none
   @is_closing = false
   @openings += 1
+  dragging.let_go()
   raise_curtain()
 }
 
 // He can't be moved while the cloth is still dark, or a key that's held could walk him into a pit.
-action raise_curtain() {
+pub action raise_curtain() {
   restart if running
 
   await sleep(1s)
 }
 
 pub fn tick() {
-  cue = controls.next_cue()
+  cue = controls.next_cue(@play.place)
   if raise_curtain.running { return }
   if @play.errand() is none {
     // These last ticks only let his limbs come to rest. The take has already been kept.
@@ -51,6 +53,9 @@ pub fn tick() {
 
   for event in @recording.step(cue) {
     if remark_on(event) is some(words) { say_briefly(words) } else { @remark = none }
+
+    // A drag that went on would lead him straight back into the pit.
+    if event == :fell { dragging.let_go() }
   }
 
   if @play.errand() is none { finish() }

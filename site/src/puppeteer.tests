@@ -3,7 +3,7 @@ import json
 import test_tabs { BrowserTab, css, open_tab, wait }
 import ./rules/play { Play }
 import ./tale { Chapter }
-import ./walkthrough { Move, make, moves_for }
+import ./walkthrough { Move, make, moves_for, takes }
 
 // Opens the first scene, and waits for the curtain.
 pub fn begin() -> BrowserTab {
@@ -18,6 +18,14 @@ pub fn return_with(takes: [Text]) -> BrowserTab {
   tab = open_tab("/")
   tab.store(:local, "prince-and-lamp", "\{\"takes\":{json.encode(takes)}}")
   tab.reload()
+  tab
+}
+
+// Opens a later scene, and waits for the curtain.
+pub fn begin_at(chapter: Chapter) -> BrowserTab {
+  tab = return_with(takes()[..Int(chapter)])
+  tab.click("Go on to scene {Int(chapter) + 1}")
+  wait(1100ms)
   tab
 }
 

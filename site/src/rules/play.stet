@@ -4,11 +4,11 @@ import ./cue { Cue, Event, Pull, Side }
 import ./gait { Gait }
 import ./geometry { Point, cloth_height }
 import ./optics { Depth, Place, Shadow, farthest, nearest }
-import ./props { Props }
+import ./props { Lying, Props }
 import ./scene { Errand, Piece, Scene }
 
 // The hand always moves at this speed, so it's the lamp that makes a large shadow fast.
-const hand_speed = 2200
+pub const hand_speed = 2200
 const climb_speed = 7
 const fastest_fall = 18
 const lost_below = cloth_height + 200
@@ -49,6 +49,8 @@ pub fn Play.shadow(self) -> Shadow { @place.shadow() }
 
 // The errand that he's on, which is none once the scene is over.
 pub fn Play.errand(self) -> Errand? { @scene.errands.get(@done) }
+
+pub fn Play.in_reach(self) -> Lying? { @props.in_reach(@shadow()) }
 
 pub fn Play.step(edit self, cue: Cue) -> List<Event> {
   var events = List<Event>()
@@ -99,7 +101,7 @@ fn Play.draw(edit self, pull: Pull, edit events: List<Event>) {
 }
 
 // The step is in proportion to the depth, so the shadow grows at an even rate.
-fn next_depth(depth: Depth, pull: Pull) -> Depth {
+pub fn next_depth(depth: Depth, pull: Pull) -> Depth {
   match pull {
     :toward_lamp => max(depth - depth / 70, nearest)
     :toward_cloth => min(depth + depth / 70, farthest)
@@ -160,12 +162,12 @@ fn Play.is_over_ground(self, place: Place) -> Bool {
 
 fn Play.use_hand(edit self) -> Event {
   // A sharp shadow always gets a thing that's in reach.
-  claim if old @shadow().focus() == :sharp and old @props.in_reach(@shadow()) is some(near) {
+  claim if old @shadow().focus() == :sharp and old @in_reach() is some(near) {
     @props.carried == near.prop
   }
 
   in_hand = @props.carried.map(prop => prop.thing)
-  near = copy @props.in_reach(@shadow()) else {
+  near = @in_reach() else {
     @props.put_down(@landing())
     return in_hand.map(thing => Event.put_down(thing)) else :nothing_in_reach
   }

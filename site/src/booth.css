@@ -1,0 +1,2 @@
+.draggable { cursor: grab; touch-action: none }
+.draggable:active { cursor: grabbing }

@@ -1,0 +1,56 @@
+import test_tabs { BrowserTab, css, wait }
+import ./puppeteer { begin, begin_at, play_moves, shadow_height, shadow_x, transform_of }
+
+with test_tabs
+
+// Puts the pointer at a point that's given in the picture's units.
+fn point(tab: BrowserTab, x: F64, y: F64) {
+  scale = tab.bounding_box(css(".stage")).width / 1500.0
+  tab.point_at(css(".stage"), x * scale, y * scale)
+}
+
+test "dragging him toward the flame makes his shadow grow where it stands" {
+  tab = begin()
+  expect transform_of(tab, ".puppet") == (531.6, 719.8)
+  point(tab, 531.6, 719.8)
+  tab.pointer_down()
+  point(tab, 594.0, 757.0)
+  wait(1s)
+  expect shadow_height(tab).is_near(333.0, 8.0) and shadow_x(tab).is_near(230.0, 15.0)
+}
+
+test "he stops when the pointer is let go, and doesn't follow one that's only hovering" {
+  tab = begin()
+  point(tab, 700.0, 300.0)
+  tab.pointer_down()
+  point(tab, 500.0, 300.0)
+  wait(200ms)
+  tab.pointer_up()
+  stopped_at = shadow_x(tab)
+  expect stopped_at < 190.0
+  point(tab, 900.0, 300.0)
+  wait(500ms)
+  expect shadow_x(tab) == stopped_at
+}
+
+test "a drag that leads him into the moat ends with the fall" {
+  tab = begin()
+  tab.set_frame_rate(15)
+  point(tab, 300.0, 400.0)
+  tab.pointer_down()
+  point(tab, 900.0, 200.0)
+  wait(1s)
+  expect tab.count(css(".grip")) == 1
+  wait(5s)
+  expect tab.count(css(".grip")) == 0 and shadow_x(tab).is_near(797.0, 4.0)
+}
+
+test "a tap lifts a thing that's in reach, and a second tap doesn't drop it" {
+  tab = begin_at(:well)
+  play_moves(tab, :well, [:right(260)])
+  for _ in 0..2 {
+    tab.click(css(".stage"))
+    wait(100ms)
+    expect tab.count(css(".carried .jar")) == 1
+  }
+}

@@ -1,0 +1,50 @@
+// Marks that show the puppeteer where to go. The audience never sees them.
+import ./art/lace { xy }
+import ./backstage { feet_of, stage_height }
+import ./rules/geometry { Point, cloth_width }
+import ./rules/optics { Place }
+import ./rules/play { Play }
+import ./rules/scene { Errand }
+
+pub view Guides(play: Play, target: Place?) {
+  <svg class="layer moving" viewBox="0 0 {cloth_width} {stage_height}" aria-hidden="true">
+    if play.errand() is some(errand) { <Goal errand={errand} play={play}/> }
+    if play.in_reach() is some(near) and play.shadow().focus() == :sharp {
+      <LiftPrompt at={near.at}/>
+    }
+    if target is some(place) {
+      (x, y) = feet_of(place)
+      <path class="tether" d="M{xy(feet_of(play.place))}L{xy((x, y))}"/>
+      <circle class="grip" cx={x} cy={y} r="9"/>
+    }
+  </svg>
+}
+
+// This points at the thing that's needed until he has it, and then at where it's wanted.
+view Goal(errand: Errand, play: Play) {
+  zone = errand.zone
+  wanted = play.props.lying.first_where(it => it.prop.thing == errand.needs)
+
+  if wanted is some(it) {
+    if play.in_reach() != it or play.shadow().focus() != :sharp {
+      <Pointer x={it.at.x} y={it.at.y - 62}/>
+    }
+  } else if errand.needs is not none {
+    <Pointer x={(zone.left + zone.right) / 2} y={zone.bottom - 150}/>
+  } else if zone.right > cloth_width {
+    <Pointer x={cloth_width - 24} y={330} turn={-90}/>
+  }
+}
+
+view Pointer(x: Int, y: Int, turn: Int = 0) {
+  <g class="pointer" transform="translate({x} {y}) rotate({turn})">
+    <path d="M0 0L-15-24Q0-16 15-24Z"/>
+  </g>
+}
+
+view LiftPrompt(at: Point) {
+  <g class="prompt" transform="translate({at.x} {at.y + 12})">
+    <path d="M0-8L8 0H62q8 0 8 8V24q0 8-8 8H-62q-8 0-8-8V8q0-8 8-8H-8Z"/>
+    <text y="23">"Space to lift"</text>
+  </g>
+}
