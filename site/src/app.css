@@ -1,4 +1,4 @@
-header { display: flex; gap: 0.4rem; align-items: center; height: 2.9rem; color: var(--parchment) }
+header { display: flex; gap: 0.4rem; align-items: center; justify-content: end; height: 2.9rem; color: var(--parchment) }
 h1 { flex: 1; margin: 0; overflow: hidden; font-size: 1.1rem; font-weight: 400; text-overflow: ellipsis; white-space: nowrap }
 nav { display: flex; gap: 0.3rem }
 nav button { width: 1.7rem; height: 1.7rem; padding: 0; border: 1px solid #8a5f33; border-radius: 50%; font-size: 0.9rem; text-align: center }
@@ -6,7 +6,9 @@ nav button:disabled { border-style: dotted; opacity: 0.45 }
 nav button[aria-current] { background: #f0b95a; color: var(--ink) }
 
 @media (max-width: 560px) {
-  header { justify-content: space-between; padding: 0 0.25rem }
+  header { gap: 0 }
+  header > :first-child:not(:last-child) { margin-right: auto }
+  nav { gap: 0.15rem; margin-right: auto }
   h1 { position: absolute; opacity: 0; pointer-events: none }
 }
 

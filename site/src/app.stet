@@ -7,6 +7,7 @@ import ./house
 import ./journey
 import ./saved
 import ./show
+import ./sound
 import ./tale { Chapter }
 
 view Page() {
@@ -28,7 +29,7 @@ view Page() {
 
 // Space presses a button that has been tabbed to, and doesn't also reach the prince.
 view Header() {
-  <header on.keydown.space={event.stop_propagation()}>
+  <header on.keydown={if event.code == "Space" { event.stop_propagation() }}>
     if house.room != :foyer {
       <Tool label="Back to the title" on.click={house.go_to_foyer()}>
         <Icon name={icons.house}/>
@@ -45,7 +46,19 @@ view Header() {
         <Tool label="Watch your play" on.click={house.take_a_seat()}><Icon name={icons.eye}/></Tool>
       }
     }
+    <Tool
+      label={if saved.is_muted { "Turn the sound on" } else { "Turn the sound off" }}
+      on.click={toggle_sound()}
+    >
+      <Icon name={if saved.is_muted { icons.volume_x } else { icons.volume_2 }}/>
+    </Tool>
   </header>
+}
+
+fn toggle_sound() {
+  saved.toggle_sound()
+  sound.wake()
+  if house.room == :backstage { house.free_the_keys() }
 }
 
 view Tool(label: Str, children: view(), ...button) {

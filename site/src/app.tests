@@ -1,6 +1,6 @@
 import test_tabs { css, open_tab, wait }
 import ./puppeteer {
-  begin, hold, play_moves, play_scene, return_with, shadow_height, shadow_x, title,
+  begin, hold, open_quietly, play_moves, play_scene, return_with, shadow_height, shadow_x, title,
 }
 import ./walkthrough { moves_for, takes }
 
@@ -16,7 +16,7 @@ test "the prince grows and shrinks behind the title, and keys don't move him the
 }
 
 test "he can't be moved until the curtain has lifted" {
-  tab = open_tab("/")
+  tab = open_quietly()
   tab.press("space")
   hold(tab, "right", 900ms)
   expect title(tab) == "The Little Door" and shadow_x(tab) == 230.0
@@ -95,4 +95,24 @@ test "two tabs that finish different scenes both keep their takes" {
   play_scene(other, :palace)
   other.reload()
   expect other.is_visible("Go on to scene 3")
+}
+
+test "the sound stays off after a reload, and its button doesn't keep the Space key" {
+  tab = open_tab("/")
+  tab.click("Begin")
+  wait(1100ms)
+  hold(tab, "down", 500ms)
+  expect tab.browser_messages().is_empty()
+  tab.click("Turn the sound off")
+  tab.press("space")
+  wait(100ms)
+  expect tab.is_visible("There’s nothing within his reach.")
+  tab.reload()
+  expect tab.is_visible("Turn the sound on")
+}
+
+test "Space presses a button that has been tabbed to" {
+  tab = begin()
+  tab.press_in("Back to the title", "space")
+  expect title(tab) == "The Prince and the Lamp"
 }

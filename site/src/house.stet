@@ -4,6 +4,7 @@ import ./journey
 import ./reel { Reel }
 import ./saved
 import ./show
+import ./sound
 import ./tale { Chapter }
 
 pub type Room = foyer | backstage | audience
@@ -13,11 +14,13 @@ pub var room = Room.foyer
 fn enter(next: Room) {
   journey.finish.stop()
   controls.release_all()
+  sound.wake()
   @room = next
-
-  // A button that kept the focus would take the Space key for itself.
-  Window.focus("house")
+  free_the_keys()
 }
+
+// A button that kept the focus would take the Space key for itself.
+pub fn free_the_keys() { Window.focus("house") }
 
 pub fn go_to_foyer() { enter(:foyer) }
 

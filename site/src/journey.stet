@@ -6,6 +6,8 @@ import ./remarks { remark_on }
 import ./rules/cue { Cue }
 import ./rules/take { Take }
 import ./saved
+import ./score { notes_between }
+import ./sound
 import ./tale { Chapter }
 
 pub var chapter = Chapter.palace
@@ -51,7 +53,10 @@ pub fn tick() {
     return
   }
 
-  for event in @recording.step(cue) {
+  before = copy @play
+  events = @recording.step(cue)
+  sound.play(notes_between(before, @play, events))
+  for event in events {
     if remark_on(event) is some(words) { say_briefly(words) } else { @remark = none }
 
     // A drag that went on would lead him straight back into the pit.

@@ -5,9 +5,16 @@ import ./rules/play { Play }
 import ./tale { Chapter }
 import ./walkthrough { Move, make, moves_for, takes }
 
+// Sound would move a test to Chromium, where a whole scene takes several times as long.
+pub fn open_quietly() -> BrowserTab {
+  tab = open_tab("/")
+  tab.store(:local, "prince-and-lamp-muted", "true")
+  tab
+}
+
 // Opens the first scene, and waits for the curtain.
 pub fn begin() -> BrowserTab {
-  tab = open_tab("/")
+  tab = open_quietly()
   tab.click("Begin")
   wait(1100ms)
   tab
@@ -15,7 +22,7 @@ pub fn begin() -> BrowserTab {
 
 // Opens the page as someone who has played these takes before.
 pub fn return_with(takes: [Text]) -> BrowserTab {
-  tab = open_tab("/")
+  tab = open_quietly()
   tab.store(:local, "prince-and-lamp", "\{\"takes\":{json.encode(takes)}}")
   tab.reload()
   tab

@@ -12,6 +12,12 @@ Saved is Json
 
 live slot = storage.slot("prince-and-lamp", Saved {})
 
+live muting = storage.slot("prince-and-lamp-muted", false)
+
+pub live is_muted = @muting.value
+
+pub fn toggle_sound() { @muting.set(not @is_muted) }
+
 pub live acts = read_acts(@slot.value.takes)
 
 // This is none once the whole journey has been played.

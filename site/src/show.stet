@@ -1,5 +1,7 @@
 // The state of the performance, as the audience watches it.
 import ./reel { Reel }
+import ./score { notes_between }
+import ./sound
 
 pub var reel: Reel? = none
 pub var is_paused = false
@@ -12,7 +14,11 @@ pub fn start(take fresh: Reel) {
 }
 
 pub fn tick() {
-  if edit @reel is some(reel) { _ = reel.advance() }
+  if edit @reel is some(reel) {
+    before = copy reel.play
+    events = reel.advance()
+    sound.play(notes_between(before, reel.play, events))
+  }
 }
 
 pub fn wind_to(position: Int) {
