@@ -1,11 +1,13 @@
 // The audience's side of the cloth. Nothing from backstage is drawn here, and left and right have
 // changed places.
+import browser
 import icons { Icon }
 import ./art/crowd { Crowd, Valance }
 import ./backstage { stage_height }
 import ./cloth { Cloth }
 import ./curtain { Curtain }
 import ./house
+import ./invitation
 import ./metronome { every_tick }
 import ./reel { Reel }
 import ./rules/cue { ticks_a_second }
@@ -66,6 +68,26 @@ view Transport(position: Int, length: Int) {
       on.input={show.wind_to(value)}
     />
     <span class="clock">"{clock(position)} / {clock(length)}"</span>
-    <button on.click={house.go_backstage(:palace)}>"Go backstage"</button>
+    <CopyLink/>
+    <button on.click={house.go_on()}>"Go backstage"</button>
   </div>
+}
+
+view CopyLink() {
+  var outcome: Text? = none
+
+  action copy_link() {
+    restart if running
+
+    reel = show.reel else return
+    link = "{window.location.origin}{window.location.pathname}#{invitation.write(reel)}"
+    @outcome = if await Clipboard.write(link) { "Copied" } else { "Couldn’t copy" }
+    await sleep(2s)
+    @outcome = none
+  }
+
+  <button aria-live="polite" on.click={copy_link()}>
+    <Icon name={icons.link}/>
+    {@outcome else "Copy link"}
+  </button>
 }

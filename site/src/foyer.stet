@@ -1,7 +1,9 @@
 // The first screen, where the prince is shown growing and shrinking behind the title.
+import router
 import ./backstage { Backstage }
 import ./cloth { Cloth }
 import ./house
+import ./invitation { Invitation }
 import ./metronome { every_tick }
 import ./rules/cue { Cue }
 import ./rules/play { Play }
@@ -15,6 +17,14 @@ table demonstration(tick: Int) -> Cue {
   360..=404 => Cue { pull: :toward_lamp }
   else      => Cue {}
 }
+
+table greeting(visitor: Invitation) -> Str {
+  :absent   => "A shadow play in seven scenes, and you are the puppeteer."
+  :damaged  => "The performance in this link is damaged, or was cut short. You can still put on your own."
+  :whole(_) => "Someone has put on this shadow play for you."
+}
+
+live invited = invitation.read(router.fragment())
 
 pub view Foyer() {
   var play = Play(Chapter.palace.script().scene)
@@ -32,7 +42,7 @@ pub view Foyer() {
     await every_tick(() => tick())
   }
 
-  <Line words="A shadow play in seven scenes, and you are the puppeteer."/>
+  <Line words={greeting(@invited)}/>
   <Stage focus={@play.shadow().feet.x}>
     <Cloth chapter={:palace} play={@play}/>
     <Backstage play={@play}/>
@@ -53,15 +63,19 @@ pub view Foyer() {
 }
 
 view Choices() {
-  match saved.first_unplayed {
-    some(chapter) => {
-      <button class="primary" autofocus on.click={house.go_backstage(chapter)}>
-        if chapter == :palace { "Begin" } else { "Go on to scene {Int(chapter) + 1}" }
-      </button>
-    }
-    none => {
-      <button class="primary" autofocus on.click={house.take_a_seat()}>"Watch your play"</button>
-      <button on.click={house.go_backstage(:palace)}>"Perform again"</button>
-    }
+  if @invited is :whole(reel) {
+    <button class="primary" autofocus on.click={house.watch(reel)}>"Watch their play"</button>
+  } else if saved.first_unplayed is none {
+    <button class="primary" autofocus on.click={house.take_a_seat()}>"Watch your play"</button>
   }
+
+  is_only_choice = @invited is not :whole(_) and saved.first_unplayed is not none
+
+  <button class.primary={is_only_choice} autofocus={is_only_choice} on.click={house.go_on()}>
+    match saved.first_unplayed {
+      some(:palace) => "Begin"
+      some(chapter) => "Go on to scene {Int(chapter) + 1}"
+      none => "Perform again"
+    }
+  </button>
 }

@@ -22,6 +22,9 @@ fn enter(next: Room) {
 // A button that kept the focus would take the Space key for itself.
 pub fn free_the_keys() { Window.focus("house") }
 
+// Someone who's part of the way through goes on from there.
+pub fn go_on() { go_backstage(saved.first_unplayed else :palace) }
+
 pub fn go_to_foyer() { enter(:foyer) }
 
 pub fn go_backstage(chapter: Chapter) {
@@ -32,6 +35,10 @@ pub fn go_backstage(chapter: Chapter) {
 // Another tab may have changed what's saved, so that there's no whole performance to watch.
 pub fn take_a_seat() {
   reel = Reel.of(saved.acts) else return go_to_foyer()
+  watch(reel)
+}
+
+pub fn watch(take reel: Reel) {
   enter(:audience)
   show.start(reel)
 }

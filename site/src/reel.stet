@@ -53,7 +53,7 @@ pub fn read_acts(takes: [Text]) -> List<Act> {
 }
 
 pub type Reel {
-  acts: Frozen<List<Act>>,
+  pub readonly acts: Frozen<List<Act>>,
   act_number: Int = 0,
   tick: Int = 0,
   pub readonly play: Play,

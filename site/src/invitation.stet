@@ -1,0 +1,24 @@
+// A whole performance, written into the part of a link that follows the "#".
+import ./reel { Reel, read_acts }
+import ./rules/cue { ticks_a_second }
+import ./rules/notation
+
+const prefix = "play="
+
+// Checking a take means playing it, so a stranger's link is held to an hour of movement.
+const most_ticks = 60 * 60 * ticks_a_second
+
+pub type Invitation = absent | damaged | whole(Reel)
+
+pub fn write(reel: Reel) -> Text {
+  prefix + reel.acts.map(act => notation.write(act.cues)).join(".")
+}
+
+pub fn read(fragment: Str) -> Invitation {
+  written = fragment.strip_prefix(prefix) else return :absent
+  takes = written.split('.').list().map(part => Text(part))
+  if written.size > most_ticks * 2 or takes.sum(ticks_in) > most_ticks { return :damaged }
+  :whole(Reel.of(read_acts(takes)) else return :damaged)
+}
+
+fn ticks_in(written: Text) -> Int { notation.read(written)?.size else 0 }

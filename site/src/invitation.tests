@@ -1,0 +1,34 @@
+import test_tabs { css, open_tab, wait }
+import ./puppeteer { return_with, shadow_height }
+import ./walkthrough { finishing_from, takes }
+
+test "a link of more than an hour is refused, though it's otherwise whole" {
+  journey = takes().join(".")
+  expect read("play=" + "a99".repeat(2000) + journey) is :whole(_)
+  expect read("play=" + "a99".repeat(2200) + journey) is :damaged
+}
+
+test "a friend sees the performance that was copied, and keeps a journey of their own"
+    with test_tabs {
+  tab = return_with(["d99" + finishing_from(:palace, "d99")] + takes()[1..])
+  tab.click("Watch your play")
+  tab.click("Copy link")
+  wait(100ms)
+  expect tab.is_visible("Copied")
+  (address, some(fragment)) = (tab.copied() else "").cut('#') else panic("no link was copied")
+  expect address.starts_with("http")
+
+  friend = open_tab("/#{fragment}", browser: "friend")
+  friend.click("Turn the sound off")
+  friend.click("Watch their play")
+  wait(3200ms)
+  expect shadow_height(friend) == 400.0 and friend.count(css(".puppet")) == 0
+  friend.click("Go backstage")
+  expect friend.is_disabled("Scene 2")
+}
+
+test "a link that was cut short says so, and the game can still be begun" with test_tabs {
+  tab = open_tab("/#play={takes()[..5].join(".")}")
+  expect tab.has_text(css(".line"), "damaged") and tab.is_visible("Begin")
+  expect not tab.is_visible("Watch their play")
+}
