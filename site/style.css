@@ -62,3 +62,7 @@ main { position: relative; container-type: inline-size; width: 100%; outline: 0;
 .stair { --dye: #b04a17 }
 .well { --dye: #1f7486 }
 .summit { --dye: #56388c }
+
+@media (prefers-reduced-motion: reduce) {
+  .flame, .halo, .pointer path, .person, .flower, .bell { animation: none !important }
+}

@@ -50,7 +50,7 @@ expect clock(59) == "0:00" and clock(60 * 125) == "2:05"
 
 view Transport(position: Int, length: Int) {
   <div class="transport">
-    <button class="primary" on.click={show.play_or_pause()}>
+    <button class="primary" autofocus on.click={show.play_or_pause()}>
       if show.is_running {
         <Icon name={icons.pause}/>"Pause"
       } else {

@@ -15,7 +15,7 @@ const whole_cloth = "0 0 {cloth_width} {cloth_height}"
 pub view Cloth(chapter: Chapter, play: Play) {
   live pieces = chapter.script().scene.pieces
 
-  <div class="cloth {chapter.name}">
+  <div class="cloth {chapter.name}" role="img" aria-label="The prince’s shadow, in {chapter.title}">
     <svg class="layer dyed" viewBox={whole_cloth} aria-hidden="true">
       <Backdrop chapter={chapter}/>
     </svg>

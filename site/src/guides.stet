@@ -1,7 +1,7 @@
 // Marks that show the puppeteer where to go. The audience never sees them.
 import ./art/lace { xy }
 import ./backstage { feet_of, stage_height }
-import ./rules/geometry { Point, cloth_width }
+import ./rules/geometry { cloth_width }
 import ./rules/optics { Place }
 import ./rules/play { Play }
 import ./rules/scene { Errand }
@@ -10,7 +10,7 @@ pub view Guides(play: Play, target: Place?) {
   <svg class="layer moving" viewBox="0 0 {cloth_width} {stage_height}" aria-hidden="true">
     if play.errand() is some(errand) { <Goal errand={errand} play={play}/> }
     if play.in_reach() is some(near) and play.shadow().focus() == :sharp {
-      <LiftPrompt at={near.at}/>
+      <LiftPrompt x={near.at.x} y={min(near.at.y - 50, play.shadow().body().top) - 6}/>
     }
     if target is some(place) {
       (x, y) = feet_of(place)
@@ -42,9 +42,9 @@ view Pointer(x: Int, y: Int, turn: Int = 0) {
   </g>
 }
 
-view LiftPrompt(at: Point) {
-  <g class="prompt" transform="translate({at.x} {at.y + 12})">
-    <path d="M0-8L8 0H62q8 0 8 8V24q0 8-8 8H-62q-8 0-8-8V8q0-8 8-8H-8Z"/>
-    <text y="23">"Space to lift"</text>
+view LiftPrompt(x: Int, y: Int) {
+  <g class="prompt" transform="translate({x} {y})">
+    <path d="M0 0L8-8H66q8 0 8-8V-32q0-8-8-8H-66q-8 0-8 8V-16q0 8 8 8H-8Z"/>
+    <text y="-17">"Space to lift"</text>
   </g>
 }

@@ -35,7 +35,7 @@ fn sun_wheel() -> Text {
 }
 
 view GreatLamp(has_oil: Bool, is_lit: Bool) {
-  <g class="great-lamp" class.lit={is_lit} transform="translate(1340 470)">
+  <g class="great-lamp" class.lit={is_lit} transform="translate(1340 476)">
     <g transform="translate(0 -205)">
       <g class="sun">
         <circle class="disc" r="56"/>

@@ -12,6 +12,7 @@ pub fn remark_on(event: Event) -> Text? {
     :held_by_thorns => "He can’t sharpen until he’s clear of the thorns."
     :fell => "His stride was too short. You fish him out."
     :swapped(from, to) => "One thing at a time: he leaves {from.label}, and takes {to.label}."
+    :about_to_slip(thing) => "Any nearer the lamp, and he’ll drop {thing.label}."
     :let_slip(thing) => "He has grown too blurred to hold {thing.label}."
     :too_blurred_to_lift(thing) => "He’s too blurred to lift {thing.label}."
     :nothing_in_reach => "There’s nothing within his reach."

@@ -2,7 +2,7 @@
 //
 // The sizes that the puzzles turn on are these. The shadow is 125 to 400 high, and half as wide.
 // It's sharp up to 251, and misty from 320. It climbs a third of its height.
-import ./rules/geometry { Point, Rect, cloth_height, cloth_width }
+import ./rules/geometry { Point, Rect, cloth_width }
 import ./rules/optics { Depth, Place }
 import ./rules/scene { Errand, Kind, Piece, Prop, Scene, Stay, Thing }
 
@@ -92,11 +92,11 @@ fn orchard() -> Script {
 
 fn wood() -> Script {
   var script = opening(130, depth: 600, pieces: [
-    ground(0, 1130),
-    ground(1280, cloth_width),
+    ground(0, 1250),
+    ground(1400, cloth_width),
     piece(:thorns, 300, 110, 500, floor),
     piece(:crag, 740, 0, 870, 395),
-    piece(:thorns, 1090, 110, 1330, cloth_height),
+    piece(:thorns, 1090, 110, 1240, floor),
   ])
 
   script.add(
@@ -107,7 +107,7 @@ fn wood() -> Script {
   script.add(
     way_out(),
     "He gathered himself to go under the rock, and let himself go again on the other side.",
-    "Small for the rock, and then misty for the thorns.",
+    "Small for the rock, and then huge for the thorns and the ravine.",
   )
   script
 }
@@ -192,10 +192,10 @@ fn well() -> Script {
 
 fn summit() -> Script {
   props = [prop(:oil, 110), prop(:star, 300, 330), prop(:sickle, 1010)]
-  lamp = Rect { left: 1290, top: 200, right: 1390, bottom: 470 }
+  lamp = Rect { left: 1290, top: 200, right: 1390, bottom: 476 }
   var script = opening(210, depth: 650, props: props, pieces: [
     ground(0, 1140),
-    ground(1140, cloth_width, top: 470),
+    ground(1140, cloth_width, top: 476),
     piece(:thorns, 440, 110, 590, floor, stay: :until(1)),
     piece(:crag, 830, 0, 930, 390),
   ])

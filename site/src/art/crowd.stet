@@ -4,7 +4,7 @@ import ./lace { dot, rosette }
 
 // Each head is drawn around the origin.
 const shoulders =
-  "M-17 26C-18 48-30 52-52 60C-76 70-82 110-84 220H84C82 110 76 70 52 60C30 52 18 48 17 26Z"
+  "M-17 26C-18 48-30 52-52 60C-76 70-82 110-84 320H84C82 110 76 70 52 60C30 52 18 48 17 26Z"
 
 const heads: List<Text> = [
   "M0-40C24-40 33-20 32-2L37 0L33 14L29 14C24 40-24 40-29 14L-33 14L-37 0L-32-2C-33-20-24-40 0-40Z",

@@ -24,6 +24,7 @@ pub type Event =
   | lifted(Thing)
   | put_down(Thing)
   | swapped(from: Thing, to: Thing)
+  | about_to_slip(Thing)
   | let_slip(Thing)
   | too_blurred_to_lift(Thing)
   | nothing_in_reach

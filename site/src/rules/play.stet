@@ -13,6 +13,9 @@ const climb_speed = 7
 const fastest_fall = 18
 const lost_below = cloth_height + 200
 
+// While he's carrying something, a pull rests at the limit of sharpness for this many ticks.
+const ticks_of_warning = 30
+
 // After a fall he's put back at least this far from the edge.
 const safe_margin = 40
 
@@ -23,6 +26,7 @@ pub type Play {
   pub readonly done: Size = 0,
   pub readonly gait: Gait = Gait {},
   footing: Place,
+  ticks_warned: Int = 0,
   fall_speed: Int where 0 <= it <= fastest_fall = 0,
 }
   // The shadow is never in solid scenery, and it's among thorns only while it's misty.
@@ -63,6 +67,7 @@ pub fn Play.step(edit self, cue: Cue) -> List<Event> {
 }
 
 fn Play.steer(edit self, cue: Cue, edit events: List<Event>) {
+  if cue.pull != :toward_lamp { @ticks_warned = 0 }
   if cue.pull is some(pull) { @draw(pull, edit events) }
   before = copy @place
   if cue.walk is some(side) { @walk(side, edit events) }
@@ -91,6 +96,14 @@ fn Play.landing(self) -> Point? { @scene.resting_point(@shadow().feet, @done) }
 // A shadow that grows against a wall is eased away from it. Under a roof it stops growing.
 fn Play.draw(edit self, pull: Pull, edit events: List<Event>) {
   wanted = @place.at_depth(next_depth(@place.depth, pull))
+  if @props.carried is some(prop)
+      and wanted.shadow().focus() != :sharp
+      and @ticks_warned < ticks_of_warning {
+    events.push(:about_to_slip(prop.thing))
+    @ticks_warned += 1
+    return
+  }
+
   growth = wanted.shadow().half_width - @shadow().half_width
   for right in [0, growth, -growth] {
     if @move_to(wanted.shifted(right: right)) { return }

@@ -142,10 +142,11 @@ test "a thing that hangs high takes a tall shadow, but not a blurred one" {
   }
 }
 
-test "a thing slips from his hand as he blurs" {
+test "a thing slips from his hand as he blurs, after half a second's warning" {
   var play = stage(200, 500, [ground(0, 1500)], props: [prop(:key, 230)])
   _ = play.step(hand)
-  expect hold(edit play, grow, 100) == [:let_slip(:key)]
+  expect hold(edit play, grow, 100)
+    == List.filled(30, Event.about_to_slip(:key)) + [:let_slip(:key)]
   expect lying(play) == [(:key, 200, floor)]
 }
 
