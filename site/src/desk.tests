@@ -1,5 +1,5 @@
 import test_tabs { BrowserTab, css, role, wait }
-import ./puppeteer { begin, hold, play_moves, play_scene, shadow_height, shadow_x }
+import ./puppeteer { begin, begin_at, hold, play_moves, play_scene, shadow_height, shadow_x }
 
 with test_tabs
 
@@ -67,4 +67,23 @@ test "two fingers work the buttons at once, and an interrupted touch lets go" {
   stopped_at = shadow_x(tab)
   wait(1s)
   expect shadow_x(tab) == stopped_at
+}
+
+test "he's told to step back when he's standing where the drum has to go" {
+  tab = begin_at(:well)
+  play_moves(tab, :well, [:grow(390), :right(980), :shrink(225), :lift, :left(720)])
+  wait(500ms)
+  expect remark(tab) == "He’s standing just where it has to go. Walk him back a little."
+  expect tab.count(css(".step.off")) == 1
+  hold(tab, "left", 400ms)
+  expect remark(tab) == "" and tab.count(css(".step.off")) == 0 and tab.count(css(".step")) == 1
+}
+
+test "he's warned before a prop slips, and told when it has" {
+  tab = begin_at(:well)
+  play_moves(tab, :well, [:right(260), :lift])
+  hold(tab, "down", 800ms)
+  expect remark(tab) == "Any nearer the lamp, and he’ll drop the water jar."
+  hold(tab, "down", 800ms)
+  expect remark(tab) == "He has grown too blurred to hold the water jar."
 }

@@ -46,7 +46,7 @@ fn flourish(event: Event) -> List<Note> {
     :let_slip(_) => run(:knock, [7, 4, 0])
     :fell => run(:knock, [2, -2])
     :too_tall | :too_short | :barred | :no_room_to_grow | :caught_by_thorns | :held_by_thorns => []
-    :about_to_slip(_) => []
+    :about_to_slip(_) | :not_wanted(_) | :in_the_way => []
   }
 }
 

@@ -173,7 +173,7 @@ fn well() -> Script {
   ])
 
   script.add(
-    bring(:drum, Rect { left: 630, top: 480, right: 700, bottom: floor }),
+    bring(:drum, Rect { left: 620, top: 480, right: 780, bottom: floor }),
     "The heron who kept the pass was thirsty, and her well was at the foot of the cliff.",
     "No sharp shadow can climb that cliff. Fetch the drum from the top, and set it below as a step.",
   )

@@ -70,3 +70,12 @@ test "however he's moved, he never jumps, sticks in the air, or leaves a prop in
     expect not play.scene.is_solid_at(Point { x: it.at.x, y: it.at.y - 1 }, play.done)
   }
 }
+
+test "the great lamp won't take the star before the oil" {
+  var play = played(:summit, [
+    :grow(340), :right(710), :shrink(135), :right(1000), :lift, :left(300), :grow(225), :lift,
+    :shrink(135), :right(1040), :grow(225), :right(1340),
+  ])
+
+  expect play.step(Cue {}) == [:not_wanted(:star)] and play.done == 1
+}

@@ -28,4 +28,6 @@ pub type Event =
   | let_slip(Thing)
   | too_blurred_to_lift(Thing)
   | nothing_in_reach
+  | not_wanted(Thing)
+  | in_the_way
   | errand_done

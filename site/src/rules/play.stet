@@ -62,7 +62,7 @@ pub fn Play.step(edit self, cue: Cue) -> List<Event> {
   carried = copy @props.carried
   @steer(cue, edit events)
   if carried is some(prop) and @props.carried is none { events.push(:let_slip(prop.thing)) }
-  if @finish_errand() { events.push(:errand_done) }
+  if @try_errand() is some(event) { events.push(event) }
   events
 }
 
@@ -192,15 +192,18 @@ fn Play.use_hand(edit self) -> Event {
 }
 
 // An errand that would bring a piece on where he's standing waits until he has stepped clear.
-fn Play.finish_errand(edit self) -> Bool {
-  errand = copy @errand() else return false
-  if not errand.zone.overlaps(@shadow().body()) { return false }
-  if errand.needs is some(thing) and @props.carried?.thing != thing { return false }
-  if not @scene.has_room(@shadow(), @done + 1) { return false }
-  if not @scene.has_room(@footing.shadow(), @done + 1) { @footing = @place }
+fn Play.try_errand(edit self) -> Event? {
+  errand = copy try @errand()
+  if not errand.zone.overlaps(@shadow().body()) { return none }
+  if errand.needs is some(wanted) {
+    offered = try @props.carried?.thing
+    if offered != wanted { return :not_wanted(offered) }
+  }
 
+  if not @scene.has_room(@shadow(), @done + 1) { return :in_the_way }
+  if not @scene.has_room(@footing.shadow(), @done + 1) { @footing = @place }
   if errand.needs is not none { @props.give() }
   @done += 1
   @props.uncover(@scene, @done)
-  true
+  :errand_done
 }

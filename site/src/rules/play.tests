@@ -181,7 +181,7 @@ test "a step waits for him to stand clear, and a thing that it would cover ends 
   step = Piece { ..piece(:step, 150, 480, 250, floor), stay: :after(1) }
   errands = [Errand { zone: zone(100, 300) }]
   var play = stage(200, 500, [ground(0, 1500), step], props: [prop(:jar, 200)], errands: errands)
-  expect hold(edit play, Cue {}, 5).is_empty()
-  expect hold(edit play, right, 30) == [:errand_done]
+  expect play.step(Cue {}) == [:in_the_way]
+  expect hold(edit play, right, 30) == List.filled(22, Event.in_the_way) + [:errand_done]
   expect lying(play) == [(:jar, 200, 480)]
 }
