@@ -116,3 +116,24 @@ test "Space presses a button that has been tabbed to" {
   tab.press_in("Back to the title", "space")
   expect title(tab) == "The Prince and the Lamp"
 }
+
+test "the shadow and every button stay in the window, on a phone or a laptop" {
+  set_time_limit(120s)
+  (width, height) = each((360, 640), (844, 390), (1366, 650))
+  tab = return_with(takes())
+  tab.resize(width, height)
+  tab.click("Perform again")
+  wait(1100ms)
+  tab.set_frame_rate(15)
+  play_moves(tab, :palace, moves_for(:palace)[..5])
+  expect not tab.overflows_horizontally(css("html"))
+  for box in tab.bounding_boxes(css("button, .shadow")) {
+    expect 0.0 <= box.x and box.x + box.width <= F64(width) and box.y + box.height <= F64(height)
+  }
+}
+
+test "clicking about at random never breaks the page" {
+  set_time_limit(120s)
+  tab = return_with(takes()[..each(0, 3, 7)])
+  tab.run_random_steps(40)
+}

@@ -71,3 +71,18 @@ test "keys don't move the prince for the audience, or wait for him backstage" {
   wait(2s)
   expect title(tab) == "The Little Door" and shadow_x(tab) == 230.0
 }
+
+test "he enters on the puppeteer's left, which is the audience's right" {
+  tab = seated()
+  tab.click("Pause")
+  expect across_cloth(tab).is_near(1270.0, 15.0)
+  tab.click("Go backstage")
+  expect across_cloth(tab).is_near(230.0, 15.0)
+}
+
+// Where the shadow really shows in the window, in the picture's units.
+fn across_cloth(tab: BrowserTab) -> F64 {
+  cloth = tab.bounding_box(css(".cloth"))
+  shadow = tab.bounding_box(css(".shadow"))
+  (shadow.x + shadow.width / 2.0 - cloth.x) * 1500.0 / cloth.width
+}

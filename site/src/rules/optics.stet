@@ -79,6 +79,9 @@ pub fn Place.shifted(self, right: Int = 0, down: Int = 0) -> Place {
 
 // The part of the cloth that the shadow takes up. Its width is also the length of his stride.
 pub fn Shadow.body(self) -> Rect {
+  claim result.bottom - result.top == @height and result.right - result.left == 2 * @half_width
+  claim result.bottom == @feet.y and result.left + result.right == 2 * @feet.x
+
   Rect {
     left: @feet.x - @half_width,
     top: @feet.y - @height,

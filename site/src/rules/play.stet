@@ -5,7 +5,7 @@ import ./gait { Gait }
 import ./geometry { Point, cloth_height }
 import ./optics { Depth, Place, Shadow, farthest, nearest }
 import ./props { Lying, Props }
-import ./scene { Errand, Piece, Scene }
+import ./scene { Errand, Piece, Prop, Scene }
 
 // The hand always moves at this speed, so it's the lamp that makes a large shadow fast.
 pub const hand_speed = 2200
@@ -37,6 +37,10 @@ pub type Play {
   }
   // He carries a thing only while the shadow is sharp.
   claim if @props.carried is not none { @place.shadow().focus() == :sharp }
+  // No prop is ever lost or doubled: each is lying somewhere, in his hand, or handed over.
+  claim every prop: Prop {
+    @props.number_of(prop) == @scene.props.count(it => it == prop)
+  }
   // He has room where he is, and there's always somewhere to put him back after a fall.
   claim @scene.has_room(@place.shadow(), @done)
   claim @scene.has_room(@footing.shadow(), @done)
@@ -122,6 +126,10 @@ pub fn next_depth(depth: Depth, pull: Pull) -> Depth {
 }
 
 fn Play.walk(edit self, side: Side, edit events: List<Event>) {
+  // The puppet moves by the same amount at any depth, whenever his shadow has room.
+  spec wanted = Place { ..old @place, across: old @place.across + side.sign * hand_speed }
+  claim if old @has_room(wanted) { @place == wanted }
+
   ahead = Place { ..@place, across: @place.across + side.sign * hand_speed }
   if @move_to(ahead) or @fall_speed > 0 { return }
   obstacle = @scene.obstacle(ahead.shadow(), @done) else return

@@ -19,7 +19,7 @@ pub fn Props.new(props: [Prop]) -> Props {
 }
 
 // How many there are of this prop, wherever they may be. Nothing here changes that.
-spec fn Props.number_of(self, prop: Prop) -> Int {
+pub spec fn Props.number_of(self, prop: Prop) -> Int {
   @lying.count(it => it.prop == prop)
     + (if @carried == prop { 1 } else { 0 })
     + @given.count(it => it == prop)

@@ -1,7 +1,7 @@
 // What stands on the cloth in one scene, what the prince has to do there, and where a shadow has
 // room. Much of this depends on `done`, which is how many of the scene's errands he has finished.
 import ./geometry { Point, Rect, cloth_width }
-import ./optics { Place, Shadow }
+import ./optics { Place, Shadow, misty_limit }
 
 // Everything but thorns is solid. The other kinds differ only in how they're drawn.
 pub type Kind = ground | tower | crag | thorns | gate | bridge | step | elephant | tiger | heron
@@ -56,6 +56,15 @@ pub fn Scene.obstacle(self, shadow: Shadow, done: Int) -> Piece? {
 }
 
 pub fn Scene.has_room(self, shadow: Shadow, done: Int) -> Bool {
+  // Thorns never stop a misty shadow, and nothing stops any shadow without touching it.
+  spec is_clear = every piece in @pieces {
+    if piece.is_on_stage(done) and piece.rect.overlaps(shadow.body()) {
+      piece.kind == :thorns and shadow.blur >= misty_limit
+    }
+  }
+
+  claim result == (is_clear and 0 <= shadow.feet.x <= cloth_width)
+
   0 <= shadow.feet.x <= cloth_width and not @pieces.any(piece => piece.stops(shadow, done))
 }
 
