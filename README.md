@@ -32,7 +32,7 @@ and cover calls that return. That the code never panics is only tested.
 
 - **The shadow follows from the puppet's place.** Its size, position and blur are what similar
   triangles give, to within one unit of a cloth that's 1,500 wide. Nearer the lamp, it's never
-  smaller, sharper or slower.
+  smaller or sharper, and no slower but for that rounding.
 - **It's never inside solid scenery,** whether it grows, walks or falls, or the scenery changes.
   For this the shadow counts as a box, half as wide as it's high. A drawn hand, toe or prop can
   overhang that a little.
@@ -66,7 +66,7 @@ again. The tests check which notes are played, but nobody has listened to them.
 - The audience sees every stumble and fall, but no more than half a second of any pause.
 - A link holds at most an hour of movement.
 - A take is a list of cues, so a change to a scene or to how he moves can spoil saved journeys and
-  links. A take that no longer finishes its scene is played again, along with those after it.
+  links. The journey then goes on from the first scene whose take no longer finishes it.
 
 ## The code
 

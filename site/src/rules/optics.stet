@@ -101,11 +101,19 @@ pub proof fn nearer_is_larger_and_softer(near: Place, far: Place) {
   claim near.shadow().blur >= far.shadow().blur
 }
 
-// The same movement of the hand carries the shadow at least as far when he's nearer the lamp.
-pub proof fn nearer_is_faster(near: Depth, far: Depth, movement: Size) {
-  require near <= far
-  claim Place { across: movement, up: 0, depth: near }.shadow().feet.x
-    >= Place { across: movement, up: 0, depth: far }.shadow().feet.x
+// The same movement of the hand carries the shadow at least as far when he's nearer the lamp, apart
+// from a unit of rounding.
+pub proof fn nearer_is_faster(near: Place, far: Place, movement: Size) {
+  require near.depth <= far.depth
+  claim travel(near, movement) + 1 >= travel(far, movement)
+
+  prove movement / near.depth >= movement / far.depth
+}
+
+spec fn travel(place: Place, movement: Size) -> Int {
+  claim movement / place.depth <= result <= movement / place.depth + 1
+
+  (place.across + movement).floor_div(place.depth) - place.across.floor_div(place.depth)
 }
 
 // This says what the two limits of blur come to, as distances from the flame.
