@@ -53,6 +53,7 @@ test "it can be paused, wound on, and watched again when it's over" {
   x = shadow_x(tab)
   wait(2s)
   expect time(tab) == "0:03" and shadow_x(tab) == x
+  expect tab.texts(css(".clock")) == ["0:03 / 2:04"]
   expect tab.has_text(css(".line"), "One day the sun did not rise")
 
   tab.type("Time", tab.attribute(css("input"), "max") else panic("the slider has no end"))
@@ -75,6 +76,8 @@ test "keys don't move the prince for the audience, or wait for him backstage" {
 test "he enters on the puppeteer's left, which is the audience's right" {
   tab = seated()
   tab.click("Pause")
+  tab.resize(390, 800)
+  expect 0.0 < tab.bounding_box(css(".shadow")).x < 340.0
   expect across_cloth(tab).is_near(1270.0, 15.0)
   tab.click("Go backstage")
   expect across_cloth(tab).is_near(230.0, 15.0)

@@ -1,6 +1,6 @@
 import test_tabs { css, wait }
 import ./puppeteer {
-  begin, hold, play_moves, play_scene, shadow_blur, shadow_height, shadow_x, transform_of,
+  begin, begin_at, hold, play_moves, play_scene, shadow_blur, shadow_height, shadow_x, transform_of,
 }
 
 with test_tabs
@@ -67,4 +67,37 @@ test "the pomegranate leaves its branch for his hand, and falls to the ground wh
   hold(tab, "down", 1s)
   expect tab.count(css(".carried")) == 0
   expect transform_of(tab, ".lying") == (shadow_x(tab), 540.0)
+}
+
+test "the beam runs from the flame to both ends of his stride" {
+  tab = begin()
+  hold(tab, "down", 2s)
+  expect tab.attribute(css(".beam"), "d") == "M750 850L130 540H330Z"
+}
+
+test "what he carries is held out in front of him, whichever way he faces" {
+  tab = begin_at(:well)
+  play_moves(tab, :well, [:shrink(125), :right(260), :lift])
+  for (key, ahead) in [("right", 29.0), ("left", -29.0)] {
+    hold(tab, key, 100ms)
+    wait(200ms)
+    (x, y) = transform_of(tab, ".carried")
+    expect (x - shadow_x(tab)).is_near(ahead, 1.0) and y.is_near(460.6, 1.0)
+  }
+}
+
+test "the bell swings and the bridge comes down when his crown touches it, and not before" {
+  (height, is_rung) = each((345, false), (355, true))
+  tab = begin_at(:gorge)
+  play_moves(tab, :gorge, [
+    :shrink(140),
+    :right(520),
+    :grow(390),
+    :right(850),
+    :shrink(300),
+    :grow(height - 4),
+    :right(1000),
+  ])
+  expect tab.count(css(".rung")) == (if is_rung { 1 } else { 0 })
+  expect tab.count(css(".bridge.off")) == (if is_rung { 0 } else { 1 })
 }

@@ -7,6 +7,7 @@ fn remark(tab: BrowserTab) -> Text { tab.texts(css(".remark")).join("") }
 
 fn gauge(tab: BrowserTab) -> List<Text> {
   reading = tab.attribute(css(".scale"), "aria-valuenow") else panic("the gauge has no reading")
+  expect (tab.attribute(css(".needle"), "style") else "").contains("left: {reading}%")
   [reading] + tab.texts(css(".scale .current")) + tab.texts(css(".power"))
 }
 
