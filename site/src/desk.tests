@@ -74,7 +74,7 @@ test "he's told to step back when he's standing where the drum has to go" {
   tab = begin_at(:well)
   play_moves(tab, :well, [:grow(390), :right(980), :shrink(225), :lift, :left(720)])
   wait(500ms)
-  expect remark(tab) == "He’s standing just where it has to go. Walk him back a little."
+  expect remark(tab) == "He’s standing just where it has to go. Walk him clear of it."
   expect tab.count(css(".step.off")) == 1
   hold(tab, "left", 400ms)
   expect remark(tab) == "" and tab.count(css(".step.off")) == 0 and tab.count(css(".step")) == 1

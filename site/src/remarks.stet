@@ -17,7 +17,7 @@ pub fn remark_on(event: Event) -> Text? {
     :too_blurred_to_lift(thing) => "He’s too blurred to lift {thing.label}."
     :nothing_in_reach => "There’s nothing within his reach."
     :not_wanted(thing) => "This isn’t the time or place for {thing.label}."
-    :in_the_way => "He’s standing just where it has to go. Walk him back a little."
+    :in_the_way => "He’s standing just where it has to go. Walk him clear of it."
     :lifted(_) | :put_down(_) | :errand_done => none
   }
 }
