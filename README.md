@@ -34,8 +34,7 @@ and cover calls that return. That the code never panics is only tested.
   triangles give, to within one unit of a cloth that's 1,500 wide. Nearer the lamp, it's never
   smaller or sharper, and no slower but for that rounding.
 - **It's never inside solid scenery,** whether it grows, walks or falls, or the scenery changes.
-  For this the shadow counts as a box, half as wide as it's high. A drawn hand, toe or prop can
-  overhang that a little.
+  For this the shadow counts as a box, half as wide as it's high.
 - **It's among thorns only while it's misty,** and thorns never stop a misty shadow from walking.
 - **He carries a thing only while the shadow is sharp, and only one at a time.** A sharp shadow that
   reaches for a thing gets it, and no prop is ever lost or doubled. Finding what's in reach, and
@@ -51,6 +50,8 @@ These are only tested.
   where it began.
 - Every scene can be finished, by keyboard on the page itself, and none by walking right at the
   smallest, a middling or the largest size.
+- In every pose, he's drawn past his box by at most 7% of his height in front, 2% behind, 1% above
+  and 5% below. A prop in his hand overhangs it by at most 28 units in front and 12 above.
 - The page draws the shadow, the puppet, the props and the gauge where the rules put them. The
   audience sees them mirrored, and sees nothing from backstage.
 
