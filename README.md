@@ -50,13 +50,15 @@ These are only tested.
   where it began.
 - Every scene can be finished, by keyboard on the page itself, and none by walking right at the
   smallest, a middling or the largest size.
+- A scene can still be finished after stray moves, falls and dropped props. A search finds the way,
+  after six kinds of mishap at each second of each scene, and after random wandering.
 - In every pose, he's drawn past his box by at most 7% of his height in front, 2% behind, 1% above
   and 5% below. A prop in his hand overhangs it by at most 28 units in front and 12 above.
 - The page draws the shadow, the puppet, the props and the gauge where the rules put them. The
   audience sees them mirrored, and sees nothing from backstage.
 
-Nothing checks that a scene can be finished from every position, so there's a button to start it
-again. The tests check which notes are played, but nobody has listened to them.
+That search starts from some hundreds of positions and not from all, so there's still a button to
+start a scene again. The tests check which notes are played, but nobody has listened to them.
 
 ## Choices where the brief was silent
 
