@@ -54,6 +54,9 @@ These are only tested.
   after six kinds of mishap at each second of each scene, and after random wandering.
 - In every pose, he's drawn past his box by at most 7% of his height in front, 2% behind, 1% above
   and 5% below. A prop in his hand overhangs it by at most 28 units in front and 12 above.
+- Each piece of scenery is drawn out to within 7 units of every side of its box, and wherever he can
+  get to, it reaches at most 6 into his. A thorn's tip can reach 13, and the spreading top of a crag
+  36, into a corner.
 - The page draws the shadow, the puppet, the props and the gauge where the rules put them. The
   audience sees them mirrored, and sees nothing from backstage.
 

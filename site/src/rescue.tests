@@ -4,7 +4,7 @@ import random
 import ./reel { Act }
 import ./rules/cue { Cue, Event }
 import ./rules/geometry { Point, Rect }
-import ./rules/optics { Place }
+import ./rules/optics { Place, Shadow }
 import ./rules/play { Play }
 import ./rules/scene { Errand, Piece, Scene, Thing }
 import ./tale { Chapter }
@@ -60,6 +60,24 @@ fn rescue(take play: Play) -> List<Cue>? {
   }
 
   cues
+}
+
+// The shadows that he casts, as he goes wherever he can before the next errand.
+pub fn roaming(start: Play) -> List<Shadow> {
+  var seen = Set.of([roughly(start)]), shadows = Set<Shadow>(), waiting: List<Play> = [start]
+  while waiting.pop() is some(from) {
+    for gesture in gestures {
+      var play = copy from
+      for cue in gesture {
+        _ = play.step(cue)
+        if play.done == start.done { shadows.add(play.shadow()) }
+      }
+
+      if play.done == start.done and seen.add(roughly(play)) { waiting.push(play) }
+    }
+  }
+
+  shadows.into_list()
 }
 
 // Plays the cues, or as many as come before the scene's end, and expects that the rest of the scene

@@ -48,6 +48,16 @@ pub fn cues_for(chapter: Chapter, start: [Cue] = []) -> List<Cue> {
   cues
 }
 
+// The scene as it opens, and then just after each of its errands.
+pub fn turning_points(chapter: Chapter) -> List<Play> {
+  var play = Play(chapter.script().scene), points: List<Play> = [play]
+  for cue in cues_for(chapter) {
+    if play.step(cue).has(:errand_done) { points.push(play) }
+  }
+
+  points
+}
+
 // The whole journey, as it would be saved.
 pub fn takes() -> List<Text> {
   Chapter.all.map(chapter => notation.write(cues_for(chapter)))

@@ -83,7 +83,8 @@ pub fn doorway(rect: Rect) -> Text {
     + arch((edges.middle(), edges.bottom), edges.width() * 0.36, edges.bottom - edges.top - 18.0)
 }
 
-// A rock that hangs from the top of the cloth, and spreads out above his highest reach.
+// A rock that hangs from the top of the cloth. It spreads out at the top, where only the empty
+// corner of his box can reach.
 pub fn crag(rect: Rect) -> Text {
   edges = edges_of(rect)
   Edges { left, right, bottom, .. } = edges
