@@ -57,8 +57,9 @@ These are only tested.
 - Each piece of scenery is drawn out to within 7 units of every side of its box, and wherever he can
   get to, it reaches at most 6 into his. A thorn's tip can reach 13, and the spreading top of a crag
   36, into a corner.
-- The page draws the shadow, the puppet, the props and the gauge where the rules put them. The
-  audience sees them mirrored, and sees nothing from backstage.
+- The page draws the shadow, the puppet, the scenery and the props where the rules put them and at
+  their sizes, as Chromium measures them. The shadow's blur and the gauge follow the rules too. The
+  audience sees the cloth mirrored, and sees nothing from backstage.
 
 That search starts from some hundreds of positions and not from all, so there's still a button to
 start a scene again. The tests check which notes are played, but nobody has listened to them.

@@ -3,6 +3,7 @@ import json
 import test_tabs { BrowserTab, css, open_tab, wait }
 import ./rules/play { Play }
 import ./tale { Chapter }
+import ./tracing { Extent }
 import ./walkthrough { Move, make, moves_for, takes }
 
 // Sound would move a test to Chromium, where a whole scene takes several times as long.
@@ -58,7 +59,24 @@ pub fn shadow_height(tab: BrowserTab) -> F64 {
   (transform_of(tab, ".shadow .figure").1 * 400.0).round()
 }
 
-pub fn shadow_blur(tab: BrowserTab) -> Text? { tab.attribute(css("#penumbra > *"), "stdDeviation") }
+// This follows the shadow's own `filter`, so a blur that isn't applied to it doesn't count.
+pub fn shadow_blur(tab: BrowserTab) -> Text? {
+  filter = try tab.attribute(css(".shadow"), "filter")
+  id = try (try filter.strip_prefix("url(")).strip_suffix(")")
+  tab.attribute(css("filter{id} > feGaussianBlur:only-child"), "stdDeviation")
+}
+
+// Where each match really shows, with all styles applied, in the cloth's units. This needs Chromium.
+pub fn extents_of(tab: BrowserTab, selector: Str) -> List<Extent> {
+  cloth = tab.bounding_box(css(".cloth"))
+  scale = 1500.0 / cloth.width
+  tab.bounding_boxes(css(selector)).map(box => Extent {
+    left: (box.x - cloth.x) * scale,
+    top: (box.y - cloth.y) * scale,
+    right: (box.x + box.width - cloth.x) * scale,
+    bottom: (box.y + box.height - cloth.y) * scale,
+  })
+}
 
 // Plays the scene that's open, from its start, by holding the keys of the walkthrough. Then it
 // waits for the next scene's curtain.
