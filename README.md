@@ -15,8 +15,16 @@ gave, with the hand, the rods and the lamp hidden. You can send it to a friend a
 | Move him toward the cloth | ↑ or W | Drag away from it |
 | Lift or put down | Space | Tap the stage to lift |
 
-The buttons on the page do the same. Dark shapes can be touched, dyed ones are only a picture, and
-bright ones can be carried. Finished scenes are saved in the browser, and any can be played again.
+The buttons on the page do the same. Finished scenes are saved in the browser, and any can be played
+again. A shape's color says what it is to him.
+
+| Color | What | To his shadow, it's |
+|-|-|-|
+| Black | Ground, towers, crags, the gate, the lowered bridge, the drum once it's a step, and the beasts | Solid |
+| Dark red | Thorns | Solid, unless he's misty |
+| Brass | The bell and the great lamp | Only to be touched. He can walk through them, and grow there |
+| Bright | Props | To be carried |
+| Dyed | The backdrop, doorways and the raised bridge | Only a picture |
 
     stet run --watch    # serves it at http://127.0.0.1:8080
     stet test
@@ -57,6 +65,8 @@ These are only tested.
 - Each piece of scenery is drawn out to within 7 units of every side of its box, and wherever he can
   get to, it reaches at most 6 into his. A thorn's tip can reach 13, and the spreading top of a crag
   36, into a corner.
+- Nothing is on the cloth but what the table of colors lists, and the prince. The bell and the
+  great lamp are drawn where they answer to his touch, and never stop him.
 - The page draws the shadow, the puppet, the scenery and the props where the rules put them and at
   their sizes, as Chromium measures them. The shadow's blur and the gauge follow the rules too. The
   audience sees the cloth mirrored, and sees nothing from backstage.

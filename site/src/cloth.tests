@@ -3,7 +3,9 @@
 // page puts those drawings in their places, at their sizes.
 import test_tabs { BrowserTab, css, wait }
 import ./art/lace { Spot }
-import ./puppeteer { begin, extents_of, hold, return_with, shadow_blur, shadow_height }
+import ./puppeteer {
+  begin, elements_in, expect_children, extents_of, hold, return_with, shadow_blur, shadow_height,
+}
 import ./reel { Reel, read_acts }
 import ./rules/scene { Thing }
 import ./scenery { ink_of }
@@ -44,8 +46,37 @@ fn thing_at(base: Spot, thing: Thing) -> Extent {
   Extent.around(outline(ThingShape.html(thing)).map(it => (base.0 + it.0, base.1 + it.1)))
 }
 
+// Every element on the cloth is accounted for. So whatever is black is the prince or a piece that
+// the rules know of, and nothing else that moves can come through to the audience.
+fn expect_nothing_else(chapter: Chapter, play: Play, tab: BrowserTab) {
+  expect_children(tab, ".cloth", ["svg.dyed", "svg.ink", "svg.ink.moving"])
+  expect tab.count(css(".dyed *")) == elements_in(Backdrop.html(chapter))
+
+  (pieces, props) = (play.scene.pieces, play.props)
+  var standing: List<Text> = List.filled(pieces.count(it => it.kind is :tower | :crag), ".doorway")
+  standing.append(pieces.map(piece => ".piece.{piece.kind.name}") + [".brass"])
+  standing.append(props.lying.map(_ => ".lying"))
+  expect_children(tab, ".cloth > .ink:not(.moving)", standing)
+  expect tab.count(css(".cloth > .ink:not(.moving) *"))
+    == elements_in(Scenery.html(pieces, play.done))
+      + elements_in(Landmarks.html(chapter, play.done))
+      + 2 * props.lying.size
+
+  var moving: List<Text> = ["filter", ".shadow"]
+  if props.carried is some(prop) {
+    moving.push(".carried")
+    expect_children(tab, ".carried", ["path.{prop.thing.name}"])
+  }
+
+  expect_children(tab, ".cloth > .moving", moving)
+
+  // He's cut from six pieces of leather, and four limbs of two pieces each.
+  expect tab.count(css(".shadow :not(g)")) == 14
+}
+
 // Everything that the rules know of is drawn where they have it.
-fn expect_picture_of(play: Play, tab: BrowserTab, side: View) {
+fn expect_picture_of(chapter: Chapter, play: Play, tab: BrowserTab, side: View) {
+  expect_nothing_else(chapter, play, tab)
   shadow = play.shadow()
   feet = (F64(shadow.feet.x), F64(shadow.feet.y))
   expect_prince(shown(tab, side, ".shadow path"), play, feet, F64(shadow.height))
@@ -82,7 +113,11 @@ test "backstage, each scene opens with everything where the rules have it" {
   for chapter in Chapter.all {
     tab.click("Scene {Int(chapter) + 1}")
     play = Play(chapter.script().scene)
-    expect_picture_of(play, tab, :from_backstage)
+    expect_picture_of(chapter, play, tab, :from_backstage)
+    if chapter is :gorge | :summit {
+      wanted = Extent.around(outline(Landmarks.html(chapter, 0)))
+      expect_near(shown(tab, :from_backstage, ".cloth .brass"), [wanted])
+    }
 
     // The puppet is 100 high, on the line from the flame at 750, 850 to his shadow's feet.
     (feet, part) = (play.shadow().feet, F64(play.place.depth) / 1000.0)
@@ -103,7 +138,7 @@ test "all through the performance, the audience sees everything where the rules 
     reel.wind_to(position)
     tab.type("Time", "{position}")
     wait(2s)
-    expect_picture_of(reel.play, tab, :from_audience)
+    expect_picture_of(reel.chapter(), reel.play, tab, :from_audience)
     seen.push(reel.play)
   }
 

@@ -1,6 +1,8 @@
+.brass { fill: #85520c }
+
 .bell.rung { animation: toll 0.9s ease-in-out 3 }
 
-.oil { fill: #e08a12 }
+.oil { fill: #f0a020 }
 .disc, .heart { opacity: 0; transition: opacity 1s }
 .disc { fill: #fffbe6 }
 .sun { transition: transform 3.5s ease-out, fill 1s }

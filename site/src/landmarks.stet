@@ -1,11 +1,14 @@
-// The bell and the great lamp, which aren't solid but answer to what he does.
+// The bell and the great lamp, which aren't solid but answer to what he does. They're brass, since
+// whatever is black would stop him.
 import math { tau }
 import ./art/lace { curve, dot, leaf, rosette, toward }
 import ./tale { Chapter }
 
 pub view Landmarks(chapter: Chapter, done: Int) {
-  if chapter == :gorge { <Bell is_rung={done >= 1}/> }
-  if chapter == :summit { <GreatLamp has_oil={done >= 2} is_lit={done >= 3}/> }
+  <g class="brass">
+    if chapter == :gorge { <Bell is_rung={done >= 1}/> }
+    if chapter == :summit { <GreatLamp has_oil={done >= 2} is_lit={done >= 3}/> }
+  </g>
 }
 
 const bell = "M-2 0H2V104C26 108 24 150 38 172V178H9A9 9 0 0 1-9 178H-38V172C-24 150-26 108-2 104Z"

@@ -1,5 +1,7 @@
 // Helpers for the page tests, which work the puppet and read the picture back.
 import json
+import html
+import markup { Html }
 import test_tabs { BrowserTab, css, open_tab, wait }
 import ./rules/play { Play }
 import ./tale { Chapter }
@@ -77,6 +79,16 @@ pub fn extents_of(tab: BrowserTab, selector: Str) -> List<Extent> {
     bottom: (box.y + box.height - cloth.y) * scale,
   })
 }
+
+// The one element that matches `parent` has just these children, in this order.
+pub fn expect_children(tab: BrowserTab, parent: Str, children: [Text]) {
+  expect tab.count(css(parent)) == 1 and tab.count(css("{parent} > *")) == children.size
+  for i, child in children {
+    expect tab.count(css("{parent} > {child}:nth-child({i + 1})")) == 1
+  }
+}
+
+pub fn elements_in(picture: Html) -> Int { html.tokens(picture.text()).count(it => it is :start(_)) }
 
 // Plays the scene that's open, from its start, by holding the keys of the walkthrough. Then it
 // waits for the next scene's curtain.

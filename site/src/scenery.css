@@ -1,4 +1,4 @@
-/* Whatever is dark can be touched, and whatever is dyed is only a picture. */
+/* Whatever is black is solid, and whatever is dyed is only a picture. */
 .doorway { fill: var(--dye); opacity: 0.5 }
 
 .piece { transform-box: fill-box; transition: transform 1.1s ease-in-out, opacity 1.1s, fill 1.1s }
