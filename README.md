@@ -68,8 +68,9 @@ These are only tested.
 - Nothing is on the cloth but what the table of colors lists, and the prince. The bell and the
   great lamp are drawn where they answer to his touch, and never stop him.
 - The page draws the shadow, the puppet, the scenery and the props where the rules put them and at
-  their sizes, as Chromium measures them. The shadow's blur and the gauge follow the rules too. The
-  audience sees the cloth mirrored, and sees nothing from backstage.
+  their sizes, as Chromium measures them. The shadow's blur and the gauge follow the rules too.
+- The audience sees the cloth mirrored, and nothing from backstage. The tests list everything that
+  may be on their side, and package.stet stops that screen from using the puppeteer's views.
 
 That search starts from some hundreds of positions and not from all, so there's still a button to
 start a scene again. The tests check which notes are played, but nobody has listened to them.

@@ -3,7 +3,6 @@
 import browser
 import icons { Icon }
 import ./art/crowd { Crowd, Valance }
-import ./backstage { stage_height }
 import ./cloth { Cloth }
 import ./curtain { Curtain }
 import ./house
@@ -13,7 +12,7 @@ import ./reel { Reel }
 import ./rules/cue { ticks_a_second }
 import ./rules/geometry { cloth_width }
 import ./show
-import ./stage { Line, Stage }
+import ./stage { Line, Stage, stage_height }
 
 pub view Audience(reel: Reel) {
   live chapter = reel.chapter()

@@ -1,5 +1,7 @@
 import test_tabs { BrowserTab, css, wait }
-import ./puppeteer { begin, play_scene, return_with, shadow_height, shadow_x, title }
+import ./puppeteer {
+  begin, elements_in, expect_children, play_scene, return_with, shadow_height, shadow_x, title,
+}
 import ./tale { Chapter }
 import ./walkthrough { finishing_from, takes }
 
@@ -15,6 +17,52 @@ fn seated() -> BrowserTab {
 
 fn time(tab: BrowserTab) -> Text { tab.texts(css(".clock")).join("").cut(' ').0 }
 
+// This lists all that may be there, so anything from backstage fails it, whatever its name.
+// cloth.tests does the same for what's on the cloth.
+fn expect_only_the_auditorium(tab: BrowserTab) {
+  (is_running, is_over) = (tab.is_visible("Pause"), tab.is_visible("The End"))
+  expect_children(tab, "main", ["header", "p.line", ".proscenium", ".transport"])
+  expect_children(tab, "header", ["button", "h1", "button"])
+  expect_children(tab, ".line", [])
+  expect_children(tab, ".transport", ["button", "input", ".clock", "button", "button"])
+  expect_children(tab, ".proscenium", [".stage"])
+
+  var layers: List<Text> = [".floor", ".mirror"]
+  if is_running {
+    layers.push(".curtain")
+    expect_children(tab, ".curtain", [".fan", ".blackout"])
+    expect_children(tab, ".fan", ["path"])
+    expect_children(tab, ".blackout", ["small", "strong"])
+  }
+
+  layers.push("svg")
+  if is_over { layers.push("p.the-end") }
+  expect_children(tab, ".stage", layers)
+  expect_children(tab, ".floor", [])
+  expect_children(tab, ".mirror", [".cloth"])
+  expect_children(tab, ".stage > svg", [".valance", ".crowd"])
+  expect tab.count(css(".stage > svg *"))
+    == elements_in(Valance.html()) + elements_in(Crowd.html(is_over))
+}
+
+test "playing or paused, the audience's side has nothing on it but the cloth and the auditorium" {
+  tab = seated()
+  tab.set_frame_rate(10)
+  length = tab.attribute(css("input"), "max")?.to_int() else panic("the slider has no end")
+  for position in 0..length - 10 by 200 {
+    tab.type("Time", "{position}")
+    wait(100ms)
+    expect_only_the_auditorium(tab)
+    tab.click("Pause")
+    expect_only_the_auditorium(tab)
+    tab.click("Play")
+  }
+
+  tab.type("Time", "{length}")
+  expect tab.is_visible("The End")
+  expect_only_the_auditorium(tab)
+}
+
 test "the whole journey, played by keyboard, ends with its performance from the other side" {
   set_time_limit(120s)
   tab = begin()
@@ -28,6 +76,7 @@ test "the whole journey, played by keyboard, ends with its performance from the 
   wait(5s)
   expect title(tab) == "From the audience’s side"
   expect tab.count(css(".mirror .shadow")) == 1
+  expect_only_the_auditorium(tab)
 
   tab.set_frame_rate(10)
   expect not tab.is_visible("The End")

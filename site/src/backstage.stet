@@ -7,8 +7,8 @@ import ./art/prince { Pose, Prince, drawn_height }
 import ./rules/geometry { cloth_width }
 import ./rules/optics { Place, cloth_depth, flame, puppet_height }
 import ./rules/play { Play }
+import ./stage { stage_height }
 
-pub const stage_height = 900
 const puppet_scale = F64(puppet_height) / drawn_height
 
 pub fn feet_of(place: Place) -> Spot {

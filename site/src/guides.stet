@@ -1,10 +1,11 @@
 // Marks that show the puppeteer where to go. The audience never sees them.
 import ./art/lace { xy }
-import ./backstage { feet_of, stage_height }
+import ./backstage { feet_of }
 import ./rules/geometry { cloth_width }
 import ./rules/optics { Place }
 import ./rules/play { Play }
 import ./rules/scene { Errand }
+import ./stage { stage_height }
 
 pub view Guides(play: Play, target: Place?) {
   <svg class="layer moving" viewBox="0 0 {cloth_width} {stage_height}" aria-hidden="true">

@@ -1,6 +1,8 @@
 // The frame that every room shares: the storyteller's line, and the stage below it.
 import ./rules/geometry { cloth_width }
 
+pub const stage_height = 900
+
 pub view Line(words: Str) { <p class="line" aria-live="polite">{words}</p> }
 
 // A narrow screen shows only the part of the stage that's around `focus`.
