@@ -1,6 +1,6 @@
 // Helpers for the page tests, which work the puppet and read the picture back.
-import json
 import html
+import json
 import markup { Html }
 import test_tabs { BrowserTab, css, open_tab, wait }
 import ./rules/play { Play }
@@ -68,7 +68,8 @@ pub fn shadow_blur(tab: BrowserTab) -> Text? {
   tab.attribute(css("filter{id} > feGaussianBlur:only-child"), "stdDeviation")
 }
 
-// Where each match really shows, with all styles applied, in the cloth's units. This needs Chromium.
+// Where each match really shows, with all styles applied, in the cloth's units. This needs
+// Chromium.
 pub fn extents_of(tab: BrowserTab, selector: Str) -> List<Extent> {
   cloth = tab.bounding_box(css(".cloth"))
   scale = 1500.0 / cloth.width
@@ -88,7 +89,9 @@ pub fn expect_children(tab: BrowserTab, parent: Str, children: [Text]) {
   }
 }
 
-pub fn elements_in(picture: Html) -> Int { html.tokens(picture.text()).count(it => it is :start(_)) }
+pub fn elements_in(picture: Html) -> Int {
+  html.tokens(picture.text()).count(it => it is :start(_))
+}
 
 // Plays the scene that's open, from its start, by holding the keys of the walkthrough. Then it
 // waits for the next scene's curtain.
