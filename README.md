@@ -41,6 +41,10 @@ and cover calls that return. That the code never panics is only tested.
 - **The shadow follows from the puppet's place.** Its size, position and blur are what similar
   triangles give, to within one unit of a cloth that's 1,500 wide. Nearer the lamp, it's never
   smaller or sharper, and no slower but for that rounding.
+- **He does what the cue asks.** At each tick, a pull changes his size whenever there's room, unless
+  it's resting to warn that a prop will slip, which lasts half a second at most. A walk takes him a
+  pace that way whenever there's room. With no cue he neither changes size nor moves sideways. This
+  stops applying once he has fallen below the hem. Turning keys and drags into cues is only tested.
 - **It's never inside solid scenery,** whether it grows, walks or falls, or the scenery changes.
   For this the shadow counts as a box, half as wide as it's high.
 - **It's among thorns only while it's misty,** and thorns never stop a misty shadow from walking.

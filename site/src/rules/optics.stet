@@ -1,6 +1,7 @@
 // How the lamp throws the prince's shadow. Nothing stores a shadow: each one is worked out here,
 // from the puppet's place.
 import ./geometry { Point, Rect }
+import ./motion { stance_of }
 
 // The flame is centered behind the cloth and below its hem. These are the cloth's coordinates.
 pub const flame = Point { x: 750, y: 850 }
@@ -74,6 +75,8 @@ pub fn Place.at_depth(self, depth: Depth) -> Place {
 
 // Moves the puppet just enough to move its shadow by this much.
 pub fn Place.shifted(self, right: Int = 0, down: Int = 0) -> Place {
+  claim stance_of(result) == stance_of(self).moved(right, down)
+
   Place { across: @across + right * @depth, up: @up - down * @depth, depth: @depth }
 }
 

@@ -3,7 +3,8 @@
 import ./cue { Cue, Event, Pull, Side }
 import ./gait { Gait }
 import ./geometry { Point, cloth_height }
-import ./optics { Depth, Place, Shadow, farthest, nearest }
+import ./motion { pace_is_even, stance_of }
+import ./optics { Depth, Place, Shadow, farthest, focus_follows_depth, nearest }
 import ./props { Lying, Props }
 import ./scene { Errand, Piece, Prop, Scene }
 
@@ -26,7 +27,7 @@ pub type Play {
   pub readonly done: Size = 0,
   pub readonly gait: Gait = Gait {},
   footing: Place,
-  ticks_warned: Int = 0,
+  ticks_warned: Int where 0 <= it <= ticks_of_warning = 0,
   fall_speed: Int where 0 <= it <= fastest_fall = 0,
 }
   // The shadow is never in solid scenery, and it's among thorns only while it's misty.
@@ -61,6 +62,9 @@ pub fn Play.errand(self) -> Errand? { @scene.errands.get(@done) }
 pub fn Play.in_reach(self) -> Lying? { @props.in_reach(@shadow()) }
 
 pub fn Play.step(edit self, cue: Cue) -> List<Event> {
+  claim identical(@scene, old @scene)
+  claim obeys(old self, cue, self)
+
   var events = List<Event>()
   if cue.uses_hand { events.push(@use_hand()) }
   carried = copy @props.carried
@@ -70,7 +74,33 @@ pub fn Play.step(edit self, cue: Cue) -> List<Event> {
   events
 }
 
+// A pull changes his size whenever there's room, unless it's resting to warn that a prop will slip.
+// Nothing else changes his size. He then walks from there.
+spec fn obeys(before: Play, cue: Cue, after: Play) -> Bool {
+  (from, to) = (stance_of(before.place), stance_of(after.place))
+  if not from.is_in_view() { return true }
+  is_resting = (before.props.carried is not none or cue.uses_hand)
+    and before.must_warn(cue.pull)
+    and after.ticks_warned == before.ticks_warned + 1
+
+  is_pulled = not is_resting and from.can_be_pulled(cue.pull, before.scene, before.done)
+  drawn = if is_pulled { from.pulled(cue.pull) } else { from }
+
+  // Where he doesn't fit at his new size, he's first eased away from the wall.
+  to.depth == drawn.depth
+    and (not drawn.fits(before.scene, before.done)
+      or drawn.walks_to(to.x, cue.walk, before.scene, before.done))
+}
+
+spec fn Play.must_warn(self, pull: Pull?) -> Bool {
+  pull == :toward_lamp
+    and not stance_of(@place).pulled(pull).is_sharp()
+    and @ticks_warned < ticks_of_warning
+}
+
 fn Play.steer(edit self, cue: Cue, edit events: List<Event>) {
+  claim obeys(old self, cue, self)
+
   if cue.pull != :toward_lamp { @ticks_warned = 0 }
   if cue.pull is some(pull) { @draw(pull, edit events) }
   before = copy @place
@@ -81,7 +111,12 @@ fn Play.steer(edit self, cue: Cue, edit events: List<Event>) {
   @gait.advance(cue.walk, is_moving, @fall_speed == 0 and not @is_over_ground(@place))
 }
 
-fn Play.has_room(self, place: Place) -> Bool { @scene.has_room(place.shadow(), @done) }
+fn Play.has_room(self, place: Place) -> Bool {
+  claim result == stance_of(place).fits(@scene, @done)
+
+  proof focus_follows_depth(place)
+  @scene.has_room(place.shadow(), @done)
+}
 
 fn Play.move_to(edit self, place: Place) -> Bool {
   claim result == old @has_room(place)
@@ -99,7 +134,22 @@ fn Play.landing(self) -> Point? { @scene.resting_point(@shadow().feet, @done) }
 
 // A shadow that grows against a wall is eased away from it. Under a roof it stops growing.
 fn Play.draw(edit self, pull: Pull, edit events: List<Event>) {
+  spec from = stance_of(old @place)
+  spec drawn = from.pulled(pull)
+  spec is_resting = old @props.carried is not none and old @must_warn(pull)
+  claim if is_resting or not from.can_be_pulled(pull, @scene, @done) {
+    @place == old @place
+  } else {
+    @place.depth == drawn.depth
+  }
+
+  claim if not is_resting and drawn.fits(@scene, @done) { stance_of(@place) == drawn }
+  claim stance_of(@place).y == from.y
+  claim @ticks_warned == old @ticks_warned + (if is_resting { 1 } else { 0 })
+
   wanted = @place.at_depth(next_depth(@place.depth, pull))
+  proof focus_follows_depth(@place)
+  proof focus_follows_depth(wanted)
   if @props.carried is some(prop)
       and wanted.shadow().focus() != :sharp
       and @ticks_warned < ticks_of_warning {
@@ -119,6 +169,9 @@ fn Play.draw(edit self, pull: Pull, edit events: List<Event>) {
 
 // The step is in proportion to the depth, so the shadow grows at an even rate.
 pub fn next_depth(depth: Depth, pull: Pull) -> Depth {
+  claim if pull == :toward_lamp { result < depth or result == depth == nearest }
+  claim if pull == :toward_cloth { result > depth or result == depth == farthest }
+
   match pull {
     :toward_lamp => max(depth - depth / 70, nearest)
     :toward_cloth => min(depth + depth / 70, farthest)
@@ -129,8 +182,11 @@ fn Play.walk(edit self, side: Side, edit events: List<Event>) {
   // The puppet moves by the same amount at any depth, whenever his shadow has room.
   spec wanted = Place { ..old @place, across: old @place.across + side.sign * hand_speed }
   claim if old @has_room(wanted) { @place == wanted }
+  claim stance_of(old @place).walks_to(stance_of(@place).x, side, @scene, @done)
+  claim @place.depth == old @place.depth and stance_of(@place).y <= stance_of(old @place).y
 
   ahead = Place { ..@place, across: @place.across + side.sign * hand_speed }
+  proof pace_is_even(min(@place.across, ahead.across), @place.depth)
   if @move_to(ahead) or @fall_speed > 0 { return }
   obstacle = @scene.obstacle(ahead.shadow(), @done) else return
   if not @climb(obstacle, ahead) { events.push(why_stopped(obstacle)) }
@@ -138,6 +194,12 @@ fn Play.walk(edit self, side: Side, edit events: List<Event>) {
 
 // He can climb a ledge that comes up to a third of his height, if he'd fit on top of it.
 fn Play.climb(edit self, ledge: Piece, ahead: Place) -> Bool {
+  spec from = stance_of(old @place)
+  proved require stance_of(ahead).y == stance_of(@place).y and ahead.depth == @place.depth
+  proved require ledge.rect.top < stance_of(@place).y
+  claim @place.depth == from.depth and stance_of(@place).y <= from.y
+  claim stance_of(@place).x == from.x or stance_of(@place).x == stance_of(ahead).x
+
   rise = @shadow().feet.y - ledge.rect.top
   on_top = ahead.shifted(down: -rise)
   if rise * 3 > @shadow().height or not @has_room(on_top) { return false }
@@ -155,8 +217,15 @@ fn why_stopped(obstacle: Piece) -> Event {
 
 // Any part of his stride will hold him up, so he crosses a chasm that's narrower than he is.
 fn Play.fall(edit self, edit events: List<Event>) {
+  claim if stance_of(old @place).is_in_view() {
+    @place.depth == old @place.depth and @place.across == old @place.across
+  }
+
   @fall_speed = min(@fall_speed + 1, fastest_fall)
-  for _ in 0..copy @fall_speed {
+  for fallen in 0..copy @fall_speed {
+    invariant @place.depth == old @place.depth and @place.across == old @place.across
+    invariant stance_of(@place).y == stance_of(old @place).y + fallen
+
     if not @move_to(@place.shifted(down: 1)) {
       @land()
       return

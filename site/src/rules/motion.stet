@@ -1,0 +1,73 @@
+// What one tick of movement has to do, for the claims on `Play.step`. This is worked out again from
+// the brief, in the cloth's units, and is kept apart from the code that it judges.
+import ./cue { Pull, Side }
+import ./geometry { cloth_height, cloth_width }
+import ./optics { Depth, Place }
+import ./play { hand_speed, next_depth }
+import ./scene { Scene }
+
+// Where his shadow's feet are, and how far the puppet is from the flame.
+pub spec data Stance { x: Int, y: Int, depth: Depth }
+
+pub spec fn stance_of(place: Place) -> Stance {
+  Stance {
+    x: 750 + place.across.floor_div(place.depth),
+    y: 850 - place.up.floor_div(place.depth),
+    depth: place.depth,
+  }
+}
+
+pub spec fn Stance.height(self) -> Int { 100_000 / @depth }
+pub spec fn Stance.half_width(self) -> Int { 25_000 / @depth }
+pub spec fn Stance.is_sharp(self) -> Bool { @depth >= 397 }
+spec fn Stance.is_misty(self) -> Bool { @depth <= 312 }
+
+// Below the hem he's lost down a chasm, and is put back whatever the cue is.
+pub spec fn Stance.is_in_view(self) -> Bool { @y <= cloth_height }
+
+pub spec fn Stance.moved(self, right: Int, down: Int) -> Stance {
+  Stance { x: @x + right, y: @y + down, depth: @depth }
+}
+
+pub spec fn Stance.pulled(self, pull: Pull?) -> Stance {
+  Stance { x: @x, y: @y, depth: if pull is some(way) { next_depth(@depth, way) } else { @depth } }
+}
+
+pub spec fn Stance.fits(self, scene: Scene, done: Int) -> Bool {
+  opaque
+
+  0 <= @x <= cloth_width and every piece in scene.pieces {
+    is_beside = piece.rect.right <= @x - @half_width() or @x + @half_width() <= piece.rect.left
+    is_over_or_under = @y <= piece.rect.top or piece.rect.bottom <= @y - @height()
+    is_beside
+      or is_over_or_under
+      or not piece.is_on_stage(done)
+      or (piece.kind == :thorns and @is_misty())
+  }
+}
+
+// There's room for a pull if he'd fit with his middle where it is, or else either of his edges.
+pub spec fn Stance.can_be_pulled(self, pull: Pull?, scene: Scene, done: Int) -> Bool {
+  drawn = @pulled(pull)
+  growth = drawn.half_width() - @half_width()
+  drawn.fits(scene, done)
+    or drawn.moved(growth, 0).fits(scene, done)
+    or drawn.moved(-growth, 0).fits(scene, done)
+}
+
+// The lamp magnifies the hand's movement, and rounding can add a unit to that.
+pub spec fn Stance.pace(self) -> Int { hand_speed / @depth }
+
+// A walk takes him one pace that way whenever there's room, and without one he stays where he is.
+pub spec fn Stance.walks_to(self, x: Int, walk: Side?, scene: Scene, done: Int) -> Bool {
+  side = walk else return x == @x
+  (near, far) = (side.sign * @pace(), side.sign * (@pace() + 1))
+  has_room = @moved(near, 0).fits(scene, done) and @moved(far, 0).fits(scene, done)
+  x == @x + near or x == @x + far or (x == @x and not has_room)
+}
+
+// A movement of the hand comes to a pace on the cloth, or a unit more, wherever it starts.
+pub proof fn pace_is_even(across: Int, depth: Depth) {
+  spec distance = (across + hand_speed).floor_div(depth) - across.floor_div(depth)
+  claim hand_speed / depth <= distance <= hand_speed / depth + 1
+}
