@@ -45,6 +45,9 @@ and cover calls that return. That the code never panics is only tested.
   it's resting to warn that a prop will slip, which lasts half a second at most. A walk takes him a
   pace that way whenever there's room. With no cue he neither changes size nor moves sideways. This
   stops applying once he has fallen below the hem. Turning keys and drags into cues is only tested.
+- **He never jumps or flies.** Above the hem, a tick moves his shadow at most 12 units sideways, 7
+  up and 18 down. He sinks exactly when there's nothing under any part of his stride, and rises
+  only while walking, toward a ledge that's within a third of his height.
 - **It's never inside solid scenery,** whether it grows, walks or falls, or the scenery changes.
   For this the shadow counts as a box, half as wide as it's high.
 - **It's among thorns only while it's misty,** and thorns never stop a misty shadow from walking.
@@ -56,8 +59,8 @@ and cover calls that return. That the code never panics is only tested.
 
 These are only tested.
 
-- He crosses a chasm that's narrower than his shadow, climbs a third of its height, and never jumps
-  across scenery. After a fall he's put back on the last firm ground.
+- He does get up a ledge that's within a third of his height. After a fall he's put back on the last
+  firm ground.
 - A prop slips from his hand after half a second's warning. One that goes down a chasm is put back
   where it began.
 - Every scene can be finished, by keyboard on the page itself, and none by walking right at the

@@ -71,3 +71,28 @@ pub proof fn pace_is_even(across: Int, depth: Depth) {
   spec distance = (across + hand_speed).floor_div(depth) - across.floor_div(depth)
   claim hand_speed / depth <= distance <= hand_speed / depth + 1
 }
+
+// His box is at least 62 by 125, so steps this short can't take it across a piece of scenery.
+pub spec fn Stance.is_a_step_from(self, from: Stance) -> Bool {
+  -12 <= @x - from.x <= 12 and -7 <= @y - from.y <= 18
+}
+
+// He sinks exactly when there's nothing under any part of his stride. He only rises by walking
+// against a ledge that comes up to a third of his height.
+pub spec fn Stance.is_borne_from(self, y: Int, walk: Side?, scene: Scene, done: Int) -> Bool {
+  if @y < y {
+    return walk is not none and @has_climbed_from(y, scene, done)
+  }
+
+  (@y > y) == Stance { x: @x, y: y + 1, depth: @depth }.fits(scene, done)
+}
+
+pub spec fn Stance.has_climbed_from(self, y: Int, scene: Scene, done: Int) -> Bool {
+  y - 7 <= @y < y and any piece in scene.pieces {
+    piece.is_on_stage(done) and piece.rect.top <= @y and (y - piece.rect.top) * 3 <= @height()
+  }
+}
+
+pub proof fn growth_is_gradual(depth: Depth, pull: Pull) {
+  claim -2 <= 25_000 / next_depth(depth, pull) - 25_000 / depth <= 2
+}

@@ -3,7 +3,7 @@
 import ./cue { Cue, Event, Pull, Side }
 import ./gait { Gait }
 import ./geometry { Point, cloth_height }
-import ./motion { pace_is_even, stance_of }
+import ./motion { growth_is_gradual, pace_is_even, stance_of }
 import ./optics { Depth, Place, Shadow, farthest, focus_follows_depth, nearest }
 import ./props { Lying, Props }
 import ./scene { Errand, Piece, Prop, Scene }
@@ -64,6 +64,7 @@ pub fn Play.in_reach(self) -> Lying? { @props.in_reach(@shadow()) }
 pub fn Play.step(edit self, cue: Cue) -> List<Event> {
   claim identical(@scene, old @scene)
   claim obeys(old self, cue, self)
+  claim is_grounded(old self, cue, @place)
 
   var events = List<Event>()
   if cue.uses_hand { events.push(@use_hand()) }
@@ -92,6 +93,13 @@ spec fn obeys(before: Play, cue: Cue, after: Play) -> Bool {
       or drawn.walks_to(to.x, cue.walk, before.scene, before.done))
 }
 
+// He never jumps or flies.
+spec fn is_grounded(before: Play, cue: Cue, place: Place) -> Bool {
+  (from, to) = (stance_of(before.place), stance_of(place))
+  if not from.is_in_view() { return true }
+  to.is_a_step_from(from) and to.is_borne_from(from.y, cue.walk, before.scene, before.done)
+}
+
 spec fn Play.must_warn(self, pull: Pull?) -> Bool {
   pull == :toward_lamp
     and not stance_of(@place).pulled(pull).is_sharp()
@@ -100,6 +108,7 @@ spec fn Play.must_warn(self, pull: Pull?) -> Bool {
 
 fn Play.steer(edit self, cue: Cue, edit events: List<Event>) {
   claim obeys(old self, cue, self)
+  claim is_grounded(old self, cue, @place)
 
   if cue.pull != :toward_lamp { @ticks_warned = 0 }
   if cue.pull is some(pull) { @draw(pull, edit events) }
@@ -144,7 +153,7 @@ fn Play.draw(edit self, pull: Pull, edit events: List<Event>) {
   }
 
   claim if not is_resting and drawn.fits(@scene, @done) { stance_of(@place) == drawn }
-  claim stance_of(@place).y == from.y
+  claim stance_of(@place).y == from.y and (stance_of(@place).x - from.x).abs() <= 2
   claim @ticks_warned == old @ticks_warned + (if is_resting { 1 } else { 0 })
 
   wanted = @place.at_depth(next_depth(@place.depth, pull))
@@ -159,7 +168,15 @@ fn Play.draw(edit self, pull: Pull, edit events: List<Event>) {
   }
 
   growth = wanted.shadow().half_width - @shadow().half_width
-  for right in [0, growth, -growth] {
+  proof growth_is_gradual(@place.depth, pull)
+  prove growth == drawn.half_width() - from.half_width() and -2 <= growth <= 2
+  prove stance_of(wanted) == drawn
+  for tried, right in [0, growth, -growth] {
+    invariant identical(self, old self)
+    invariant if tried > 0 { not drawn.fits(@scene, @done) }
+    invariant if tried > 1 { not drawn.moved(growth, 0).fits(@scene, @done) }
+    invariant if tried > 2 { not drawn.moved(-growth, 0).fits(@scene, @done) }
+
     if @move_to(wanted.shifted(right: right)) { return }
   }
 
@@ -183,7 +200,10 @@ fn Play.walk(edit self, side: Side, edit events: List<Event>) {
   spec wanted = Place { ..old @place, across: old @place.across + side.sign * hand_speed }
   claim if old @has_room(wanted) { @place == wanted }
   claim stance_of(old @place).walks_to(stance_of(@place).x, side, @scene, @done)
-  claim @place.depth == old @place.depth and stance_of(@place).y <= stance_of(old @place).y
+  claim @place.depth == old @place.depth
+  claim @place.up == old @place.up
+    or stance_of(@place).has_climbed_from(stance_of(old @place).y, @scene, @done)
+  claim (@place.up > old @place.up) == (stance_of(@place).y < stance_of(old @place).y)
 
   ahead = Place { ..@place, across: @place.across + side.sign * hand_speed }
   proof pace_is_even(min(@place.across, ahead.across), @place.depth)
@@ -195,9 +215,12 @@ fn Play.walk(edit self, side: Side, edit events: List<Event>) {
 // He can climb a ledge that comes up to a third of his height, if he'd fit on top of it.
 fn Play.climb(edit self, ledge: Piece, ahead: Place) -> Bool {
   spec from = stance_of(old @place)
-  proved require stance_of(ahead).y == stance_of(@place).y and ahead.depth == @place.depth
+  proved require @scene.pieces.has(ledge) and ledge.is_on_stage(@done)
+  proved require ahead.up == @place.up and ahead.depth == @place.depth
   proved require ledge.rect.top < stance_of(@place).y
-  claim @place.depth == from.depth and stance_of(@place).y <= from.y
+  claim @place.depth == from.depth
+  claim @place == old @place
+    or (@place.up > old @place.up and stance_of(@place).has_climbed_from(from.y, @scene, @done))
   claim stance_of(@place).x == from.x or stance_of(@place).x == stance_of(ahead).x
 
   rise = @shadow().feet.y - ledge.rect.top
@@ -217,14 +240,21 @@ fn why_stopped(obstacle: Piece) -> Event {
 
 // Any part of his stride will hold him up, so he crosses a chasm that's narrower than he is.
 fn Play.fall(edit self, edit events: List<Event>) {
-  claim if stance_of(old @place).is_in_view() {
+  spec from = stance_of(old @place)
+  claim if from.is_in_view() { from.y <= stance_of(@place).y <= from.y + fastest_fall }
+  claim if from.is_in_view() {
+    (stance_of(@place).y > from.y) == from.moved(0, 1).fits(@scene, @done)
+  }
+
+  claim if from.is_in_view() {
     @place.depth == old @place.depth and @place.across == old @place.across
   }
 
   @fall_speed = min(@fall_speed + 1, fastest_fall)
   for fallen in 0..copy @fall_speed {
     invariant @place.depth == old @place.depth and @place.across == old @place.across
-    invariant stance_of(@place).y == stance_of(old @place).y + fallen
+    invariant stance_of(@place).y == from.y + fallen
+    invariant if fallen > 0 { from.moved(0, 1).fits(@scene, @done) }
 
     if not @move_to(@place.shifted(down: 1)) {
       @land()
