@@ -1,7 +1,7 @@
 // How the lamp throws the prince's shadow. Nothing stores a shadow: each one is worked out here,
 // from the puppet's place.
 import ./geometry { Point, Rect }
-import ./motion { stance_of }
+import ./promises { stance_of }
 
 // The flame is centered behind the cloth and below its hem. These are the cloth's coordinates.
 pub const flame = Point { x: 750, y: 850 }

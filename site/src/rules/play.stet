@@ -3,7 +3,7 @@
 import ./cue { Cue, Event, Pull, Side }
 import ./gait { Gait }
 import ./geometry { Point, cloth_height }
-import ./motion { growth_is_gradual, pace_is_even, stance_of }
+import ./promises { growth_is_gradual, is_grounded, must_warn, obeys, pace_is_even, stance_of }
 import ./optics { Depth, Place, Shadow, farthest, focus_follows_depth, nearest }
 import ./props { Lying, Props }
 import ./scene { Errand, Piece, Prop, Scene }
@@ -27,7 +27,7 @@ pub type Play {
   pub readonly done: Size = 0,
   pub readonly gait: Gait = Gait {},
   footing: Place,
-  ticks_warned: Int where 0 <= it <= ticks_of_warning = 0,
+  pub readonly ticks_warned: Int where 0 <= it <= ticks_of_warning = 0,
   fall_speed: Int where 0 <= it <= fastest_fall = 0,
 }
   // The shadow is never in solid scenery, and it's among thorns only while it's misty.
@@ -75,37 +75,6 @@ pub fn Play.step(edit self, cue: Cue) -> List<Event> {
   events
 }
 
-// A pull changes his size whenever there's room, unless it's resting to warn that a prop will slip.
-// Nothing else changes his size. He then walks from there.
-spec fn obeys(before: Play, cue: Cue, after: Play) -> Bool {
-  (from, to) = (stance_of(before.place), stance_of(after.place))
-  if not from.is_in_view() { return true }
-  is_resting = (before.props.carried is not none or cue.uses_hand)
-    and before.must_warn(cue.pull)
-    and after.ticks_warned == before.ticks_warned + 1
-
-  is_pulled = not is_resting and from.can_be_pulled(cue.pull, before.scene, before.done)
-  drawn = if is_pulled { from.pulled(cue.pull) } else { from }
-
-  // Where he doesn't fit at his new size, he's first eased away from the wall.
-  to.depth == drawn.depth
-    and (not drawn.fits(before.scene, before.done)
-      or drawn.walks_to(to.x, cue.walk, before.scene, before.done))
-}
-
-// He never jumps or flies.
-spec fn is_grounded(before: Play, cue: Cue, place: Place) -> Bool {
-  (from, to) = (stance_of(before.place), stance_of(place))
-  if not from.is_in_view() { return true }
-  to.is_a_step_from(from) and to.is_borne_from(from.y, cue.walk, before.scene, before.done)
-}
-
-spec fn Play.must_warn(self, pull: Pull?) -> Bool {
-  pull == :toward_lamp
-    and not stance_of(@place).pulled(pull).is_sharp()
-    and @ticks_warned < ticks_of_warning
-}
-
 fn Play.steer(edit self, cue: Cue, edit events: List<Event>) {
   claim obeys(old self, cue, self)
   claim is_grounded(old self, cue, @place)
@@ -145,7 +114,7 @@ fn Play.landing(self) -> Point? { @scene.resting_point(@shadow().feet, @done) }
 fn Play.draw(edit self, pull: Pull, edit events: List<Event>) {
   spec from = stance_of(old @place)
   spec drawn = from.pulled(pull)
-  spec is_resting = old @props.carried is not none and old @must_warn(pull)
+  spec is_resting = old @props.carried is not none and must_warn(old self, pull)
   claim if is_resting or not from.can_be_pulled(pull, @scene, @done) {
     @place == old @place
   } else {

@@ -1,10 +1,41 @@
-// What one tick of movement has to do, for the claims on `Play.step`. This is worked out again from
+// What one tick has to do, for the claims on `Play.step`. This is worked out again from
 // the brief, in the cloth's units, and is kept apart from the code that it judges.
-import ./cue { Pull, Side }
+import ./cue { Cue, Pull, Side, ticks_a_second }
 import ./geometry { cloth_height, cloth_width }
 import ./optics { Depth, Place }
-import ./play { hand_speed, next_depth }
+import ./play { Play, hand_speed, next_depth }
 import ./scene { Scene }
+
+// A pull changes his size whenever there's room, unless it's resting to warn that a prop will slip.
+// Nothing else changes his size. He then walks from there.
+pub spec fn obeys(before: Play, cue: Cue, after: Play) -> Bool {
+  (from, to) = (stance_of(before.place), stance_of(after.place))
+  if not from.is_in_view() { return true }
+  is_resting = (before.props.carried is not none or cue.uses_hand)
+    and must_warn(before, cue.pull)
+    and after.ticks_warned == before.ticks_warned + 1
+
+  is_pulled = not is_resting and from.can_be_pulled(cue.pull, before.scene, before.done)
+  drawn = if is_pulled { from.pulled(cue.pull) } else { from }
+
+  // Where he doesn't fit at his new size, he's first eased away from the wall.
+  to.depth == drawn.depth
+    and (not drawn.fits(before.scene, before.done)
+      or drawn.walks_to(to.x, cue.walk, before.scene, before.done))
+}
+
+// He never jumps or flies.
+pub spec fn is_grounded(before: Play, cue: Cue, place: Place) -> Bool {
+  (from, to) = (stance_of(before.place), stance_of(place))
+  if not from.is_in_view() { return true }
+  to.is_a_step_from(from) and to.is_borne_from(from.y, cue.walk, before.scene, before.done)
+}
+
+pub spec fn must_warn(play: Play, pull: Pull?) -> Bool {
+  pull == :toward_lamp
+    and not stance_of(play.place).pulled(pull).is_sharp()
+    and play.ticks_warned < ticks_a_second / 2
+}
 
 // Where his shadow's feet are, and how far the puppet is from the flame.
 pub spec data Stance { x: Int, y: Int, depth: Depth }
