@@ -51,9 +51,13 @@ and cover calls that return. That the code never panics is only tested.
 - **It's never inside solid scenery,** whether it grows, walks or falls, or the scenery changes.
   For this the shadow counts as a box, half as wide as it's high.
 - **It's among thorns only while it's misty,** and thorns never stop a misty shadow from walking.
-- **He carries a thing only while the shadow is sharp, and only one at a time.** A sharp shadow that
-  reaches for a thing gets it, and no prop is ever lost or doubled. Finding what's in reach, and
-  where a dropped thing lands, are only tested.
+- **He carries a thing only while the shadow is sharp, and only one at a time.** No prop is ever
+  lost or doubled. Above the hem, a sharp shadow that uses its hand gets a thing that's within 24
+  units of its box, and puts down what it has if there's none. Otherwise he keeps what he has, until
+  it's handed over or he blurs, and he's had the half second's warning by then. Where a dropped
+  thing lands is only tested.
+- **An errand is done exactly when** he touches its place with the thing that it needs, and is clear
+  of any piece that it brings on. They're done in order, and take nothing else from him.
 - **A scene's recorded cues play back to just where the puppeteer left it,** though long pauses are
   cut. Saving those cues, putting them in a link and showing them to the audience are only tested.
 
@@ -61,8 +65,8 @@ These are only tested.
 
 - He does get up a ledge that's within a third of his height. After a fall he's put back on the last
   firm ground.
-- A prop slips from his hand after half a second's warning. One that goes down a chasm is put back
-  where it began.
+- The page shows the warning that a prop will slip. One that goes down a chasm is put back where it
+  began.
 - Every scene can be finished, by keyboard on the page itself, and none by walking right at the
   smallest, a middling or the largest size.
 - A scene can still be finished after stray moves, falls and dropped props. A search finds the way,

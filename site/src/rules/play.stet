@@ -3,7 +3,10 @@
 import ./cue { Cue, Event, Pull, Side }
 import ./gait { Gait }
 import ./geometry { Point, cloth_height }
-import ./promises { growth_is_gradual, is_grounded, must_warn, obeys, pace_is_even, stance_of }
+import ./promises {
+  brought, growth_is_gradual, handles, is_grounded, must_warn, obeys, pace_is_even, runs_errand,
+  stance_of,
+}
 import ./optics { Depth, Place, Shadow, farthest, focus_follows_depth, nearest }
 import ./props { Lying, Props }
 import ./scene { Errand, Piece, Prop, Scene }
@@ -59,12 +62,25 @@ pub fn Play.shadow(self) -> Shadow { @place.shadow() }
 // The errand that he's on, which is none once the scene is over.
 pub fn Play.errand(self) -> Errand? { @scene.errands.get(@done) }
 
-pub fn Play.in_reach(self) -> Lying? { @props.in_reach(@shadow()) }
+pub fn Play.in_reach(self) -> Lying? {
+  spec stance = stance_of(@place)
+  claim (result is none) == every it in @props.lying { not stance.reaches(it.at) }
+  claim if result is some(near) { @props.lying.has(near) and stance.reaches(near.at) }
+  claim if result is some(near) {
+    every it in @props.lying {
+      if stance.reaches(it.at) { (near.at.x - stance.x).abs() <= (it.at.x - stance.x).abs() }
+    }
+  }
+
+  @props.in_reach(@shadow())
+}
 
 pub fn Play.step(edit self, cue: Cue) -> List<Event> {
   claim identical(@scene, old @scene)
   claim obeys(old self, cue, self)
   claim is_grounded(old self, cue, @place)
+  claim handles(old self, cue, self)
+  claim runs_errand(old self, self)
 
   var events = List<Event>()
   if cue.uses_hand { events.push(@use_hand()) }
@@ -78,6 +94,10 @@ pub fn Play.step(edit self, cue: Cue) -> List<Event> {
 fn Play.steer(edit self, cue: Cue, edit events: List<Event>) {
   claim obeys(old self, cue, self)
   claim is_grounded(old self, cue, @place)
+  claim @props.given == old @props.given
+  claim if stance_of(old @place).is_in_view() and old @props.carried != @props.carried {
+    not stance_of(@place).is_sharp() and old @ticks_warned == ticks_of_warning
+  }
 
   if cue.pull != :toward_lamp { @ticks_warned = 0 }
   if cue.pull is some(pull) { @draw(pull, edit events) }
@@ -100,6 +120,8 @@ fn Play.move_to(edit self, place: Place) -> Bool {
   claim result == old @has_room(place)
   claim if result { @place == place } else { identical(self, old self) }
   claim if place.shadow().focus() == :sharp { identical(@props, old @props) }
+  claim @props.given == old @props.given
+  claim if place.depth == old @place.depth { @props.carried == old @props.carried }
 
   if not @has_room(place) { return false }
   if place.shadow().focus() != :sharp { @props.put_down(@landing()) }
@@ -123,6 +145,11 @@ fn Play.draw(edit self, pull: Pull, edit events: List<Event>) {
 
   claim if not is_resting and drawn.fits(@scene, @done) { stance_of(@place) == drawn }
   claim stance_of(@place).y == from.y and (stance_of(@place).x - from.x).abs() <= 2
+  claim @props.given == old @props.given
+  claim if stance_of(@place).is_sharp() or @place == old @place {
+    @props.carried == old @props.carried
+  }
+
   claim @ticks_warned == old @ticks_warned + (if is_resting { 1 } else { 0 })
 
   wanted = @place.at_depth(next_depth(@place.depth, pull))
@@ -170,6 +197,7 @@ fn Play.walk(edit self, side: Side, edit events: List<Event>) {
   claim if old @has_room(wanted) { @place == wanted }
   claim stance_of(old @place).walks_to(stance_of(@place).x, side, @scene, @done)
   claim @place.depth == old @place.depth
+  claim @props.given == old @props.given and @props.carried == old @props.carried
   claim @place.up == old @place.up
     or stance_of(@place).has_climbed_from(stance_of(old @place).y, @scene, @done)
   claim (@place.up > old @place.up) == (stance_of(@place).y < stance_of(old @place).y)
@@ -188,6 +216,7 @@ fn Play.climb(edit self, ledge: Piece, ahead: Place) -> Bool {
   proved require ahead.up == @place.up and ahead.depth == @place.depth
   proved require ledge.rect.top < stance_of(@place).y
   claim @place.depth == from.depth
+  claim @props.given == old @props.given and @props.carried == old @props.carried
   claim @place == old @place
     or (@place.up > old @place.up and stance_of(@place).has_climbed_from(from.y, @scene, @done))
   claim stance_of(@place).x == from.x or stance_of(@place).x == stance_of(ahead).x
@@ -210,6 +239,8 @@ fn why_stopped(obstacle: Piece) -> Event {
 // Any part of his stride will hold him up, so he crosses a chasm that's narrower than he is.
 fn Play.fall(edit self, edit events: List<Event>) {
   spec from = stance_of(old @place)
+  claim @props.given == old @props.given
+  claim if from.is_in_view() { @props.carried == old @props.carried }
   claim if from.is_in_view() { from.y <= stance_of(@place).y <= from.y + fastest_fall }
   claim if from.is_in_view() {
     (stance_of(@place).y > from.y) == from.moved(0, 1).fits(@scene, @done)
@@ -223,6 +254,7 @@ fn Play.fall(edit self, edit events: List<Event>) {
   for fallen in 0..copy @fall_speed {
     invariant @place.depth == old @place.depth and @place.across == old @place.across
     invariant stance_of(@place).y == from.y + fallen
+    invariant @props.given == old @props.given and @props.carried == old @props.carried
     invariant if fallen > 0 { from.moved(0, 1).fits(@scene, @done) }
 
     if not @move_to(@place.shifted(down: 1)) {
@@ -255,6 +287,8 @@ fn Play.use_hand(edit self) -> Event {
     @props.carried == near.prop
   }
 
+  claim stance_of(@place).lifts(@props.carried, old @props) and @props.given == old @props.given
+
   in_hand = @props.carried.map(prop => prop.thing)
   near = @in_reach() else {
     @props.put_down(@landing())
@@ -269,6 +303,8 @@ fn Play.use_hand(edit self) -> Event {
 
 // An errand that would bring a piece on where he's standing waits until he has stepped clear.
 fn Play.try_errand(edit self) -> Event? {
+  claim runs_errand(old self, self) and brought(old @props, @props) == old @props.carried
+
   errand = copy try @errand()
   if not errand.zone.overlaps(@shadow().body()) { return none }
   if errand.needs is some(wanted) {

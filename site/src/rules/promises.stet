@@ -1,10 +1,11 @@
 // What one tick has to do, for the claims on `Play.step`. This is worked out again from
 // the brief, in the cloth's units, and is kept apart from the code that it judges.
 import ./cue { Cue, Pull, Side, ticks_a_second }
-import ./geometry { cloth_height, cloth_width }
+import ./geometry { Point, Rect, cloth_height, cloth_width }
 import ./optics { Depth, Place }
 import ./play { Play, hand_speed, next_depth }
-import ./scene { Scene }
+import ./props { Props }
+import ./scene { Prop, Scene }
 
 // A pull changes his size whenever there's room, unless it's resting to warn that a prop will slip.
 // Nothing else changes his size. He then walks from there.
@@ -29,6 +30,43 @@ pub spec fn is_grounded(before: Play, cue: Cue, place: Place) -> Bool {
   (from, to) = (stance_of(before.place), stance_of(place))
   if not from.is_in_view() { return true }
   to.is_a_step_from(from) and to.is_borne_from(from.y, cue.walk, before.scene, before.done)
+}
+
+// His hand lifts a thing that's in reach while he's sharp, and otherwise puts down what he has.
+// Without that cue he keeps it, until it's handed over or he blurs, and he's warned before that.
+pub spec fn handles(before: Play, cue: Cue, after: Play) -> Bool {
+  from = stance_of(before.place)
+  if not from.is_in_view() { return true }
+  if not stance_of(after.place).is_sharp() {
+    return cue.uses_hand
+      or before.props.carried is none
+      or before.ticks_warned == ticks_a_second / 2
+  }
+
+  held = brought(before.props, after.props)
+  if cue.uses_hand { from.lifts(held, before.props) } else { held == before.props.carried }
+}
+
+// What he's carrying, or else has just handed over.
+pub spec fn brought(before: Props, after: Props) -> Prop? {
+  if after.given.size > before.given.size { after.given.last() } else { after.carried }
+}
+
+// An errand is done exactly when he touches its zone with what it needs, and is clear of any piece
+// that it brings on. It takes that thing from him, and nothing else is ever taken.
+pub spec fn runs_errand(before: Play, after: Play) -> Bool {
+  is_unchanged = after.done == before.done and after.props.given == before.props.given
+  errand = before.scene.errands.get(before.done) else return is_unchanged
+  to = stance_of(after.place)
+  held = brought(before.props, after.props)
+  is_due = to.touches(errand.zone)
+    and (errand.needs is none or errand.needs == held?.thing)
+    and to.fits(before.scene, before.done + 1)
+
+  if not is_due { return is_unchanged }
+  after.done == before.done + 1
+    and after.props.given.size
+      == before.props.given.size + (if errand.needs is none { 0 } else { 1 })
 }
 
 pub spec fn must_warn(play: Play, pull: Pull?) -> Bool {
@@ -74,6 +112,26 @@ pub spec fn Stance.fits(self, scene: Scene, done: Int) -> Bool {
       or is_over_or_under
       or not piece.is_on_stage(done)
       or (piece.kind == :thorns and @is_misty())
+  }
+}
+
+spec fn Stance.touches(self, rect: Rect) -> Bool {
+  rect.left < @x + @half_width()
+    and @x - @half_width() < rect.right
+    and rect.top < @y
+    and @y - @height() < rect.bottom
+}
+
+pub spec fn Stance.reaches(self, point: Point) -> Bool {
+  -@half_width() - 24 <= point.x - @x < @half_width() + 24 and -@height() - 24 <= point.y - @y < 24
+}
+
+// What using his hand leaves in it.
+pub spec fn Stance.lifts(self, held: Prop?, props: Props) -> Bool {
+  if @is_sharp() and props.lying.any(it => @reaches(it.at)) {
+    any it in props.lying { @reaches(it.at) and held == it.prop }
+  } else {
+    held is none
   }
 }
 
