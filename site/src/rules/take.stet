@@ -32,6 +32,9 @@ pub fn Take.new(scene: Scene) -> Take {
 }
 
 pub fn Take.step(edit self, cue: Cue) -> List<Event> {
+  // Recording changes nothing about how a scene plays, so all that Play.step promises holds here.
+  claim (@play, result) == stepped(old @play, cue)
+
   (next, events) = stepped(@play, cue)
   @still_ticks = if next == @play { min(@still_ticks, longest_pause) + 1 } else { 0 }
   if @still_ticks <= longest_pause {
