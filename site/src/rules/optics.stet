@@ -109,8 +109,6 @@ pub proof fn nearer_is_larger_and_softer(near: Place, far: Place) {
 pub proof fn nearer_is_faster(near: Place, far: Place, movement: Size) {
   require near.depth <= far.depth
   claim travel(near, movement) + 1 >= travel(far, movement)
-
-  prove movement / near.depth >= movement / far.depth
 }
 
 spec fn travel(place: Place, movement: Size) -> Int {

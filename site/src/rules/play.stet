@@ -254,8 +254,6 @@ fn Play.fall(edit self, edit events: List<Event>) {
   for fallen in 0..copy @fall_speed {
     invariant @place.depth == old @place.depth and @place.across == old @place.across
     invariant stance_of(@place).y == from.y + fallen
-    invariant @props.given == old @props.given and @props.carried == old @props.carried
-    invariant if fallen > 0 { from.moved(0, 1).fits(@scene, @done) }
 
     if not @move_to(@place.shifted(down: 1)) {
       @land()
