@@ -66,6 +66,8 @@ pub fn Play.in_reach(self) -> Lying? {
   spec stance = stance_of(@place)
   claim (result is none) == every it in @props.lying { not stance.reaches(it.at) }
   claim if result is some(near) { @props.lying.has(near) and stance.reaches(near.at) }
+
+  // Of several things, it's the nearest.
   claim if result is some(near) {
     every it in @props.lying {
       if stance.reaches(it.at) { (near.at.x - stance.x).abs() <= (it.at.x - stance.x).abs() }
@@ -76,6 +78,7 @@ pub fn Play.in_reach(self) -> Lying? {
 }
 
 pub fn Play.step(edit self, cue: Cue) -> List<Event> {
+  // promises.stet spells these out. The claims on the private steps below lead up to them.
   claim identical(@scene, old @scene)
   claim obeys(old self, cue, self)
   claim is_grounded(old self, cue, @place)
@@ -215,6 +218,8 @@ fn Play.climb(edit self, ledge: Piece, ahead: Place) -> Bool {
   proved require @scene.pieces.has(ledge) and ledge.is_on_stage(@done)
   proved require ahead.up == @place.up and ahead.depth == @place.depth
   proved require ledge.rect.top < stance_of(@place).y
+    and stance_of(ahead).comes_within(ledge.rect, 0)
+  proved require (stance_of(ahead).x - stance_of(@place).x).abs() <= 9
   claim @place.depth == from.depth
   claim @props.given == old @props.given and @props.carried == old @props.carried
   claim @place == old @place

@@ -1,5 +1,5 @@
-// What one tick has to do, for the claims on `Play.step`. This is worked out again from
-// the brief, in the cloth's units, and is kept apart from the code that it judges.
+// What one tick has to do, for the claims on `Play.step`. The geometry is worked out again here,
+// with its own figures, so that a slip in the code can't change what the code is judged by.
 import ./cue { Cue, Pull, Side, ticks_a_second }
 import ./geometry { Point, Rect, cloth_height, cloth_width }
 import ./optics { Depth, Place }
@@ -8,7 +8,7 @@ import ./props { Props }
 import ./scene { Prop, Scene }
 
 // A pull changes his size whenever there's room, unless it's resting to warn that a prop will slip.
-// Nothing else changes his size. He then walks from there.
+// Nothing else changes his size. He then walks from there. Letting go starts the warning afresh.
 pub spec fn obeys(before: Play, cue: Cue, after: Play) -> Bool {
   (from, to) = (stance_of(before.place), stance_of(after.place))
   if not from.is_in_view() { return true }
@@ -18,9 +18,11 @@ pub spec fn obeys(before: Play, cue: Cue, after: Play) -> Bool {
 
   is_pulled = not is_resting and from.can_be_pulled(cue.pull, before.scene, before.done)
   drawn = if is_pulled { from.pulled(cue.pull) } else { from }
+  warned = before.ticks_warned + (if is_resting { 1 } else { 0 })
 
   // Where he doesn't fit at his new size, he's first eased away from the wall.
   to.depth == drawn.depth
+    and after.ticks_warned == (if cue.pull == :toward_lamp { warned } else { 0 })
     and (not drawn.fits(before.scene, before.done)
       or drawn.walks_to(to.x, cue.walk, before.scene, before.done))
 }
@@ -178,8 +180,15 @@ pub spec fn Stance.is_borne_from(self, y: Int, walk: Side?, scene: Scene, done: 
 
 pub spec fn Stance.has_climbed_from(self, y: Int, scene: Scene, done: Int) -> Bool {
   y - 7 <= @y < y and any piece in scene.pieces {
-    piece.is_on_stage(done) and piece.rect.top <= @y and (y - piece.rect.top) * 3 <= @height()
+    piece.is_on_stage(done)
+      and @comes_within(piece.rect, 9)
+      and piece.rect.top <= @y
+      and (y - piece.rect.top) * 3 <= @height()
   }
+}
+
+pub spec fn Stance.comes_within(self, rect: Rect, gap: Int) -> Bool {
+  rect.left < @x + @half_width() + gap and @x - @half_width() - gap < rect.right
 }
 
 pub proof fn growth_is_gradual(depth: Depth, pull: Pull) {
