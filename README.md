@@ -35,56 +35,73 @@ It's written in Stet, whose pages are experimental, and has been tried only in C
 
 ## Its rules
 
-These are proved, for any scenery and any movements of the hand. The claims are in site/src/rules,
-and cover calls that return. That the code never panics is only tested.
+### Proved
+
+These hold for any scenery and any cues, where a cue is what the puppeteer does in one tick. The
+claims are in site/src/rules, and cover calls that return. They're about boxes: the shadow counts as
+one that's half as wide as it's high, and each piece of scenery has a box of its own.
 
 - **The shadow follows from the puppet's place.** Its size, position and blur are what similar
   triangles give, to within one unit of a cloth that's 1,500 wide. Nearer the lamp, it's never
   smaller or sharper, and no slower but for that rounding.
-- **He does what the cue asks.** At each tick, a pull changes his size whenever there's room, unless
-  it's resting to warn that a prop will slip, which lasts half a second at most. A walk takes him a
-  pace that way whenever there's room. With no cue he neither changes size nor moves sideways. This
-  stops applying once he has fallen below the hem. Turning keys and drags into cues is only tested.
-- **He never jumps or flies.** Above the hem, a tick moves his shadow at most 12 units sideways, 7
-  up and 18 down. He sinks exactly when there's nothing under any part of his stride, and rises
-  only while walking, toward a ledge that's within a third of his height.
 - **It's never inside solid scenery,** whether it grows, walks or falls, or the scenery changes.
-  For this the shadow counts as a box, half as wide as it's high.
 - **It's among thorns only while it's misty,** and thorns never stop a misty shadow from walking.
 - **He carries a thing only while the shadow is sharp, and only one at a time.** No prop is ever
-  lost or doubled. Above the hem, a sharp shadow that uses its hand gets a thing that's within 24
-  units of its box, and puts down what it has if there's none. Otherwise he keeps what he has, until
-  it's handed over or he blurs, and he's had the half second's warning by then. Where a dropped
-  thing lands is only tested.
+  lost or doubled.
 - **An errand is done exactly when** he touches its place with the thing that it needs, and is clear
-  of any piece that it brings on. They're done in order, and take nothing else from him.
+  of any piece that it brings on. Errands are done in order, and take nothing else from him.
 - **A scene's recorded cues play back to just where the puppeteer left it,** though long pauses are
-  cut. Saving those cues, putting them in a link and showing them to the audience are only tested.
+  cut, and recording changes nothing about how it plays.
 
-These are only tested.
+The rest are proved of each tick that he starts with his feet above the hem, and so not of the end
+of a fall.
 
+- **A pull changes his size whenever there's room** and the arm can reach, unless it's resting to
+  warn that a prop will slip. That rest is half a second. Nothing else changes his size.
+- **A walk takes him a pace that way whenever there's room,** and without one he doesn't move
+  sideways. This leaves out a tick in which he grows against a wall, and is eased away from it.
+- **He never jumps or flies.** A tick moves his shadow at most 12 units sideways, 7 up and 18 down.
+  He rises only while walking, beside a ledge that's within a third of his height. Otherwise he
+  sinks exactly when there's nothing under any part of his stride.
+- **His hand does what's asked.** If he stays sharp, using it gets him a thing that's within 24
+  units of his box, or puts down what he has if there's none. If he doesn't use it, he keeps what he
+  has until it's handed over or he blurs, and a pull has rested for its half second by then.
+
+### Only tested
+
+- Keys, drags and buttons become the right cues, at the right speed, and the page says what has
+  happened. Takes are saved, put in a link and shown to the audience. Nothing panics.
 - He does get up a ledge that's within a third of his height. After a fall he's put back on the last
-  firm ground.
-- The page shows the warning that a prop will slip. One that goes down a chasm is put back where it
-  began.
+  firm ground. A dropped prop lands below him, or goes back where it began if that's over a chasm.
+  Pieces come and go with the right errands.
 - Every scene can be finished, by keyboard on the page itself, and none by walking right at the
   smallest, a middling or the largest size.
 - A scene can still be finished after stray moves, falls and dropped props. A search finds the way,
-  after six kinds of mishap at each second of each scene, and after random wandering.
-- In every pose, he's drawn past his box by at most 7% of his height in front, 2% behind, 1% above
-  and 5% below. A prop in his hand overhangs it by at most 28 units in front and 12 above.
-- Each piece of scenery is drawn out to within 7 units of every side of its box, and wherever he can
-  get to, it reaches at most 6 into his. A thorn's tip can reach 13, and the spreading top of a crag
-  36, into a corner.
-- Nothing is on the cloth but what the table of colors lists, and the prince. The bell and the
-  great lamp are drawn where they answer to his touch, and never stop him.
+  after six kinds of mishap at each second of each scene, and after random wandering. That's some
+  hundreds of positions and not all of them, so there's still a button to start a scene again.
 - The page draws the shadow, the puppet, the scenery and the props where the rules put them and at
   their sizes, as Chromium measures them. The shadow's blur and the gauge follow the rules too.
+- Nothing is on the cloth but the prince and what the table of colors lists. The bell and the great
+  lamp are drawn where they answer to his touch, and don't stop him.
 - The audience sees the cloth mirrored, and nothing from backstage. The tests list everything that
   may be on their side, and package.stet stops that screen from using the puppeteer's views.
+- The drawings keep this closely to the boxes, before they're blurred or given an outline.
 
-That search starts from some hundreds of positions and not from all, so there's still a button to
-start a scene again. The tests check which notes are played, but nobody has listened to them.
+| Drawing | How far it may stray |
+|-|-|
+| The prince, in any pose | Past his box by 7% of his height in front, 2% behind, 1% above and 5% below |
+| A prop in his hand | Past his box by 28 units in front and 12 above |
+| Any piece of scenery | Short of a side of its own box by 7 units |
+| A solid piece | Into his box by 6 units, wherever the search can get him to |
+| The spreading top of a crag | Into a corner of his box by 36 units |
+| The tip of a thorn | Into his box by 13 units, unless he's misty |
+
+### Not checked
+
+No test reads pixels. So a style sheet could change a shape's color, make it transparent or turn off
+the blur unnoticed, though not move it or change its size. A piece that's coming or going is only
+measured once it has come to rest, which takes up to 1.6 seconds. The tests check which notes are
+played, but nobody has listened to them.
 
 ## Choices where the brief was silent
 
@@ -92,6 +109,7 @@ start a scene again. The tests check which notes are played, but nobody has list
 - The hand lowers him when there's nothing underfoot, so there's no jumping or flying.
 - The keys move the puppet and not the shadow, so ↓, which is toward the lamp, makes it grow. They
   slide him along the flame's ray, so that the shadow grows where it stands.
+- The bell and the great lamp aren't solid, since he has to reach into them.
 - The audience sees every stumble and fall, but no more than half a second of any pause.
 - A link holds at most an hour of movement.
 - A take is a list of cues, so a change to a scene or to how he moves can spoil saved journeys and
@@ -101,11 +119,12 @@ start a scene again. The tests check which notes are played, but nobody has list
 
 | In site/src | |
 |-|-|
-| rules/ | The optics, the scenery, movement, props and recording. Start at play.stet |
+| rules/ | The optics, the scenery, movement, props and recording. Start at play.stet. promises.stet says what each tick has to do |
 | tale.stet, reel.stet, score.stet | The seven scenes, their playback and the music, as plain values |
 | house.stet, journey.stet, show.stet, controls.stet, saved.stet | The page's state |
 | foyer.stet, booth.stet, audience.stet | Its three screens |
 | art/ | The cut-outs, as SVG paths |
+| tracing.tests, rescue.tests | For the tests, a tracer of SVG outlines and a search for a way through a scene |
 
 It uses Stet's look, icons and storage. It leaves widgets/shortcuts, which runs a command for each
 press, since these keys are held.
