@@ -99,9 +99,9 @@ of a fall.
 ### Not checked
 
 No test reads pixels. So a style sheet could change a shape's color, make it transparent or turn off
-the blur unnoticed, though not move it or change its size. A piece that's coming or going is only
-measured once it has come to rest, which takes up to 1.6 seconds. The tests check which notes are
-played, but nobody has listened to them.
+the blur unnoticed, though it couldn't move or resize the prince, a piece or a prop. A piece that's
+coming or going is only measured once it has come to rest, which takes up to 1.6 seconds. The tests
+check which notes are played, but nobody has listened to them.
 
 ## Choices where the brief was silent
 

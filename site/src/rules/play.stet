@@ -108,6 +108,19 @@ fn Play.steer(edit self, cue: Cue, edit events: List<Event>) {
   if cue.walk is some(side) { @walk(side, edit events) }
   is_moving = @place != before
   is_climbing = @place.up > before.up
+  spec from = stance_of(old @place)
+  spec walked = stance_of(@place)
+
+  // He has gone a pace at most, and a little more if he was eased away from a wall.
+  prove -12 <= walked.x - from.x <= 12
+
+  // Unless he has climbed, he's still at the level where the tick began.
+  prove if is_climbing {
+    cue.walk is not none and walked.has_climbed_from(from.y, @scene, @done)
+  } else {
+    walked.y == from.y
+  }
+
   if not is_climbing { @fall(edit events) }
   @gait.advance(cue.walk, is_moving, @fall_speed == 0 and not @is_over_ground(@place))
 }
