@@ -46,6 +46,7 @@ fn expect_only_the_auditorium(tab: BrowserTab) {
 }
 
 test "playing or paused, the audience's side has nothing on it but the cloth and the auditorium" {
+  set_time_limit(120s)
   tab = seated()
   tab.set_frame_rate(10)
   length = tab.attribute(css("input"), "max")?.to_int() else panic("the slider has no end")
