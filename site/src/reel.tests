@@ -51,3 +51,13 @@ test "a damaged take loses its scene and those after it, and leaves no performan
   expect read_acts(damaged).map(act => act.chapter) == [:palace, :orchard]
   expect Reel.of(read_acts(damaged)) is none
 }
+
+// The walkthrough's takes are worked out afresh from the rules, so they can't show that a change
+// has spoiled what people have saved. These were written down once, with their falls and dropped
+// props.
+const old_journey: [u8] = embed "../../test/journey.txt"
+
+test "a journey that an earlier version saved still plays to its end" {
+  acts = read_acts(old_journey.utf8_lossy().lines().map(line => Text(line)))
+  expect acts.map(act => act.chapter) == Chapter.all
+}
