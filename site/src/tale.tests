@@ -1,4 +1,4 @@
-import ./rules/cue { Cue }
+import ./rules/cue { Cue, Event }
 import ./rules/play { Play }
 import ./walkthrough { Move, cues_for, make }
 
@@ -35,6 +35,19 @@ test "the key can't be carried over the gorge without the bridge" {
   push_right(edit play)
   expect play.props.carried?.thing == :key
   expect play.shadow().feet.x < 790
+}
+
+test "he keeps the key through a fall, though he was blurred when he last stood on firm ground" {
+  // He leaves the key on the brink, backs away as a giant, and comes back to lift it.
+  var play = played(:gorge, [
+    :shrink(140), :right(340), :lift, :right(590), :lift, :grow(300), :left(500), :right(590),
+    :shrink(140), :lift, :right(660),
+  ])
+
+  var events = List<Event>()
+  for _ in 0..60 { events.append(play.step(Cue {})) }
+  expect events == [:fell] and play.props.carried?.thing == :key
+  expect play.shadow().feet.x < 620 and play.shadow().feet.y == 540
 }
 
 test "the jar can't be carried up the cliff without the drum" {
