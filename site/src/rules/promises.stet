@@ -36,9 +36,9 @@ pub spec fn is_grounded(before: Play, cue: Cue, place: Place) -> Bool {
 
 // His hand lifts a thing that's in reach while he's sharp, and otherwise puts down what he has.
 // Without that cue he keeps it, until it's handed over or he blurs, and he's warned before that.
+// This holds all through a fall too.
 pub spec fn handles(before: Play, cue: Cue, after: Play) -> Bool {
   from = stance_of(before.place)
-  if not from.is_in_view() { return true }
   if not stance_of(after.place).is_sharp() {
     return cue.uses_hand
       or before.props.carried is none
