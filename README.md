@@ -52,9 +52,13 @@ one that's half as wide as it's high, and each piece of scenery has a box of its
   of any piece that it brings on. Errands are done in order, and take nothing else from him.
 - **A scene's recorded cues play back to just where the puppeteer left it,** though long pauses are
   cut, and recording changes nothing about how it plays.
+- **His hand does what's asked.** If he stays sharp, using it gets him a thing that's within 24
+  units of his box, or puts down what he has if there's none. If he doesn't use it, he keeps what he
+  has, through a fall too, until it's handed over or a pull blurs him. That pull has rested for its
+  half second by then.
 
-The rest are proved of each tick that he starts with his feet above the hem, and so not of the end
-of a fall.
+The last three are proved of each tick that he starts with his feet above the hem, and so not of the
+end of a fall.
 
 - **A pull changes his size whenever there's room** and the arm can reach, unless it's resting to
   warn that a prop will slip. That rest is half a second. Nothing else changes his size.
@@ -63,17 +67,15 @@ of a fall.
 - **He never jumps or flies.** A tick moves his shadow at most 12 units sideways, 7 up and 18 down.
   He rises only while walking, beside a ledge that's within a third of his height. Otherwise he
   sinks exactly when there's nothing under any part of his stride.
-- **His hand does what's asked.** If he stays sharp, using it gets him a thing that's within 24
-  units of his box, or puts down what he has if there's none. If he doesn't use it, he keeps what he
-  has until it's handed over or he blurs, and a pull has rested for its half second by then.
 
 ### Only tested
 
 - Keys, drags and buttons become the right cues, at the right speed, and the page says what has
   happened. Takes are saved, put in a link and shown to the audience. Nothing panics.
 - He does get up a ledge that's within a third of his height. After a fall he's put back on the last
-  firm ground. A dropped prop lands below him, or goes back where it began if that's over a chasm.
-  Pieces come and go with the right errands.
+  firm ground. If he was blurred there and has lifted a thing since, it's where that thing lay.
+- A dropped prop lands below him, or goes back where it began if that's over a chasm. Pieces come
+  and go with the right errands.
 - Every scene can be finished, by keyboard on the page itself, and none by walking right at the
   smallest, a middling or the largest size.
 - A scene can still be finished after stray moves, falls and dropped props. A search finds the way,

@@ -48,6 +48,8 @@ pub type Play {
   // He has room where he is, and there's always somewhere to put him back after a fall.
   claim @scene.has_room(@place.shadow(), @done)
   claim @scene.has_room(@footing.shadow(), @done)
+  // He'd be sharp enough there to keep what he's carrying.
+  claim if @props.carried is not none { @footing.shadow().focus() == :sharp }
 
 pub fn Play.new(take scene: Scene) -> Play {
   require scene.has_room(scene.entrance.shadow(), 0)
@@ -98,8 +100,10 @@ fn Play.steer(edit self, cue: Cue, edit events: List<Event>) {
   claim obeys(old self, cue, self)
   claim is_grounded(old self, cue, @place)
   claim @props.given == old @props.given
-  claim if stance_of(old @place).is_in_view() and old @props.carried != @props.carried {
-    not stance_of(@place).is_sharp() and old @ticks_warned == ticks_of_warning
+  claim if old @props.carried != @props.carried {
+    cue.pull == :toward_lamp
+      and old @ticks_warned == ticks_of_warning
+      and not (stance_of(old @place).is_in_view() and stance_of(@place).is_sharp())
   }
 
   if cue.pull != :toward_lamp { @ticks_warned = 0 }
@@ -257,8 +261,7 @@ fn why_stopped(obstacle: Piece) -> Event {
 // Any part of his stride will hold him up, so he crosses a chasm that's narrower than he is.
 fn Play.fall(edit self, edit events: List<Event>) {
   spec from = stance_of(old @place)
-  claim @props.given == old @props.given
-  claim if from.is_in_view() { @props.carried == old @props.carried }
+  claim @props.given == old @props.given and @props.carried == old @props.carried
   claim if from.is_in_view() { from.y <= stance_of(@place).y <= from.y + fastest_fall }
   claim if from.is_in_view() {
     (stance_of(@place).y > from.y) == from.moved(0, 1).fits(@scene, @done)
@@ -313,6 +316,13 @@ fn Play.use_hand(edit self) -> Event {
 
   thing = near.prop.thing
   if @shadow().focus() != :sharp { return :too_blurred_to_lift(thing) }
+
+  // If he was blurred on the last firm ground, a fall now puts him back where the thing lay.
+  if @footing.shadow().focus() != :sharp {
+    at_thing = Place.behind(near.at, @place.depth)
+    @footing = if @has_room(at_thing) { at_thing } else { @place }
+  }
+
   @props.lift(near, @landing())
   in_hand.map(other => Event.swapped(from: other, to: thing)) else :lifted(thing)
 }

@@ -165,6 +165,16 @@ test "a thing that's dropped down a chasm is put back where it began" {
   expect lying(play) == [(:key, 400, floor)]
 }
 
+test "a thing that he snatches as he falls comes back with him, to where it lay" {
+  var play = stage(300, 380, [ground(0, 500), ground(700, 1500)], props: [prop(:key, 495)])
+  _ = hold(edit play, right, 40)
+  _ = hold(edit play, shrink, 5)
+  while play.shadow().feet.y == floor { _ = play.step(right) }
+  expect play.step(hand) == [:lifted(:key)]
+  expect hold(edit play, Cue {}, 60) == [:fell]
+  expect play.props.carried?.thing == :key and play.shadow().feet == Point { x: 495, y: floor }
+}
+
 test "a gate opens for its key, and for nothing else" {
   gate = Piece { ..piece(:gate, 600, 0, 640, floor), stay: :until(1) }
   errands = [Errand { zone: zone(580, 600), needs: :key }]

@@ -45,6 +45,13 @@ pub spec fn handles(before: Play, cue: Cue, after: Play) -> Bool {
       or before.ticks_warned == ticks_a_second / 2
   }
 
+  // A pull that has had its rest may blur him in the very tick that he's put back, sharp again.
+  if not from.is_in_view()
+      and cue.pull == :toward_lamp
+      and before.ticks_warned == ticks_a_second / 2 {
+    return true
+  }
+
   held = brought(before.props, after.props)
   if cue.uses_hand { from.lifts(held, before.props) } else { held == before.props.carried }
 }
