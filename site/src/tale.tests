@@ -92,3 +92,13 @@ test "the great lamp won't take the star before the oil" {
 
   expect play.step(Cue {}) == [:not_wanted(:star)] and play.done == 1
 }
+
+test "a thing that's put down at the very edge of the cloth stays there" {
+  var play = played(:summit, [
+    :grow(340), :right(710), :shrink(135), :right(1000), :lift, :left(300), :grow(225), :lift,
+    :shrink(135), :right(1040), :grow(225), :right(1340), :shrink(208), :right(1500),
+  ])
+
+  expect play.step(Cue { uses_hand: true }) == [:put_down(:star)]
+  expect play.props.lying.last()?.at == Point { x: 1500, y: 476 }
+}
