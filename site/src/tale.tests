@@ -102,3 +102,21 @@ test "a thing that's put down at the very edge of the cloth stays there" {
   expect play.step(Cue { uses_hand: true }) == [:put_down(:star)]
   expect play.props.lying.last()?.at == Point { x: 1500, y: 476 }
 }
+
+table chasms(chapter: Chapter) -> List<(Int, Int)> {
+  :palace           => [(870, 1010)]
+  :orchard          => [(590, 680)]
+  :wood             => [(1250, 1400)]
+  :gorge            => [(620, 790)]
+  :well             => [(380, 465)]
+  :stair or :summit => []
+}
+
+test "wherever his feet can be, there's ground for a thing to land on, except over a chasm" {
+  chapter = each(Chapter.all)
+  scene = chapter.script().scene
+  for x in 0..=cloth_width {
+    is_over_chasm = chasms(chapter).any(((from, to)) => from <= x < to)
+    expect (scene.resting_point(Point { x, y: floor }, 0) is none) == is_over_chasm
+  }
+}
