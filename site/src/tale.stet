@@ -46,7 +46,7 @@ pub fn Chapter.script(self) -> Script {
 fn palace() -> Script {
   var script = opening(230, depth: 420, pieces: [
     ground(0, 870),
-    ground(1010, cloth_width),
+    ground(1010, wings),
     piece(:tower, 450, 190, 610, 390),
     piece(:tower, 1250, 230, 1360, 350),
   ])
@@ -72,7 +72,7 @@ fn palace() -> Script {
 fn orchard() -> Script {
   var script = opening(130, depth: 650, props: [prop(:pomegranate, 400, 335)], pieces: [
     ground(0, 590),
-    ground(680, cloth_width),
+    ground(680, wings),
     piece(:tower, 860, 270, 950, 385),
     piece(:elephant, 1130, 320, 1400, floor, stay: :until(1)),
   ])
@@ -93,7 +93,7 @@ fn orchard() -> Script {
 fn wood() -> Script {
   var script = opening(130, depth: 600, pieces: [
     ground(0, 1250),
-    ground(1400, cloth_width),
+    ground(1400, wings),
     piece(:thorns, 300, 110, 500, floor),
     piece(:crag, 740, 0, 870, 395),
     piece(:thorns, 1090, 110, 1240, floor),
@@ -115,7 +115,7 @@ fn wood() -> Script {
 fn gorge() -> Script {
   var script = opening(110, depth: 600, props: [prop(:key, 345)], pieces: [
     ground(0, 620),
-    ground(790, cloth_width),
+    ground(790, wings),
     piece(:tower, 280, 290, 410, 385),
     piece(:bridge, 620, floor, 790, floor + 18, stay: :after(1)),
     piece(:tower, 1230, 190, 1370, 340),
@@ -140,7 +140,7 @@ fn stair() -> Script {
   var script = opening(110, y: 575, depth: 700, pieces: [
     ground(0, 290, top: 575),
     ground(290, 860, top: 505),
-    ground(860, cloth_width, top: 410),
+    ground(860, wings, top: 410),
     piece(:crag, 490, 0, 620, 362),
     piece(:tiger, 1150, 260, 1420, 410, stay: :until(2)),
   ])
@@ -167,7 +167,7 @@ fn well() -> Script {
   var script = opening(90, depth: 650, props: [prop(:jar, 270), prop(:drum, 1010, 420)], pieces: [
     ground(0, 380),
     ground(465, 780),
-    ground(780, cloth_width, top: 420),
+    ground(780, wings, top: 420),
     piece(:step, 700, 480, 780, floor, stay: :after(1)),
     piece(:heron, 1230, 170, 1360, 420, stay: :until(2)),
   ])
@@ -195,7 +195,7 @@ fn summit() -> Script {
   lamp = Rect { left: 1290, top: 200, right: 1390, bottom: 476 }
   var script = opening(210, depth: 650, props: props, pieces: [
     ground(0, 1140),
-    ground(1140, cloth_width, top: 476),
+    ground(1140, wings, top: 476),
     piece(:thorns, 440, 110, 590, floor, stay: :until(1)),
     piece(:crag, 830, 0, 930, 390),
   ])
@@ -224,6 +224,9 @@ const floor = 540
 
 // Ground runs on past the hem, so that a chasm has walls all the way down.
 const bedrock = 1000
+
+// His feet can be on the cloth's very edge, and a piece stops just short of its own right side.
+const wings = cloth_width + 1
 
 fn opening(
   x: Int,
