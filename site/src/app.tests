@@ -1,6 +1,7 @@
 import test_tabs { css, open_tab, wait }
 import ./puppeteer {
-  begin, hold, open_quietly, play_moves, play_scene, return_with, shadow_height, shadow_x, title,
+  begin, begin_at, hold, open_quietly, play_moves, play_scene, return_with, shadow_height, shadow_x,
+  title,
 }
 import ./walkthrough { moves_for, takes }
 
@@ -115,6 +116,13 @@ test "Space presses a button that has been tabbed to" {
   tab = begin()
   tab.press_in("Back to the title", "space")
   expect title(tab) == "The Prince and the Lamp"
+}
+
+test "after a stray Tab, he walks on and Space still lifts" {
+  tab = begin_at(:well)
+  tab.press("tab")
+  play_moves(tab, :well, [:right(260), :lift])
+  expect title(tab) == "The Heron’s Well" and tab.count(css(".carried .jar")) == 1
 }
 
 test "the shadow and every button stay in the window, on a phone or a laptop" {
