@@ -125,6 +125,24 @@ test "after a stray Tab, he walks on and Space still lifts" {
   expect title(tab) == "The Heron’s Well" and tab.count(css(".carried .jar")) == 1
 }
 
+test "while he's being moved, Space is his, whichever button has been tabbed to" {
+  set_time_limit(120s)
+  key = each("left", "d", "up", "s")
+  is_held_first = each(false, true)
+  tab = return_with(takes())
+  tab.click("Perform again")
+  wait(1100ms)
+  for tabs in 1..=tab.count(css("header button")) {
+    if is_held_first { tab.key_down(key) }
+    for _ in 0..tabs { tab.press("tab") }
+    if not is_held_first { tab.key_down(key) }
+    tab.press("space")
+    tab.key_up(key)
+    wait(50ms)
+    expect tab.is_visible("There’s nothing within his reach.") and tab.is_focused(css("main"))
+  }
+}
+
 test "the shadow and every button stay in the window, on a phone or a laptop" {
   set_time_limit(120s)
   (width, height) = each((360, 640), (844, 390), (1366, 650))
