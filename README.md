@@ -111,6 +111,8 @@ check which notes are played, but nobody has listened to them.
 - The hand lowers him when there's nothing underfoot, so there's no jumping or flying.
 - The keys move the puppet and not the shadow, so ↓, which is toward the lamp, makes it grow. They
   slide him along the flame's ray, so that the shadow grows where it stands.
+- Space presses a button that has been tabbed to. Moving him by key gives Space back to him, and Tab
+  does nothing while he's being moved.
 - The bell and the great lamp aren't solid, since he has to reach into them.
 - The audience sees every stumble and fall, but no more than half a second of any pause.
 - A link holds at most an hour of movement.

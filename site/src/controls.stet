@@ -1,5 +1,6 @@
 // Turns whatever is being held into a cue for each tick.
 import ./dragging
+import ./house
 import ./rules/cue { Cue, Pull, Side }
 import ./rules/optics { Place }
 import ./rules/steering { cue_toward }
@@ -21,13 +22,16 @@ var wants_hand = false
 
 pub fn is_held(direction: Direction) -> Bool { @held.any((_, it) => it == direction) }
 
+// Moving him takes the focus from any button, and keeps it until he's let go. Otherwise, after a
+// stray Tab, the Space that was meant to lift would press that button.
 pub fn press_key(event: KeyEvent) {
   if event.ctrl or event.meta or event.alt { return }
   if direction_of(event.code) is some(direction) {
     hold(event.code, direction)
+    house.free_the_keys()
   } else if event.code == "Space" {
     if not event.repeat { use_hand() }
-  } else {
+  } else if event.code != "Tab" or @held.is_empty() {
     return
   }
 
