@@ -1,4 +1,4 @@
-import test_tabs { css, open_tab, wait }
+import test_tabs { css, open_tab, role, wait }
 import ./puppeteer {
   begin, begin_at, hold, open_quietly, play_moves, play_scene, return_with, shadow_height, shadow_x,
   title,
@@ -141,6 +141,14 @@ test "while he's being moved, Space is his, whichever button has been tabbed to"
     wait(50ms)
     expect tab.is_visible("There’s nothing within his reach.") and tab.is_focused(css("main"))
   }
+}
+
+test "tabbing to the button that starts a scene again says what it does" {
+  tab = begin()
+  for _ in 0..3 { tab.press("tab") }
+  wait(1s)
+  expect tab.is_focused("Start this scene again")
+  expect tab.count(role(:tooltip), showing: "Start this scene again") == 1
 }
 
 test "the shadow and every button stay in the window, on a phone or a laptop" {
