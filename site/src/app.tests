@@ -3,6 +3,7 @@ import ./puppeteer {
   begin, begin_at, hold, open_quietly, play_moves, play_scene, return_with, shadow_height, shadow_x,
   title,
 }
+import ./tale { Chapter }
 import ./walkthrough { moves_for, takes }
 
 with test_tabs
@@ -149,6 +150,31 @@ test "tabbing to the button that starts a scene again says what it does" {
   wait(1s)
   expect tab.is_focused("Start this scene again")
   expect tab.count(role(:tooltip), showing: "Start this scene again") == 1
+}
+
+test "in every room, the keyboard is told all that a resting pointer is" {
+  scenes = Chapter.all.map(chapter => Text(chapter.title))
+  (way_in, tips): (Text?, List<Text>) = each(
+    (none, []),
+    ("Watch your play", ["Back to the title"]),
+    (
+      "Perform again",
+      ["Back to the title"] + scenes + ["Start this scene again", "Watch your play"],
+    ),
+  )
+
+  tab = return_with(takes())
+  if way_in is some(label) { tab.click(label) }
+
+  // A browser shows a title to the mouse alone.
+  expect tab.count(css("body [title], svg title")) == 0
+  expect tab.count(css("header button")) == tips.size + 1
+  tab.focus(css("main"))
+  for tip in tips + ["Turn the sound on"] {
+    tab.press("tab")
+    wait(500ms)
+    expect tab.texts(role(:tooltip)) == [tip]
+  }
 }
 
 test "the shadow and every button stay in the window, on a phone or a laptop" {
