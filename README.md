@@ -130,5 +130,5 @@ check which notes are played, but nobody has listened to them.
 | art/ | The cut-outs, as SVG paths |
 | tracing.tests, rescue.tests | For the tests, a tracer of SVG outlines and a search for a way through a scene |
 
-It uses Stet's look, icons and storage. It leaves widgets/shortcuts, which runs a command for each
-press, since these keys are held.
+It uses Stet's look, icons, tooltips and storage. It leaves widgets/shortcuts, which runs a command
+for each press, since these keys are held.

@@ -1,4 +1,5 @@
 import icons { Icon }
+import widgets/tooltips { Tooltips }
 import ./audience { Audience }
 import ./booth { Booth }
 import ./controls
@@ -24,6 +25,7 @@ view Page() {
       :backstage => <Booth/>
       :audience => if show.reel is some(reel) { <Audience reel={reel}/> }
     }
+    <Tooltips/>
   </main>
 }
 
@@ -62,18 +64,20 @@ fn toggle_sound() {
 }
 
 view Tool(label: Str, children: view(), ...button) {
-  <button class="ghost icon" aria-label={label} title={label} ...>children()</button>
+  <button class="ghost icon" aria-label={label} data-tip={label} ...>children()</button>
 }
 
 view Scenes() {
   <nav aria-label="Scenes">
     for chapter in Chapter.all {
+      is_reached = Int(chapter) <= saved.acts.size
+
       <button
         class="plain"
         aria-label="Scene {Int(chapter) + 1}"
         aria-current={if chapter == journey.chapter { "step" }}
-        title={chapter.title}
-        disabled={Int(chapter) > saved.acts.size}
+        data-tip={if is_reached { chapter.title }}
+        disabled={not is_reached}
         on.click={house.go_backstage(chapter)}
       >
         {Int(chapter) + 1}

@@ -148,7 +148,7 @@ test "tabbing to the button that starts a scene again says what it does" {
   tab = begin()
   for _ in 0..3 { tab.press("tab") }
   wait(1s)
-  expect tab.is_focused("Start this scene again")
+  expect tab.is_focused(role(:button, "Start this scene again"))
   expect tab.count(role(:tooltip), showing: "Start this scene again") == 1
 }
 
