@@ -1,5 +1,5 @@
 import test_tabs { css, open_tab, wait }
-import ./puppeteer { return_with, shadow_height }
+import ./puppeteer { begin, return_with, shadow_height }
 import ./walkthrough { finishing_from, takes }
 
 test "a link of more than an hour is refused, though it's otherwise whole" {
@@ -31,4 +31,10 @@ test "a link that was cut short says so, and the game can still be begun" with t
   tab = open_tab("/#play={takes()[..5].join(".")}")
   expect tab.has_text(css(".line"), "damaged") and tab.is_visible("Begin")
   expect not tab.is_visible("Watch their play")
+}
+
+test "a link that's pasted into a tab where a scene is open offers its play" with test_tabs {
+  tab = begin()
+  tab.visit("/#play={takes().join(".")}")
+  expect tab.is_visible("Watch their play")
 }
