@@ -1,5 +1,5 @@
 import test_tabs { css, open_tab, wait }
-import ./puppeteer { begin, return_with, shadow_height }
+import ./puppeteer { begin, return_with, shadow_height, title }
 import ./walkthrough { finishing_from, takes }
 
 test "a link of more than an hour is refused, though it's otherwise whole" {
@@ -37,4 +37,28 @@ test "a link that's pasted into a tab where a scene is open offers its play" wit
   tab = begin()
   tab.visit("/#play={takes().join(".")}")
   expect tab.is_visible("Watch their play")
+}
+
+test "a link opens as it would in a new tab, whatever its own tab was showing" with test_tabs {
+  theirs = ["d99" + finishing_from(:palace, "d99")] + takes()[1..]
+  (link, is_whole) = each((theirs.join("."), true), (theirs[..5].join("."), false))
+  tab = return_with(takes())
+  tab.visit("/#play={takes().join(".")}")
+  if each(none, some("Perform again"), some("Watch their play")) is some(way_in) {
+    tab.click(way_in)
+  }
+
+  tab.visit("/#play={link}")
+  expect tab.screen() == open_tab("/#play={link}").screen()
+  if is_whole {
+    tab.click("Watch their play")
+    wait(3200ms)
+    expect shadow_height(tab) == 400.0
+  }
+}
+
+test "a change of address that isn't a link leaves the scene open" with test_tabs {
+  tab = begin()
+  tab.visit("/#elsewhere")
+  expect title(tab) == "The Little Door"
 }
