@@ -1,5 +1,4 @@
 // The first screen, where the prince is shown growing and shrinking behind the title.
-import router
 import ./backstage { Backstage }
 import ./cloth { Cloth }
 import ./house
@@ -24,8 +23,6 @@ table greeting(visitor: Invitation) -> Str {
   :whole(_) => "Someone has put on this shadow play for you."
 }
 
-live invited = invitation.read(router.fragment())
-
 pub view Foyer() {
   var play = Play(Chapter.palace.script().scene)
   var ticks = 0
@@ -42,7 +39,7 @@ pub view Foyer() {
     await every_tick(() => tick())
   }
 
-  <Line words={greeting(@invited)}/>
+  <Line words={greeting(house.invited)}/>
   <Stage focus={@play.shadow().feet.x}>
     <Cloth chapter={:palace} play={@play}/>
     <Backstage play={@play}/>
@@ -63,13 +60,13 @@ pub view Foyer() {
 }
 
 view Choices() {
-  if @invited is :whole(reel) {
+  if house.invited is :whole(reel) {
     <button class="primary" autofocus on.click={house.watch(reel)}>"Watch their play"</button>
   } else if saved.first_unplayed is none {
     <button class="primary" autofocus on.click={house.take_a_seat()}>"Watch your play"</button>
   }
 
-  is_only_choice = @invited is not :whole(_) and saved.first_unplayed is not none
+  is_only_choice = house.invited is not :whole(_) and saved.first_unplayed is not none
 
   <button class.primary={is_only_choice} autofocus={is_only_choice} on.click={house.go_on()}>
     match saved.first_unplayed {

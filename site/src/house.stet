@@ -1,5 +1,7 @@
 // Which part of the playhouse the visitor is in.
+import router
 import ./controls
+import ./invitation
 import ./journey
 import ./reel { Reel }
 import ./saved
@@ -10,6 +12,15 @@ import ./tale { Chapter }
 pub type Room = foyer | backstage | audience
 
 pub var room = Room.foyer
+
+pub live invited = invitation.read(router.fragment())
+
+// A link that's opened in this same tab doesn't load the page again.
+task answer_invitation {
+  restart on router.fragment()
+
+  if @room != :foyer and @invited is not :absent { go_to_foyer() }
+}
 
 fn enter(next: Room) {
   journey.finish.stop()
