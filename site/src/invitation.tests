@@ -62,3 +62,12 @@ test "a change of address that isn't a link leaves the scene open" with test_tab
   tab.visit("/#elsewhere")
   expect title(tab) == "The Little Door"
 }
+
+test "a play of more than an hour isn't copied as a link that nobody could open" with test_tabs {
+  set_time_limit(120s)
+  tab = return_with(["a99".repeat(2200) + takes()[0]] + takes()[1..])
+  tab.click("Watch your play")
+  tab.click("Copy link")
+  wait(100ms)
+  expect tab.copied() is none and tab.is_visible("Too long for a link")
+}
