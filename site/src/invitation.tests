@@ -1,6 +1,8 @@
 import test_tabs { css, open_tab, wait }
 import ./puppeteer { begin, return_with, shadow_height, title }
-import ./walkthrough { finishing_from, takes }
+import ./rules/cue { Cue }
+import ./tale { Chapter }
+import ./walkthrough { cues_for, finishing_from, takes }
 
 test "a link of more than an hour is refused, though it's otherwise whole" {
   journey = takes().join(".")
@@ -70,4 +72,26 @@ test "a play of more than an hour isn't copied as a link that nobody could open"
   tab.click("Copy link")
   wait(100ms)
   expect tab.copied() is none and tab.is_visible("Too long for a link")
+}
+
+test "a link is copied exactly when it can be opened, and it holds the same play" with test_tabs {
+  set_time_limit(120s)
+  ticks = each(215_999, 216_000, 216_001)
+
+  // He turns on the spot, which takes the most letters to write, or else stands still.
+  pair = each([Cue { walk: :left }, Cue { walk: :right }], [Cue {}, Cue {}])
+  spare = ticks - Chapter.all.sum(chapter => cues_for(chapter).size)
+  padding = List.filled_by(spare, i => if i < spare / 2 * 2 { pair[i % 2] } else { Cue {} })
+  journey = [notation.write(padding) + takes()[0]] + takes()[1..]
+
+  tab = return_with(journey)
+  tab.click("Watch your play")
+  tab.click("Copy link")
+  wait(100ms)
+  expect tab.is_visible("Copied") == (ticks <= 216_000)
+  expect (tab.copied() is not none) == (ticks <= 216_000)
+  if tab.copied() is some(link) {
+    :whole(reel) = read(link.cut('#').1 else "") else panic("the link can't be opened")
+    expect reel.acts.map(act => act.cues) == read_acts(journey).map(act => act.cues)
+  }
 }
