@@ -115,7 +115,8 @@ check which notes are played, but nobody has listened to them.
   does nothing while he's being moved.
 - The bell and the great lamp aren't solid, since he has to reach into them.
 - The audience sees every stumble and fall, but no more than half a second of any pause.
-- A link holds at most an hour of movement.
+- A link holds at most an hour of movement, and the button that copies it says so if there's more.
+- Opening a link ends any scene that's in progress in that tab.
 - A take is a list of cues, so a change to a scene or to how he moves can spoil saved journeys and
   links. The journey then goes on from the first scene whose take no longer finishes it.
 

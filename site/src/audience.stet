@@ -79,8 +79,13 @@ view CopyLink() {
     restart if running
 
     reel = show.reel else return
-    link = "{window.location.origin}{window.location.pathname}#{invitation.write(reel)}"
-    @outcome = if await Clipboard.write(link) { "Copied" } else { "Couldn’t copy" }
+    if invitation.write(reel) is some(fragment) {
+      link = "{window.location.origin}{window.location.pathname}#{fragment}"
+      @outcome = if await Clipboard.write(link) { "Copied" } else { "Couldn’t copy" }
+    } else {
+      @outcome = "Too long for a link"
+    }
+
     await sleep(2s)
     @outcome = none
   }

@@ -10,7 +10,9 @@ const most_ticks = 60 * 60 * ticks_a_second
 
 pub type Invitation = absent | damaged | whole(Reel)
 
-pub fn write(reel: Reel) -> Text {
+// This is none for a performance that's too long for `read` to accept.
+pub fn write(reel: Reel) -> Text? {
+  if reel.acts.sum(act => act.cues.size) > most_ticks { return none }
   prefix + reel.acts.map(act => notation.write(act.cues)).join(".")
 }
 
