@@ -55,11 +55,7 @@ test "wherever he can get to, only a trimming reaches into his box" {
 
       for spot in strays {
         deepest = boxes.map(box => depth_in(box, spot)).max() else panic("he got nowhere")
-        expect deepest <= match piece.kind {
-          :crag if spot.1 < brow => 36.0
-          :thorns => 13.0
-          else => 6.0
-        }
+        expect deepest <= (if piece.kind == :thorns { 13.0 } else { 6.0 })
       }
     }
   }
