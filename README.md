@@ -95,7 +95,6 @@ end of a fall.
 | A prop in his hand | Past his box by 28 units in front and 12 above |
 | Any piece of scenery | Short of a side of its own box by 7 units |
 | A solid piece | Into his box by 6 units, wherever the search can get him to |
-| The spreading top of a crag | Into a corner of his box by 36 units |
 | The tip of a thorn | Into his box by 13 units, unless he's misty |
 
 ### Not checked

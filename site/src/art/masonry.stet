@@ -83,8 +83,8 @@ pub fn doorway(rect: Rect) -> Text {
     + arch((edges.middle(), edges.bottom), edges.width() * 0.36, edges.bottom - edges.top - 18.0)
 }
 
-// A rock that hangs from the top of the cloth. It spreads out at the top, where only the empty
-// corner of his box can reach.
+// A rock that hangs from the top of the cloth. It spreads out at the top, but only thinly on the
+// right, where a giant can step off the tiger's stair and brush against it.
 pub fn crag(rect: Rect) -> Text {
   edges = edges_of(rect)
   Edges { left, right, bottom, .. } = edges
@@ -92,7 +92,7 @@ pub fn crag(rect: Rect) -> Text {
   for i, y in ledges(bottom) { path.add("L{left + F64(i % 2 * 12) - 5.0} {y}") }
   for i, x in edges.columns(18.0) { path.add("L{xy((x, bottom - F64(i % 2 * 14)))}") }
   for i, y in ledges(bottom).reversed() { path.add("L{right - F64(i % 2 * 12) + 5.0} {y}") }
-  path.add("L{right + 2.0} 100l30-24l10-32l36-12l30-32Z")
+  path.add("L{right - 6.0} 96l11-34l-4-30l14-14l30-5l40-13Z")
   for y in 40..rect.bottom - 40 by 46 {
     level = F64(y)
     stratum =
