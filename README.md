@@ -27,7 +27,7 @@ again. A shape's color says what it is to him.
 | Dyed | The backdrop, doorways and the raised bridge | Only a picture |
 
     stet run --watch    # serves it at http://127.0.0.1:8080
-    stet test
+    stet test --scripts
     stet prove
     stet release        # writes the site to site/dist
 
@@ -85,6 +85,8 @@ end of a fall.
   their sizes, as Chromium measures them. The shadow's blur and the gauge follow the rules too.
 - Nothing is on the cloth but the prince and what the table of colors lists. The bell and the great
   lamp are drawn where they answer to his touch, and don't stop him.
+- In Chromium's own pixels, on both sides of the cloth, each shape has the color in that table as its
+  scene opens. The shadow is dark and crisp at its smallest, and pale and soft at its largest.
 - The audience sees the cloth mirrored, and nothing from backstage. The tests list everything that
   may be on their side, and package.stet stops that screen from using the puppeteer's views.
 - The drawings keep this closely to the boxes, before they're blurred or given an outline.
@@ -99,10 +101,9 @@ end of a fall.
 
 ### Not checked
 
-No test reads pixels. So a style sheet could change a shape's color, make it transparent or turn off
-the blur unnoticed, though it couldn't move or resize the prince, a piece or a prop. A piece that's
-coming or going is only measured once it has come to rest, which takes up to 1.6 seconds. The tests
-check which notes are played, but nobody has listened to them.
+Colors are read only as each scene opens, so not those of a carried prop, the lowered bridge or the
+drum as a step. A piece that's coming or going is only measured once it has come to rest, which
+takes up to 1.6 seconds. The tests check which notes are played, but nobody has listened to them.
 
 ## Choices where the brief was silent
 
@@ -129,6 +130,9 @@ check which notes are played, but nobody has listened to them.
 | foyer.stet, booth.stet, audience.stet | Its three screens |
 | art/ | The cut-outs, as SVG paths |
 | tracing.tests, rescue.tests | For the tests, a tracer of SVG outlines and a search for a way through a scene |
+
+The scripts in test/ run the built site in Chromium. test/journey.txt is a journey as an earlier
+version saved it, and has to go on playing.
 
 It uses Stet's look, icons, tooltips and storage. It leaves widgets/shortcuts, which runs a command
 for each press, since these keys are held.
