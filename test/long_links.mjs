@@ -1,0 +1,20 @@
+#!/usr/bin/env node
+// A stranger's link that asks for days of movement has to be refused without using much memory.
+import assert from "node:assert/strict";
+import { withTab } from "./lib/chromium.mjs";
+
+const mostMegabytes = 100;
+
+// Each is just short enough not to be refused for its length alone.
+const links = {
+  "one long take": "a99".repeat(143_000),
+};
+
+for (const [name, link] of Object.entries(links)) {
+  await withTab(async (tab) => {
+    await tab.visit(`#play=${link}`);
+    const megabytes = await tab.run(() => performance.memory.totalJSHeapSize >> 20);
+    assert.match(await tab.run(() => document.querySelector(".line").textContent), /damaged/);
+    assert(megabytes < mostMegabytes, `refusing ${name} took ${megabytes} MB`);
+  });
+}
