@@ -1,13 +1,18 @@
 #!/usr/bin/env node
 // A stranger's link that asks for days of movement has to be refused without using much memory.
 import assert from "node:assert/strict";
-import { withTab } from "./lib/chromium.mjs";
+import { takes, withTab } from "./lib/chromium.mjs";
 
 const mostMegabytes = 100;
 
 // Each is just short enough not to be refused for its length alone.
 const links = {
   "one long take": "a99".repeat(143_000),
+  "a take that's damaged at its very end": "a99".repeat(143_000) + "z",
+  "seven long takes": takes.map((take) => "a99".repeat(20_000) + take).join("."),
+  "a long take after a whole journey": [...takes, "a99".repeat(143_000)].join("."),
+  "takes of just under an hour each": Array(66).fill("a99".repeat(2_160)).join("."),
+  "nothing but empty takes": ".".repeat(430_000),
 };
 
 for (const [name, link] of Object.entries(links)) {
