@@ -71,7 +71,8 @@ end of a fall.
 ### Only tested
 
 - Keys, drags and buttons become the right cues, at the right speed, and the page says what has
-  happened. Takes are saved, put in a link and shown to the audience. Nothing panics.
+  happened. Takes are saved, put in a link and shown to the audience. A link that's too long is refused
+  in under 100 MB. Nothing panics.
 - He does get up a ledge that's within a third of his height. After a fall he's put back on the last
   firm ground. If he was blurred there and has lifted a thing since, it's where that thing lay.
 - A dropped prop lands below him, or goes back where it began if that's over a chasm. Pieces come

@@ -18,9 +18,10 @@ pub fn write(reel: Reel) -> Text? {
 
 pub fn read(fragment: Str) -> Invitation {
   written = fragment.strip_prefix(prefix) else return :absent
+  if written.size > most_ticks * 2 { return :damaged }
   takes = written.split('.').list().map(part => Text(part))
-  if written.size > most_ticks * 2 or takes.sum(ticks_in) > most_ticks { return :damaged }
+
+  // A take that can't be read is never played, so it costs nothing.
+  if takes.sum(it => notation.ticks_in(it) else 0) > most_ticks { return :damaged }
   :whole(Reel.of(read_acts(takes)) else return :damaged)
 }
-
-fn ticks_in(written: Text) -> Int { notation.read(written)?.size else 0 }

@@ -29,17 +29,26 @@ pub fn write(cues: [Cue]) -> Text {
 }
 
 pub fn read(text: Str) -> List<Cue>? {
-  var cues = List<Cue>(), at = 0
+  var cues = List<Cue>()
+  for (cue, run) in try runs_in(text) { cues.grow_by(run, cue) }
+  cues
+}
+
+// How many cues `read` would give, without the memory that they'd take.
+pub fn ticks_in(text: Str) -> Int? { (try runs_in(text)).sum(((_, run)) => run) }
+
+fn runs_in(text: Str) -> List<(Cue, Int)>? {
+  var runs = List<(Cue, Int)>(), at = 0
   while at < text.size {
     cue = all_cues[try letters.bytes.find(text[at])]
     end = text.bytes.skip(at + 1, digits)
     run = try (try text.bytes[at + 1..end].utf8()).to_int()
     if not (1 <= run <= longest_run) { return none }
-    cues.grow_by(run, cue)
+    runs.push((cue, run))
     at = end
   }
 
-  cues
+  runs
 }
 
 const digits = ascii_set("0123456789")
@@ -53,7 +62,9 @@ expect ["a", "a0", "a100", "z1", "1", "a1é", "a99999999999999999999"].all(
   text => read(text) is none
 )
 
-test "whatever is written reads back" (cues: List<Cue>) { expect read(write(cues)) == cues }
+test "whatever is written reads back" (cues: List<Cue>) {
+  expect read(write(cues)) == cues and ticks_in(write(cues)) == cues.size
+}
 
 test "no text can ask for more than fifty ticks a letter" (text: Text) {
   expect (read(text)?.size else 0) <= text.size * 50
