@@ -56,6 +56,8 @@ one that's half as wide as it's high, and each piece of scenery has a box of its
   units of his box, or puts down what he has if there's none. If he doesn't use it, he keeps what he
   has, through a fall too, until it's handed over or a pull blurs him. That pull has rested for its
   half second by then.
+- **A prop stays where it lies,** in any tick in which he neither uses his hand nor finishes an
+  errand.
 
 The last three are proved of each tick that he starts with his feet above the hem, and so not of the
 end of a fall.

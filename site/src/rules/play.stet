@@ -4,8 +4,8 @@ import ./cue { Cue, Event, Pull, Side }
 import ./gait { Gait }
 import ./geometry { Point, cloth_height }
 import ./promises {
-  brought, growth_is_gradual, handles, is_grounded, must_warn, obeys, pace_is_even, runs_errand,
-  stance_of,
+  brought, growth_is_gradual, handles, is_grounded, is_left_lying, leaves_things_be, must_warn,
+  obeys, pace_is_even, runs_errand, stance_of,
 }
 import ./optics { Depth, Place, Shadow, farthest, focus_follows_depth, nearest }
 import ./props { Lying, Props }
@@ -86,6 +86,7 @@ pub fn Play.step(edit self, cue: Cue) -> List<Event> {
   claim is_grounded(old self, cue, @place)
   claim handles(old self, cue, self)
   claim runs_errand(old self, self)
+  claim leaves_things_be(old self, cue, self)
 
   var events = List<Event>()
   if cue.uses_hand { events.push(@use_hand()) }
@@ -99,7 +100,7 @@ pub fn Play.step(edit self, cue: Cue) -> List<Event> {
 fn Play.steer(edit self, cue: Cue, edit events: List<Event>) {
   claim obeys(old self, cue, self)
   claim is_grounded(old self, cue, @place)
-  claim @props.given == old @props.given
+  claim @props.given == old @props.given and is_left_lying(old @props, @props)
   claim if old @props.carried != @props.carried {
     cue.pull == :toward_lamp
       and old @ticks_warned == ticks_of_warning

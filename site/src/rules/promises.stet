@@ -56,6 +56,15 @@ pub spec fn handles(before: Play, cue: Cue, after: Play) -> Bool {
   if cue.uses_hand { from.lifts(held, before.props) } else { held == before.props.carried }
 }
 
+// A thing stays where it lies, unless he uses his hand or an errand changes the scenery.
+pub spec fn leaves_things_be(before: Play, cue: Cue, after: Play) -> Bool {
+  cue.uses_hand or after.done != before.done or is_left_lying(before.props, after.props)
+}
+
+pub spec fn is_left_lying(before: Props, after: Props) -> Bool {
+  every it in before.lying { after.lying.has(it) }
+}
+
 // What he's carrying, or else has just handed over.
 pub spec fn brought(before: Props, after: Props) -> Prop? {
   if after.given.size > before.given.size { after.given.last() } else { after.carried }
