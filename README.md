@@ -33,6 +33,18 @@ again. A shape's color says what it is to him.
 
 It's written in Stet, whose pages are experimental, and has been tried only in Chromium.
 
+## Questions for the owner
+
+- **Should a scene that's in progress be kept?** Going to the title, choosing a scene, opening a link
+  or reloading drops it without asking. Finishing a scene again replaces its old take for good. The
+  page could resume the one, and ask before the other.
+- **Should a fall be able to carry a prop over a chasm?** If he was sharp on the gorge's far bank,
+  crosses back, lifts the key on the brink and falls, he's put back on the far bank with it. The bell
+  still has to be rung. Putting him back on the near bank would spoil some saved journeys.
+- **Is it enough that his box stays out of solid scenery?** At full size his hand can reach 28 units
+  into a wall, and so can a prop. He can also walk through a beast for the second or so that it takes
+  to leave. A wider box, or a wait for the beast, could spoil saved journeys.
+
 ## Its rules
 
 ### Proved
@@ -59,7 +71,7 @@ one that's half as wide as it's high, and each piece of scenery has a box of its
 - **A prop stays where it lies,** in any tick in which he neither uses his hand nor finishes an
   errand.
 
-The last three are proved of each tick that he starts with his feet above the hem, and so not of the
+The next three are proved of each tick that he starts with his feet above the hem, and so not of the
 end of a fall.
 
 - **A pull changes his size whenever there's room** and the arm can reach, unless it's resting to
@@ -73,8 +85,8 @@ end of a fall.
 ### Only tested
 
 - Keys, drags and buttons become the right cues, at the right speed, and the page says what has
-  happened. Takes are saved, put in a link and shown to the audience. A link that's too long is refused
-  in under 100 MB. Nothing panics.
+  happened. Takes are saved, put in a link and shown to the audience. A link that's too long is
+  refused in under 100 MB. Nothing panics.
 - He does get up a ledge that's within a third of his height. After a fall he's put back on the last
   firm ground. If he was blurred there and has lifted a thing since, it's where that thing lay.
 - A dropped prop lands below him, or goes back where it began if that's over a chasm. Pieces come
@@ -121,7 +133,8 @@ takes up to 1.6 seconds. The tests check which notes are played, but nobody has 
 - A link holds at most an hour of movement, and the button that copies it says so if there's more.
 - Opening a link ends any scene that's in progress in that tab.
 - A take is a list of cues, so a change to a scene or to how he moves can spoil saved journeys and
-  links. The journey then goes on from the first scene whose take no longer finishes it.
+  links. The journey then goes on from the first scene whose take no longer finishes it. A test
+  replays one old journey, though a small change could miss it.
 
 ## The code
 
