@@ -33,17 +33,31 @@ again. A shape's color says what it is to him.
 
 It's written in Stet, whose pages are experimental, and has been tried only in Chromium.
 
-## Questions for the owner
+## The road home
 
-- **Should a scene that's in progress be kept?** Going to the title, choosing a scene, opening a link
-  or reloading drops it without asking. Finishing a scene again replaces its old take for good. The
-  page could resume the one, and ask before the other.
-- **Should a fall be able to carry a prop over a chasm?** If he was sharp on the gorge's far bank,
-  crosses back, lifts the key on the brink and falls, he's put back on the far bank with it. The bell
-  still has to be rung. Putting him back on the near bank would spoil some saved journeys.
-- **Is it enough that his box stays out of solid scenery?** At full size his hand can reach 28 units
-  into a wall, and so can a prop. He can also walk through a beast for the second or so that it takes
-  to leave. A wider box, or a wait for the beast, could spoil saved journeys.
+After scene 7 the audience sees seven scenes. Three harder ones are then offered, there and on the
+title screen, and are saved one by one. Once scene 10 is finished, the performance and its link have
+all ten. A link with more than seven scenes, but not ten whole ones, is damaged.
+
+| Scene | What moves | What he has to do |
+|-|-|-|
+| 8. The Ferry | A ferry, which rests at each bank and passes under low thorns | Get a prop across |
+| 9. The Portcullis | A portcullis, which a distant bell raises for a few seconds | Run large and shrink late |
+| 10. Home | A lift under a roof, and another portcullis | Ride, race and bring a prop |
+
+- Moving pieces are black and solid, and move smoothly by the scene's own time. A round trip takes at
+  most twelve seconds, unless it's held up.
+- While only a moving piece holds him up, he rides with it, and so does the puppet. He can still walk,
+  pull and use his hand, and riding never changes his size. If a wall stops him, or thorns do while he
+  isn't misty, the piece slides on beneath him.
+- A piece never pushes or crushes him. If it would enter his shadow, or lift him into something, it
+  waits until he's clear, and the page says why.
+- A prop rides on a piece, through thorns too. It never holds one up, and can always be got back.
+- A fall puts him back on fixed ground, with what he carries.
+- Touching a bell again restarts its time. Backstage shows the time left, and the audience's side
+  doesn't.
+- Each hint is hidden until it's asked for.
+- The audience sees at most twenty seconds of any wait, and the cut changes nothing that follows.
 
 ## Its rules
 
@@ -131,7 +145,12 @@ takes up to 1.6 seconds. The tests check which notes are played, but nobody has 
 - The bell and the great lamp aren't solid, since he has to reach into them.
 - The audience sees every stumble and fall, but no more than half a second of any pause.
 - A link holds at most an hour of movement, and the button that copies it says so if there's more.
-- Opening a link ends any scene that's in progress in that tab.
+- A scene in progress isn't kept. Going to the title, choosing a scene, opening a link or reloading
+  drops it, and finishing a scene again replaces its old take, both without asking.
+- A fall may carry the key over the gorge, if the far bank was his last firm ground. The bell still
+  has to be rung.
+- It's enough that his box stays out of solid scenery. At full size his hand, or a prop, can reach 28
+  units into a wall, and he can walk through a beast for the second or so that it takes to leave.
 - A take is a list of cues, so a change to a scene or to how he moves can spoil saved journeys and
   links. The journey then goes on from the first scene whose take no longer finishes it. A test
   replays one old journey, though a small change could miss it.
