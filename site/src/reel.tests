@@ -1,3 +1,4 @@
+import random
 import ./walkthrough { cues_for, takes }
 
 fn whole_reel() -> Reel {
@@ -60,4 +61,36 @@ const old_journey: [u8] = embed "../../test/journey.txt"
 test "a journey that an earlier version saved still plays to its end" {
   acts = read_acts(old_journey.utf8_lossy().lines().map(line => Text(line)))
   expect acts.map(act => act.chapter) == Chapter.all
+}
+
+// Stirs all that can be seen of a tick into one number.
+fn stirred(sum: Int, play: Play, events: [Event]) -> Int {
+  lying = play.props.lying.sum(it => it.at.x * 3 + it.at.y)
+  seen = [play.place.across, play.place.up, play.place.depth, play.done, lying, events.size]
+  var result = sum
+  for number in seen { result = (result * 31 + number).floor_mod(1_000_000_007) }
+  result
+}
+
+// These sums were written down before any scenery could move.
+test "an earlier version's journey, and wandering off from it, play tick for tick as they did" {
+  set_time_limit(120s)
+  acts = read_acts(old_journey.utf8_lossy().lines().map(line => Text(line)))
+  var reel = Reel.of(acts) else panic("the old journey isn't whole")
+  var chance = random.new(1), watched = 0, wandered = 0
+  while not reel.is_over() {
+    events = reel.advance()
+    watched = stirred(watched, reel.play, events)
+    if reel.position() % 50 != 0 { continue }
+    var play = copy reel.play
+    for _ in 0..12 {
+      held = notation.read("{Char(u8('a' + chance.below(9)))}{1 + chance.below(60)}j1")
+      for cue in held else panic("that isn't a take") {
+        strayed = play.step(cue)
+        wandered = stirred(wandered, play, strayed)
+      }
+    }
+  }
+
+  expect (reel.length(), watched, wandered) == (11_698, 677750017, 276587650)
 }
