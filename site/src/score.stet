@@ -47,6 +47,7 @@ fn flourish(event: Event) -> List<Note> {
     :fell => run(:knock, [2, -2])
     :too_tall | :too_short | :barred | :no_room_to_grow | :caught_by_thorns | :held_by_thorns => []
     :about_to_slip(_) | :not_wanted(_) | :in_the_way => []
+    :rode(_) | :holding_up(_) | :too_tall_to_ride(_) => []
   }
 }
 

@@ -1,5 +1,6 @@
 // What the puppeteer does in one tick, and what can come of it.
-import ./scene { Thing }
+import ./geometry { Point }
+import ./scene { Kind, Thing }
 
 pub const ticks_a_second = 60
 
@@ -31,3 +32,6 @@ pub type Event =
   | not_wanted(Thing)
   | in_the_way
   | errand_done
+  | rode(Point)
+  | holding_up(Kind)
+  | too_tall_to_ride(Kind)

@@ -18,6 +18,10 @@ pub fn Rect.has(self, point: Point) -> Bool {
   @left <= point.x < @right and @top <= point.y < @bottom
 }
 
+pub fn Rect.moved(self, right: Int, down: Int) -> Rect {
+  Rect { left: @left + right, top: @top + down, right: @right + right, bottom: @bottom + down }
+}
+
 pub fn Rect.widened(self, margin: Int) -> Rect {
   Rect {
     left: @left - margin,

@@ -1,5 +1,5 @@
 // One scene as it's being played. Every movement is only a proposal, which `move_to` accepts if the
-// shadow has room there.
+// shadow has room there. In each tick the scenery moves first, and then he does.
 import ./cue { Cue, Event, Pull, Side }
 import ./gait { Gait }
 import ./geometry { Point, cloth_height }
@@ -80,6 +80,71 @@ pub fn Play.in_reach(self) -> Lying? {
 }
 
 pub fn Play.step(edit self, cue: Cue) -> List<Event> {
+  var events = @move_scenery()
+  events.append(@act(cue))
+  events
+}
+
+fn Play.move_scenery(edit self) -> List<Event> {
+  var events = List<Event>()
+  from = @shadow().feet
+  for index in 0..@scene.pieces.size { @run_piece(index, edit events) }
+  to = @shadow().feet
+  if to != from {
+    events.push(:rode(Point { x: to.x - from.x, y: to.y - from.y }))
+  }
+
+  events
+}
+
+// A piece goes a unit at a time, so that it comes right up to him before it waits. Its clock waits
+// with it, and so it never has to jump to catch up.
+fn Play.run_piece(edit self, index: Int, edit events: List<Event>) {
+  piece = copy @scene.pieces[index]
+  track = piece.track else return
+  if not piece.is_on_stage(@done) { return }
+  clock = track.next_clock()
+  distance = track.distance_due(piece.rect, clock)
+  (right, down) = (track.way.right * distance.sign(), track.way.down * distance.sign())
+  for _ in 0..distance.abs() {
+    if not @nudge(index, right, down) {
+      events.push(
+        if @rides(index) { :too_tall_to_ride(piece.kind) } else { :holding_up(piece.kind) }
+      )
+      return
+    }
+  }
+
+  @set_clock(index, clock)
+  if right != 0 and @rides(index) {
+    ahead = @place.shifted(right: right).shadow()
+    if @scene.obstacle(ahead, @done) is some(obstacle) { events.push(why_stopped(obstacle)) }
+  }
+}
+
+fn Play.set_clock(edit self, index: Int, clock: Int) {
+  var scene = copy @scene.value
+  if edit scene.pieces[index].track is some(track) { track.clock = clock }
+  @scene = Frozen.of(scene)
+}
+
+fn Play.rides(self, index: Int) -> Bool { @scene.is_only_support(index, @place, @done) }
+
+// Moves a piece, with its rider if he has room to go along. It refuses if he'd be left without
+// room.
+fn Play.nudge(edit self, index: Int, right: Int, down: Int) -> Bool {
+  var scene = copy @scene.value
+  scene.pieces[index].rect = @scene.pieces[index].rect.moved(right, down)
+  along = @place.shifted(right: right, down: down)
+  place = if @rides(index) and scene.has_room(along.shadow(), @done) { along } else { copy @place }
+  if not scene.has_room(place.shadow(), @done) { return false }
+  if not scene.has_room(@footing.shadow(), @done) { @footing = place }
+  @place = place
+  @scene = Frozen.of(scene)
+  true
+}
+
+fn Play.act(edit self, cue: Cue) -> List<Event> {
   // promises.stet spells these out. The claims on the private steps below lead up to them.
   claim identical(@scene, old @scene)
   claim obeys(old self, cue, self)

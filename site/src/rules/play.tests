@@ -1,5 +1,6 @@
 import ./geometry { Rect }
 import ./scene { Kind, Prop, Thing }
+import ./track { Track, Way }
 
 const floor = 540
 const right = Cue { walk: :right }
@@ -194,4 +195,111 @@ test "a step waits for him to stand clear, and a thing that it would cover ends 
   expect play.step(Cue {}) == [:in_the_way]
   expect hold(edit play, right, 30) == List.filled(22, Event.in_the_way) + [:errand_done]
   expect lying(play) == [(:jar, 200, 480)]
+}
+
+const idle = Cue {}
+
+// It rests for a second at each end, and takes two to cross.
+fn shuttle(left: Int, right_edge: Int, way: Way, length: Int) -> Piece {
+  home = Rect { left, top: floor, right: right_edge, bottom: floor + 30 }
+  track = Track { home, way, length, drive: :shuttle(rest: 60, crossing: 120) }
+  Piece { kind: :bridge, rect: home, track }
+}
+
+const raft = shuttle(300, 600, :rightward, 400)
+const hoist = shuttle(300, 600, :upward, 200)
+
+// The tests put the moving piece first.
+fn corner(play: Play) -> (Int, Int) {
+  (play.scene.pieces[0].rect.left, play.scene.pieces[0].rect.top)
+}
+
+test "a shuttle rests, crosses, rests and comes back" {
+  var play = stage(100, 500, [raft, ground(0, 300)])
+  for (ticks, left) in [
+    (60, 300), (60, 500), (60, 700), (60, 700), (60, 500), (60, 300), (60, 300),
+  ] {
+    expect hold(edit play, idle, ticks).is_empty() and corner(play) == (left, floor)
+  }
+}
+
+test "he rides along, up and down at his own size, and the puppet goes with him" {
+  depth: Depth = each(250, 500, 800)
+  (piece, right_by, down_by) = each((raft, 400, 0), (hoist, 0, -200))
+  var play = stage(450, depth, [piece])
+  start = copy play.place
+  for _ in 0..360 {
+    expect play.step(idle).all(event => event is :rode(_))
+    expect play.place == start.shifted(right: corner(play).0 - 300, down: corner(play).1 - floor)
+    expect play.gait == Gait {}
+  }
+
+  _ = hold(edit play, idle, 180)
+  expect play.shadow().feet == Point { x: 450 + right_by, y: floor + down_by }
+}
+
+test "a rider can walk and be pulled" {
+  var play = stage(350, 800, [raft])
+  _ = hold(edit play, idle, 70)
+  _ = hold(edit play, right, 40)
+  _ = hold(edit play, grow, 100)
+  expect play.shadow().feet == Point { x: 350 + 110 + 400, y: floor }
+    and play.shadow().height == 400
+}
+
+test "with a toe on fixed ground he stays behind" {
+  (x, x_after) = each((349, 349), (350, 750))
+  var play = stage(x, 500, [raft, ground(0, 300)])
+  _ = hold(edit play, idle, 180)
+  expect play.shadow().feet == Point { x: x_after, y: floor } and corner(play) == (700, floor)
+}
+
+test "a wall stops a rider, and so do thorns unless he's misty, and the piece slides on" {
+  (kind, depth, right_edge): (Kind, Depth, Int) =
+    each((:tower, 250, 800), (:thorns, 313, 800), (:thorns, 312, 930))
+  var play = stage(450, depth, [raft, piece(kind, 800, 0, 900, 520)])
+  events = hold(edit play, idle, 180)
+  expect play.shadow().body().right == right_edge and corner(play) == (700, floor)
+  expect events.has(:caught_by_thorns) == (depth == 313)
+    and events.has(:too_tall) == (kind == :tower)
+}
+
+test "a piece comes right up to him, waits without pushing, and then goes on without a jump" {
+  var play = stage(800, 500, [piece_on_floor(), ground(0, 1500)])
+  expect hold(edit play, idle, 500).last() == :holding_up(:bridge)
+  expect play.shadow().feet.x == 800 and play.scene.pieces[0].rect.right == 750
+  for _ in 0..100 {
+    before = corner(play).0
+    _ = play.step(right)
+    expect 0 <= corner(play).0 - before <= 5
+  }
+
+  expect corner(play).0 == 700
+}
+
+fn piece_on_floor() -> Piece {
+  home = Rect { left: 300, top: 300, right: 600, bottom: floor }
+  Piece { ..raft, rect: home, track: raft.track.map(track => Track { ..track, home }) }
+}
+
+test "a hoist waits for someone who's only partly on it" {
+  var play = stage(349, 500, [hoist, ground(0, 300)])
+  expect hold(edit play, idle, 200).last() == :holding_up(:bridge)
+  expect corner(play) == (300, floor) and play.shadow().feet == Point { x: 349, y: floor }
+}
+
+test "a hoist won't lift him into a roof, or into thorns unless he's misty" {
+  (kind, depth, top): (Kind, Depth, Int) =
+    each((:tower, 250, 500), (:thorns, 313, 419), (:thorns, 312, 340))
+  var play = stage(450, depth, [hoist, piece(kind, 0, 0, 900, 100)])
+  expect hold(edit play, idle, 200).has(:too_tall_to_ride(:bridge)) == (top != 340)
+  expect corner(play).1 == top and play.shadow().feet.y == top
+}
+
+test "a hoist that sinks past a ledge leaves him on it" {
+  var play = stage(450, 500, [hoist, ground(600, 1500, top: 440)])
+  _ = hold(edit play, idle, 180)
+  _ = hold(edit play, right, 25)
+  _ = hold(edit play, idle, 155)
+  expect corner(play).1 == floor and play.shadow().feet == Point { x: 560, y: 440 }
 }

@@ -2,6 +2,7 @@
 // room. Much of this depends on `done`, which is how many of the scene's errands he has finished.
 import ./geometry { Point, Rect, cloth_width }
 import ./optics { Place, Shadow, misty_limit }
+import ./track { Track }
 
 // Everything but thorns is solid. The other kinds differ only in how they're drawn.
 pub type Kind = ground | tower | crag | thorns | gate | bridge | step | elephant | tiger | heron
@@ -9,7 +10,8 @@ pub type Kind = ground | tower | crag | thorns | gate | bridge | step | elephant
 // Finishing an errand can take a piece away or bring one on. Errands are counted from 1.
 pub type Stay = throughout | until(errand: Int) | after(errand: Int)
 
-pub data Piece { kind: Kind, rect: Rect, stay: Stay = :throughout }
+// A piece that has a track moves along it, and its `rect` is where it has got to.
+pub data Piece { kind: Kind, rect: Rect, stay: Stay = :throughout, track: Track? = none }
 
 pub table Thing | label: Str {
   pomegranate   | "the pomegranate"
@@ -66,6 +68,16 @@ pub fn Scene.has_room(self, shadow: Shadow, done: Int) -> Bool {
   claim result == (is_clear and 0 <= shadow.feet.x <= cloth_width)
 
   0 <= shadow.feet.x <= cloth_width and not @pieces.any(piece => piece.stops(shadow, done))
+}
+
+// Whether this piece, and no other, is what keeps the shadow from sinking.
+pub fn Scene.is_only_support(self, index: Int, place: Place, done: Int) -> Bool {
+  sunk = place.shifted(down: 1).shadow()
+  for i, piece in @pieces {
+    if piece.stops(sunk, done) != (i == index) { return false }
+  }
+
+  true
 }
 
 pub fn Scene.is_solid_at(self, point: Point, done: Int) -> Bool {
