@@ -20,7 +20,7 @@ const lost_below = cloth_height + 200
 // While he's carrying something, a pull rests at the limit of sharpness for this many ticks.
 const ticks_of_warning = 30
 
-// After a fall he's put back at least this far from the edge.
+// After a fall he's put back at least this far from the edge, and from where any piece moves.
 const safe_margin = 40
 
 pub type Play {
@@ -130,8 +130,8 @@ fn Play.set_clock(edit self, index: Int, clock: Int) {
 
 fn Play.rides(self, index: Int) -> Bool { @scene.is_only_support(index, @place, @done) }
 
-// Moves a piece, with its rider if he has room to go along. It refuses if he'd be left without
-// room.
+// Moves a piece with what lies on it, and with its rider if he has room to go along. It refuses if
+// he'd be left without room.
 fn Play.nudge(edit self, index: Int, right: Int, down: Int) -> Bool {
   var scene = copy @scene.value
   scene.pieces[index].rect = @scene.pieces[index].rect.moved(right, down)
@@ -140,6 +140,7 @@ fn Play.nudge(edit self, index: Int, right: Int, down: Int) -> Bool {
   if not scene.has_room(place.shadow(), @done) { return false }
   if not scene.has_room(@footing.shadow(), @done) { @footing = place }
   @place = place
+  @props.ride(@scene.pieces[index].rect, right, down)
   @scene = Frozen.of(scene)
   true
 }
@@ -359,7 +360,11 @@ fn Play.land(edit self) {
   @fall_speed = 0
   span = @shadow().half_width + safe_margin
   is_firm = [-span, 0, span].all(right => @is_over_ground(@place.shifted(right: right)))
-  if is_firm { @footing = @place }
+  if is_firm and not @is_near_track(@place) { @footing = @place }
+}
+
+fn Play.is_near_track(self, place: Place) -> Bool {
+  @scene.has_track_in(place.shadow().body().widened(safe_margin))
 }
 
 fn Play.is_over_ground(self, place: Place) -> Bool {
@@ -383,14 +388,18 @@ fn Play.use_hand(edit self) -> Event {
   thing = near.prop.thing
   if @shadow().focus() != :sharp { return :too_blurred_to_lift(thing) }
 
-  // If he was blurred on the last firm ground, a fall now puts him back where the thing lay.
-  if @footing.shadow().focus() != :sharp {
-    at_thing = Place.behind(near.at, @place.depth)
-    @footing = if @has_room(at_thing) { at_thing } else { @place }
-  }
-
+  if @footing.shadow().focus() != :sharp { @footing = @sharp_footing(near.at) }
   @props.lift(near, @landing())
   in_hand.map(other => Event.swapped(from: other, to: thing)) else :lifted(thing)
+}
+
+// He was blurred on the last firm ground, so a fall now puts him back where the thing lay. Where
+// scenery moves, that may be no place to stand, and he goes back to that ground at this size.
+fn Play.sharp_footing(self, thing_at: Point) -> Place {
+  at_thing = Place.behind(thing_at, @place.depth)
+  if @has_room(at_thing) and not @is_near_track(at_thing) { return at_thing }
+  shrunk = @footing.at_depth(@place.depth)
+  if @scene.has_moving_pieces() and @has_room(shrunk) { shrunk } else { @place }
 }
 
 // An errand that would bring a piece on where he's standing waits until he has stepped clear.

@@ -303,3 +303,42 @@ test "a hoist that sinks past a ledge leaves him on it" {
   _ = hold(edit play, idle, 155)
   expect corner(play).1 == floor and play.shadow().feet == Point { x: 560, y: 440 }
 }
+
+test "a thing rides on a piece, through thorns too, and one on the bank stays there" {
+  (piece_under, there) = each((raft, (800, floor)), (hoist, (400, 340)))
+  pieces = [piece_under, ground(0, 300), piece(:thorns, 350, 0, 700, 530)]
+  var play = stage(100, 500, pieces, props: [prop(:key, 400), prop(:oil, 299)])
+  expect hold(edit play, idle, 180).is_empty()
+  expect lying(play) == [(:key, there.0, there.1), (:oil, 299, floor)]
+  _ = hold(edit play, idle, 180)
+  expect lying(play) == [(:key, 400, floor), (:oil, 299, floor)]
+}
+
+test "a piece passes over a thing, which stays put even if an errand is done meanwhile" {
+  pieces = [piece_on_floor(), ground(0, 1500)]
+  errands = [Errand { zone: zone(0, 10) }]
+  var play = stage(200, 500, pieces, props: [prop(:key, 800)], errands: errands)
+  expect hold(edit play, idle, 180).is_empty() and corner(play).0 == 700
+  expect hold(edit play, Cue { walk: :left }, 40) == [:errand_done]
+  expect lying(play) == [(:key, 800, floor)]
+}
+
+test "after a fall from a piece he's put back on fixed ground, clear of the piece" {
+  var play = stage(100, 500, [raft, ground(0, 300)])
+  _ = hold(edit play, right, 70)
+  _ = hold(edit play, idle, 110)
+  expect play.shadow().feet.x > 800
+  while not play.step(right).has(:fell) {}
+  expect play.shadow().feet == Point { x: 210, y: floor }
+}
+
+test "a thing that he lifts from a moving piece comes back with him, to the bank" {
+  // He's blurred on the bank, so he can't be put back just as he was.
+  var play = stage(160, 250, [raft, ground(0, 300)], props: [prop(:key, 450)])
+  _ = hold(edit play, right, 33)
+  _ = hold(edit play, shrink, 100)
+  expect play.step(hand).has(:lifted(:key))
+  while not play.step(right).has(:fell) {}
+  expect play.props.carried?.thing == :key
+  expect play.shadow().feet == Point { x: 160, y: floor } and play.shadow().height == 125
+}

@@ -1,5 +1,5 @@
 // Where each of a scene's props is. There's room for just one in `carried`.
-import ./geometry { Point }
+import ./geometry { Point, Rect }
 import ./optics { Shadow }
 import ./scene { Prop, Scene }
 
@@ -60,6 +60,19 @@ pub fn Props.give(edit self) {
   if @carried.take() is some(prop) { @given.push(prop) }
 }
 
+// Whatever lies on top of `deck` moves with it.
+pub fn Props.ride(edit self, deck: Rect, right: Int, down: Int) {
+  claim @carried == old @carried and @given == old @given
+  claim every prop: Prop { @number_of(prop) == old @number_of(prop) }
+
+  @lying = @lying.map(it => Lying { prop: it.prop, at: ridden(it.at, deck, right, down) })
+}
+
+fn ridden(at: Point, deck: Rect, right: Int, down: Int) -> Point {
+  is_aboard = at.y == deck.top and deck.left <= at.x < deck.right
+  if is_aboard { Point { x: at.x + right, y: at.y + down } } else { at }
+}
+
 // A piece that has just come on may cover a thing, which would then be out of reach for good.
 pub fn Props.uncover(edit self, scene: Scene, done: Int) {
   claim @carried == old @carried
@@ -69,6 +82,6 @@ pub fn Props.uncover(edit self, scene: Scene, done: Int) {
 }
 
 fn uncovered(at: Point, scene: Scene, done: Int) -> Point {
-  is_covered = scene.is_solid_at(Point { x: at.x, y: at.y - 1 }, done)
+  is_covered = scene.is_buried(Point { x: at.x, y: at.y - 1 }, done)
   if is_covered { scene.resting_point(at, done) else at } else { at }
 }

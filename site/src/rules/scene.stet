@@ -80,6 +80,17 @@ pub fn Scene.is_only_support(self, index: Int, place: Place, done: Int) -> Bool 
   true
 }
 
+pub fn Scene.has_moving_pieces(self) -> Bool { @pieces.any(piece => piece.track is not none) }
+
+pub fn Scene.has_track_in(self, area: Rect) -> Bool {
+  @pieces.any(piece => piece.track is some(track) and track.span().overlaps(area))
+}
+
+// A moving piece covers a point only until it moves on.
+pub fn Scene.is_buried(self, point: Point, done: Int) -> Bool {
+  @pieces.any(piece => piece.track is none and piece.is_solid(done) and piece.rect.has(point))
+}
+
 pub fn Scene.is_solid_at(self, point: Point, done: Int) -> Bool {
   @pieces.any(piece => piece.is_solid(done) and piece.rect.has(point))
 }

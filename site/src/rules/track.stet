@@ -13,6 +13,12 @@ pub type Drive = shuttle(rest: Int, crossing: Int)
 // it is through its round trip.
 pub data Track { home: Rect, way: Way, length: Int, drive: Drive, clock: Int = 0 }
 
+// All that the piece ever covers.
+pub fn Track.span(self) -> Rect {
+  end = @home.moved(@way.right * @length, @way.down * @length)
+  Rect { ..@home, top: end.top, right: end.right }
+}
+
 pub fn Track.next_clock(self) -> Int {
   match @drive {
     :shuttle(rest, crossing) => (@clock + 1) % (2 * (rest + crossing))
