@@ -21,7 +21,7 @@ pub fn remark_on(event: Event) -> Text? {
     :holding_up(kind) => "The {kind.name} is waiting until he’s clear of it."
     :too_tall_to_ride(kind) =>
       "The {kind.name} is waiting, since his head has met the roof. Move him toward the cloth."
-    :lifted(_) | :put_down(_) | :errand_done | :rode(_) => none
+    :lifted(_) | :put_down(_) | :errand_done | :rang | :rode(_) => none
   }
 }
 

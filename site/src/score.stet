@@ -44,6 +44,7 @@ fn flourish(event: Event) -> List<Note> {
     :lifted(_) | :swapped(_, _) => run(:chime, [8, 10])
     :put_down(_) | :nothing_in_reach | :too_blurred_to_lift(_) => run(:knock, [0])
     :let_slip(_) => run(:knock, [7, 4, 0])
+    :rang => run(:chime, [12, 10, 12])
     :fell => run(:knock, [2, -2])
     :too_tall | :too_short | :barred | :no_room_to_grow | :caught_by_thorns | :held_by_thorns => []
     :about_to_slip(_) | :not_wanted(_) | :in_the_way => []

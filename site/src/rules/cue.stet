@@ -32,6 +32,7 @@ pub type Event =
   | not_wanted(Thing)
   | in_the_way
   | errand_done
+  | rang
   | rode(Point)
   | holding_up(Kind)
   | too_tall_to_ride(Kind)

@@ -103,7 +103,8 @@ fn Play.run_piece(edit self, index: Int, edit events: List<Event>) {
   piece = copy @scene.pieces[index]
   track = piece.track else return
   if not piece.is_on_stage(@done) { return }
-  clock = track.next_clock()
+  clock = track.next_clock(@shadow().body())
+  if track.drive is :bell(_, _) and clock > track.clock { events.push(:rang) }
   distance = track.distance_due(piece.rect, clock)
   (right, down) = (track.way.right * distance.sign(), track.way.down * distance.sign())
   for _ in 0..distance.abs() {

@@ -342,3 +342,32 @@ test "a thing that he lifts from a moving piece comes back with him, to the bank
   expect play.props.carried?.thing == :key
   expect play.shadow().feet == Point { x: 160, y: floor } and play.shadow().height == 125
 }
+
+// The bell is at 100 to 150, and holds the shutter up for two seconds.
+fn gatehouse(x: Int, depth: Depth) -> Play {
+  home = Rect { left: 500, top: 240, right: 540, bottom: floor }
+  track = Track { home, way: :upward, length: 300, drive: :bell(zone: zone(100, 150), time: 120) }
+  stage(x, depth, [Piece { kind: :gate, rect: home, track }, ground(0, 1500)])
+}
+
+fn clearance(play: Play) -> Int { floor - play.scene.pieces[0].rect.bottom }
+
+test "a bell holds its piece up while he touches it, and for its time afterward" {
+  var play = gatehouse(199, 500)
+  expect hold(edit play, idle, 500) == [:rang] and clearance(play) == 300
+  _ = play.step(right)
+  expect hold(edit play, idle, 119).is_empty() and clearance(play) == 300
+  expect play.step(idle).is_empty() and clearance(play) == 294
+  expect hold(edit play, idle, 500).is_empty() and clearance(play) == 0
+}
+
+test "touching the bell again restarts its time, even as the piece is coming down" {
+  var play = gatehouse(199, 500)
+  _ = play.step(right)
+  _ = hold(edit play, idle, each(0, 60, 140))
+  expect (play.step(Cue { walk: :left }) + play.step(right)) == [:rang]
+  _ = hold(edit play, idle, 119)
+  expect clearance(play) == 300
+  _ = play.step(idle)
+  expect clearance(play) == 294
+}

@@ -6,11 +6,15 @@ pub table Way | right: Int | down: Int {
   upward      | 0          | -1
 }
 
-// A shuttle goes to and fro, and rests at each end. These times are in ticks.
-pub type Drive = shuttle(rest: Int, crossing: Int)
+// A shuttle goes to and fro, and rests at each end. A bell sends its piece to the far end, until
+// some time after he last touched it. These times are in ticks.
+pub type Drive = shuttle(rest: Int, crossing: Int) | bell(zone: Rect, time: Int)
+
+// A bell's piece moves this far in a tick.
+const winch_speed = 6
 
 // The piece begins at `home`, and goes as far as `length` from there. A shuttle's clock is how far
-// it is through its round trip.
+// it is through its round trip, and a bell's is the time that's left.
 pub data Track { home: Rect, way: Way, length: Int, drive: Drive, clock: Int = 0 }
 
 // All that the piece ever covers.
@@ -19,9 +23,10 @@ pub fn Track.span(self) -> Rect {
   Rect { ..@home, top: end.top, right: end.right }
 }
 
-pub fn Track.next_clock(self) -> Int {
+pub fn Track.next_clock(self, body: Rect) -> Int {
   match @drive {
     :shuttle(rest, crossing) => (@clock + 1) % (2 * (rest + crossing))
+    :bell(zone, time) => if zone.overlaps(body) { time } else { max(@clock - 1, 0) }
   }
 }
 
@@ -34,6 +39,7 @@ pub fn Track.distance_due(self, rect: Rect, clock: Int) -> Int {
       gone = eased(@length, max(clock % leg - rest, 0), crossing)
       (if clock < leg { gone } else { @length - gone }) - along
     }
+    :bell(_, _) => if clock > 0 { min(@length - along, winch_speed) } else { -min(along, winch_speed) }
   }
 }
 
