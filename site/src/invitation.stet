@@ -23,5 +23,8 @@ pub fn read(fragment: Str) -> Invitation {
 
   // A take that can't be read is never played, so it costs nothing.
   if takes.sum(it => notation.ticks_in(it) else 0) > most_ticks { return :damaged }
-  :whole(Reel.of(read_acts(takes)) else return :damaged)
+  reel = Reel.of(read_acts(takes)) else return :damaged
+
+  // A saved journey may stop part of the way home, but a link that does has lost something.
+  if reel.acts.size == takes.size { :whole(reel) } else { :damaged }
 }

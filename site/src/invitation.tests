@@ -95,3 +95,9 @@ test "a link is copied exactly when it can be opened, and it holds the same play
     expect reel.acts.map(act => act.cues) == read_acts(journey).map(act => act.cues)
   }
 }
+
+test "a link with anything after its seventh scene that isn't the whole road home is damaged" {
+  journey = takes().join(".")
+  expect read("play=" + journey) is :whole(_)
+  expect read("play=" + journey + each(".", ".c5", ".nonsense", ".c5.c5.c5")) is :damaged
+}

@@ -73,7 +73,9 @@ pub action finish() {
   if @script.epilogue is not none { await sleep(6s) }
   @is_closing = true
   await sleep(850ms)
-  if @chapter.next() is some(next) { open(next) } else { house.take_a_seat() }
+
+  // The way out and the road home each end with an epilogue, and then with the performance.
+  if @script.epilogue is none and @chapter.next() is some(next) { open(next) } else { house.take_a_seat() }
 }
 
 action say_briefly(words: Text) {

@@ -2,7 +2,7 @@
 import ./rules/cue { Cue, Event }
 import ./rules/notation
 import ./rules/play { Play }
-import ./tale { Chapter }
+import ./tale { Chapter, outward_scenes }
 
 // Each act waits this long for its title to fade, and ends with this long for the curtain.
 const overture_ticks = 96
@@ -59,15 +59,17 @@ pub type Reel {
   pub readonly play: Play,
 }
 
-// There's no performance until every scene has been played.
+// There's no performance until the way out has been played. The road home joins it only when whole.
 pub fn Reel.of(acts: [Act]) -> Reel? {
-  if acts.size != Chapter.all.size { return none }
+  if acts.size < outward_scenes { return none }
   var all = List<Act>()
-  all.extend(acts)
+  all.extend(if acts.size == Chapter.all.size { acts } else { acts[..outward_scenes] })
   Reel { acts: Frozen.of(all), play: Play(acts[0].chapter.script().scene) }
 }
 
 fn Reel.act(self) -> read Act { @acts[@act_number] }
+
+fn Reel.next_chapter(self) -> Chapter? { @acts.get(@act_number + 1)?.chapter }
 
 pub fn Reel.chapter(self) -> Chapter { @act().chapter }
 pub fn Reel.length(self) -> Int { @acts.sum(act => act.length) }
@@ -79,7 +81,7 @@ pub fn Reel.is_opening(self) -> Bool { @tick < overture_ticks }
 
 // The last scene stays in view when it's over.
 pub fn Reel.is_closing(self) -> Bool {
-  @chapter().next() is not none and @tick >= @act().length - curtain_ticks
+  @next_chapter() is not none and @tick >= @act().length - curtain_ticks
 }
 
 pub fn Reel.line_number(self) -> Int? {
@@ -91,12 +93,13 @@ pub fn Reel.advance(edit self) -> List<Event> {
   cue = copy @act().cues.get(@tick - overture_ticks) else Cue {}
   events = if @tick < overture_ticks { List<Event>() } else { @play.step(cue) }
   @tick += 1
-  if @tick >= @act().length and @chapter().next() is some(next) { @open(next) }
+  if @tick >= @act().length and @next_chapter() is some(next) { @open(next) }
   events
 }
 
 pub fn Reel.wind_to(edit self, position: Int) {
-  @open(Chapter.all.last_where(chapter => @start_of(chapter) <= position) else :palace)
+  chapters = @acts.map(act => act.chapter)
+  @open(chapters.last_where(chapter => @start_of(chapter) <= position) else :palace)
   for _ in 0..min(position, @length()) - @position() { _ = @advance() }
 }
 

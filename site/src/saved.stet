@@ -20,8 +20,10 @@ pub fn toggle_sound() { @muting.set(not @is_muted) }
 
 pub live acts = read_acts(@slot.value.takes)
 
-// This is none once the whole journey has been played.
-pub live first_unplayed = Chapter.all.get(@acts.size)
+live next_chapter = Chapter.all.get(@acts.size)
+
+// This is none once the way out has been played, and so there's a performance to watch.
+pub live first_unplayed = if @next_chapter?.is_homeward() == false { @next_chapter } else { none }
 
 // A scene that's played again replaces its old take, and leaves the others alone.
 pub fn keep(chapter: Chapter, cues: [Cue]) {

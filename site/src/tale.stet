@@ -16,6 +16,11 @@ pub table Chapter | title: Str {
   summit          | "The Lamp of Morning"
 }
 
+// The way out is a play in itself. Any scenes after these are the road home.
+pub const outward_scenes = 7
+
+pub fn Chapter.is_homeward(self) -> Bool { Int(self) >= outward_scenes }
+
 pub fn Chapter.next(self) -> Chapter? { Chapter.all.get(Int(self) + 1) }
 
 // The storyteller's line and the puppeteer's hint for one errand.
