@@ -62,6 +62,10 @@ main { position: relative; container-type: inline-size; width: 100%; outline: 0;
 .stair { --dye: #b04a17 }
 .well { --dye: #1f7486 }
 .summit { --dye: #56388c }
+.river { --dye: #17799e }
+
+/* The road home is traveled by daylight. */
+.cloth.homeward::before { opacity: 0.25 }
 
 @media (prefers-reduced-motion: reduce) {
   .flame, .halo, .pointer path, .person, .flower, .bell { animation: none !important }

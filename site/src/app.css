@@ -9,6 +9,9 @@ nav button[aria-current] { background: #f0b95a; color: var(--ink) }
   header { gap: 0 }
   header > :first-child:not(:last-child) { margin-right: auto }
   nav { gap: 0.15rem; margin-right: auto }
+  /* With the road home there are too many scenes for one row. */
+  header:has(nav > :nth-child(8)) { height: 3.9rem }
+  nav:has(> :nth-child(8)) { display: grid; grid-template-columns: repeat(5, auto); gap: 0.15rem 0.5rem }
   h1 { position: absolute; opacity: 0; pointer-events: none }
 }
 

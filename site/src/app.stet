@@ -70,6 +70,7 @@ view Tool(label: Str, children: view(), ...button) {
 view Scenes() {
   <nav aria-label="Scenes">
     for chapter in Chapter.all {
+      if chapter.is_homeward() and saved.first_unplayed is not none { continue }
       is_reached = Int(chapter) <= saved.acts.size
 
       <button

@@ -163,7 +163,7 @@ test "in every room, the keyboard is told all that a resting pointer is" {
     ),
   )
 
-  tab = return_with(takes())
+  tab = return_with(takes(Chapter.all.size))
   if way_in is some(label) { tab.click(label) }
 
   // A browser shows a title to the mouse alone.

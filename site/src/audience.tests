@@ -2,8 +2,7 @@ import test_tabs { BrowserTab, css, wait }
 import ./puppeteer {
   begin, elements_in, expect_children, play_scene, return_with, shadow_height, shadow_x, title,
 }
-import ./tale { Chapter }
-import ./walkthrough { finishing_from, takes }
+import ./walkthrough { finishing_from, outward, takes }
 
 with test_tabs
 
@@ -67,7 +66,7 @@ test "playing or paused, the audience's side has nothing on it but the cloth and
 test "the whole journey, played by keyboard, ends with its performance from the other side" {
   set_time_limit(120s)
   tab = begin()
-  for chapter in Chapter.all {
+  for chapter in outward {
     expect title(tab) == chapter.title
     play_scene(tab, chapter)
   }

@@ -1,6 +1,6 @@
 // The dyed leather behind each scene. None of it can be touched.
 import ./art/lace { Spot }
-import ./art/landscape { cloud, hills, minaret, moon, mountain, reeds, stars }
+import ./art/landscape { cloud, hills, minaret, moon, mountain, reeds, river, stars, sun }
 import ./art/plants
 import ./tale { Chapter }
 
@@ -57,6 +57,16 @@ pub view Backdrop(chapter: Chapter) {
       <path class="far" d={mountain((160.0, 390.0), 330.0)}/>
       <path class="far" d={mountain((700.0, 350.0), 360.0)}/>
       <path class="middle" d={cloud((1060.0, 330.0)) + cloud((130.0, 280.0)) + stars(34)}/>
+    }
+    :river => {
+      <path class="far" d={hills(500.0, 80.0, 480.0, 0.4)}/>
+      <path class="far" d={mountain((70.0, 250.0), 330.0)}/>
+      <path class="middle" d={sun((420.0, 125.0)) + cloud((1040.0, 130.0))}/>
+      <path class="middle" d={river(321, 1140, 572.0)}/>
+      <path class="near" d={river(340, 1140, 598.0)}/>
+      <path class="near" d={reeds((290.0, 545.0)) + reeds((1215.0, 545.0))}/>
+      <Tree root={(120.0, 545.0)} height={380.0} seed={14}/>
+      <Tree root={(1400.0, 545.0)} height={470.0} seed={6}/>
     }
   }
 }

@@ -54,15 +54,18 @@ fn expect_nothing_else(chapter: Chapter, play: Play, tab: BrowserTab) {
 
   (pieces, props) = (play.scene.pieces, play.props)
   var standing: List<Text> = List.filled(pieces.count(it => it.kind is :tower | :crag), ".doorway")
-  standing.append(pieces.map(piece => ".piece.{piece.kind.name}") + [".brass"])
-  standing.append(props.lying.map(_ => ".lying"))
+  fixed = pieces.filter(piece => piece.track is none)
+  standing.append(fixed.map(piece => ".piece.{piece.kind.name}") + [".brass"])
   expect_children(tab, ".cloth > .ink:not(.moving)", standing)
   expect tab.count(css(".cloth > .ink:not(.moving) *"))
     == elements_in(Scenery.html(pieces, play.done))
       + elements_in(Landmarks.html(chapter, play.done))
-      + 2 * props.lying.size
 
-  var moving: List<Text> = ["filter", ".shadow"]
+  var moving: List<Text> = List.filled(pieces.size - fixed.size, ".carriage")
+  moving.append(props.lying.map(_ => ".lying") + ["filter", ".shadow"])
+  expect tab.count(css(".carriage, .carriage *")) == elements_in(Machinery.html(pieces, play.done))
+  expect tab.count(css(".carriage > :not(.piece, .rigging)")) == 0
+  expect tab.count(css(".lying *")) == props.lying.size
   if props.carried is some(prop) {
     moving.push(".carried")
     expect_children(tab, ".carried", ["path.{prop.thing.name}"])
@@ -93,7 +96,9 @@ fn expect_picture_of(chapter: Chapter, play: Play, tab: BrowserTab, side: View) 
 
 fn expect_scenery(play: Play, tab: BrowserTab, side: View) {
   on_stage = play.scene.pieces.filter(piece => piece.is_on_stage(play.done))
-  wanted = on_stage.map(piece => Extent.around(ink_of(piece)))
+
+  // The pieces that move are drawn last.
+  wanted = on_stage.sorted_by(it => it.track is not none).map(it => Extent.around(ink_of(it)))
   expect_near(shown(tab, side, ".piece:not(.off)"), wanted)
 
   // A piece that isn't solid now has left its place. The step stays there, as a dotted line.
@@ -107,7 +112,7 @@ fn expect_scenery(play: Play, tab: BrowserTab, side: View) {
 
 test "backstage, each scene opens with everything where the rules have it" {
   set_time_limit(120s)
-  tab = return_with(takes())
+  tab = return_with(takes(Chapter.all.size))
   tab.set_frame_rate(4)
   tab.click("Perform again")
   for chapter in Chapter.all {
@@ -128,8 +133,9 @@ test "backstage, each scene opens with everything where the rules have it" {
 
 test "all through the performance, the audience sees everything where the rules have it, mirrored" {
   set_time_limit(120s)
-  var reel = Reel.of(read_acts(takes())) else panic("a walkthrough doesn't finish")
-  tab = return_with(takes())
+  journey = takes(Chapter.all.size)
+  var reel = Reel.of(read_acts(journey)) else panic("a walkthrough doesn't finish")
+  tab = return_with(journey)
   tab.set_frame_rate(4)
   tab.click("Watch your play")
   tab.click("Pause")

@@ -1,8 +1,7 @@
 import test_tabs { css, open_tab, wait }
 import ./puppeteer { begin, return_with, shadow_height, title }
 import ./rules/cue { Cue }
-import ./tale { Chapter }
-import ./walkthrough { cues_for, finishing_from, takes }
+import ./walkthrough { cues_for, finishing_from, outward, takes }
 
 test "a link of more than an hour is refused, though it's otherwise whole" {
   journey = takes().join(".")
@@ -80,7 +79,7 @@ test "a link is copied exactly when it can be opened, and it holds the same play
 
   // He turns on the spot, which takes the most letters to write, or else stands still.
   pair = each([Cue { walk: :left }, Cue { walk: :right }], [Cue {}, Cue {}])
-  spare = ticks - Chapter.all.sum(chapter => cues_for(chapter).size)
+  spare = ticks - outward.sum(chapter => cues_for(chapter).size)
   padding = List.filled_by(spare, i => if i < spare / 2 * 2 { pair[i % 2] } else { Cue {} })
   journey = [notation.write(padding) + takes()[0]] + takes()[1..]
 

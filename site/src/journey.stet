@@ -75,7 +75,11 @@ pub action finish() {
   await sleep(850ms)
 
   // The way out and the road home each end with an epilogue, and then with the performance.
-  if @script.epilogue is none and @chapter.next() is some(next) { open(next) } else { house.take_a_seat() }
+  if @script.epilogue is none and @chapter.next() is some(next) {
+    open(next)
+  } else {
+    house.take_a_seat()
+  }
 }
 
 action say_briefly(words: Text) {

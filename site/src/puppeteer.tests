@@ -33,7 +33,7 @@ pub fn return_with(takes: [Text]) -> BrowserTab {
 
 // Opens a later scene, and waits for the curtain.
 pub fn begin_at(chapter: Chapter) -> BrowserTab {
-  tab = return_with(takes()[..Int(chapter)])
+  tab = return_with(takes(Int(chapter)))
   tab.click("Go on to scene {Int(chapter) + 1}")
   wait(1100ms)
   tab
@@ -106,14 +106,18 @@ pub fn play_moves(tab: BrowserTab, chapter: Chapter, moves: [Move]) {
   var rehearsal = Play(chapter.script().scene)
   for move in moves {
     ticks = make(edit rehearsal, move).size
-    hold(tab, key_for(move), Duration.from_ms((ticks * 1000 + 30) / 60))
+    keys = keys_for(move)
+    for key in keys { tab.key_down(key) }
+    wait(Duration.from_ms((ticks * 1000 + 30) / 60))
+    for key in keys { tab.key_up(key) }
   }
 }
 
-table key_for(move: Move) -> Str {
-  :right(_)  => "right"
-  :left(_)   => "left"
-  :grow(_)   => "down"
-  :shrink(_) => "up"
-  :lift      => "space"
+table keys_for(move: Move) -> List<Text> {
+  :right(_)  => ["right"]
+  :left(_)   => ["left"]
+  :grow(_)   => ["down"]
+  :shrink(_) => ["up"]
+  :lift      => ["space"]
+  :wait(_)   => []
 }

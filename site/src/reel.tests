@@ -1,8 +1,8 @@
 import random
-import ./walkthrough { cues_for, takes }
+import ./walkthrough { cues_for, outward, takes }
 
 fn whole_reel() -> Reel {
-  Reel.of(read_acts(takes())) else panic("a walkthrough doesn't finish")
+  Reel.of(read_acts(takes(Chapter.all.size))) else panic("a walkthrough doesn't finish")
 }
 
 test "the audience sees every movement that the puppeteer made, in order" {
@@ -42,7 +42,7 @@ test "every line is spoken in turn, for at least two seconds, and never ahead of
     ticks_spoken.get_or_insert((reel.chapter(), line), 0) += 1
   }
 
-  expect ticks_spoken.size == 20
+  expect ticks_spoken.size == 22
   expect ticks_spoken.all((_, ticks) => ticks >= 120)
 }
 
@@ -60,7 +60,7 @@ const old_journey: [u8] = embed "../../test/journey.txt"
 
 test "a journey that an earlier version saved still plays to its end" {
   acts = read_acts(old_journey.utf8_lossy().lines().map(line => Text(line)))
-  expect acts.map(act => act.chapter) == Chapter.all
+  expect acts.map(act => act.chapter) == outward
 }
 
 // Stirs all that can be seen of a tick into one number.

@@ -8,7 +8,7 @@ import ./rules/optics { Place, Shadow }
 import ./rules/play { Play }
 import ./rules/scene { Errand, Piece, Scene, Thing }
 import ./tale { Chapter }
-import ./walkthrough { cues_for }
+import ./walkthrough { cues_for, outward }
 
 const left = Cue { walk: :left }
 const right = Cue { walk: :right }
@@ -21,10 +21,14 @@ const gestures: List<List<Cue>> =
   [left, right, grow, shrink, Cue {}].map(it => List.filled(6, it)) + [[hand]]
 
 // Moments that agree in all of this are taken to be the same.
-fn roughly(play: Play) -> (Int, Int, Int, Thing?) {
+fn roughly(play: Play) -> (Int, Int, Int, Thing?, List<Int>) {
   shadow = play.shadow()
-  (shadow.feet.x / 16, shadow.feet.y / 16, shadow.height / 10, play.props.carried?.thing)
+  clocks = play.scene.pieces.filter_map(piece => piece.track.map(track => track.clock / patience))
+  (shadow.feet.x / 16, shadow.feet.y / 16, shadow.height / 10, play.props.carried?.thing, clocks)
 }
+
+// Where scenery moves, he can also wait for this many ticks.
+const patience = 120
 
 data Attempt { play: Play, cues: List<Cue> }
 
@@ -65,8 +69,14 @@ fn rescue(take play: Play) -> List<Cue>? {
 // The shadows that he casts, as he goes wherever he can before the next errand.
 pub fn roaming(start: Play) -> List<Shadow> {
   var seen = Set.of([roughly(start)]), shadows = Set<Shadow>(), waiting: List<Play> = [start]
+  waits: List<List<Cue>> = if start.scene.has_moving_pieces() {
+    [held(Cue {}, patience)]
+  } else {
+    []
+  }
+
   while waiting.pop() is some(from) {
-    for gesture in gestures {
+    for gesture in gestures + waits {
       var play = copy from
       for cue in gesture {
         _ = play.step(cue)
@@ -136,7 +146,7 @@ test "every scene can still be finished after a mishap at any second of the way 
 test "every scene can still be finished after wandering off from any point of it" (seed: u32) {
   set_time_limit(120s)
   var chance = random.new(seed)
-  chapter = Chapter.all[chance.below(Chapter.all.size)]
+  chapter = outward[chance.below(outward.size)]
   var cues = cues_for(chapter)
   cues.truncate(chance.below(cues.size))
   for _ in 0..chance.below(30) {

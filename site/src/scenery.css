@@ -1,5 +1,5 @@
 /* Whatever is black is solid, and whatever is dyed is only a picture. */
-.doorway { fill: var(--dye); opacity: 0.5 }
+.doorway, .rigging { fill: var(--dye); opacity: 0.5 }
 
 .piece { transform-box: fill-box; transition: transform 1.1s ease-in-out, opacity 1.1s, fill 1.1s }
 
@@ -17,8 +17,8 @@
 .step.off { fill: none; stroke: var(--ink); stroke-width: 2; stroke-dasharray: 4 6; opacity: 0.5 }
 
 /* A beast is no longer solid once its errand is done, so it's quick to fade as it goes. */
-.elephant, .tiger, .heron { transform-origin: center; transition: transform 1.6s ease-in, opacity 1.4s ease-out }
-.elephant.off { transform: translateX(380px); opacity: 0 }
+.elephant, .tiger, .heron, .peacock { transform-origin: center; transition: transform 1.6s ease-in, opacity 1.4s ease-out }
+.elephant.off, .peacock.off { transform: translateX(380px); opacity: 0 }
 .tiger.off { transform: translate(420px, -70px) rotate(14deg); opacity: 0; transition-duration: 0.5s, 1.4s }
 .heron.off { transform: translate(160px, -380px) rotate(25deg); opacity: 0 }
 .piece :global(.tail), .piece :global(.legs) { fill: none; stroke: var(--ink); stroke-linecap: round; stroke-linejoin: round }

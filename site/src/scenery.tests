@@ -1,7 +1,6 @@
 // How closely each cut-out keeps to the box that the rules use. README.md gives these figures.
 import ./art/lace { Spot }
 import ./rescue { roaming }
-import ./rules/scene { Kind }
 import ./tale { Chapter }
 import ./tracing { Extent, outline }
 import ./walkthrough { turning_points }
@@ -10,18 +9,21 @@ import ./walkthrough { turning_points }
 const brow = 110.0
 
 // A doorway is dyed, and he walks in front of it.
-pub fn ink_of(piece: Piece) -> List<Spot> { outline(Scenery.html([piece], 0), except: "doorway") }
+// A piece that moves is cut out afresh where it has got to.
+pub fn ink_of(piece: Piece) -> List<Spot> {
+  outline(Scenery.html([Piece { ..piece, track: none }], 0), except: "doorway")
+}
 
 // How far each kind may be drawn past its box: at the sides, above and below.
 table trimmings(kind: Kind) -> (F64, F64, F64) {
-  :ground or :gate    => (0.0, 0.0, 0.0)
-  :step               => (1.0, 0.0, 0.0)
-  :bridge             => (0.0, 0.0, 18.0)
-  :tower              => (0.0, 150.0, 0.0)
-  :crag               => (5.0, 0.0, 0.0)
-  :thorns             => (32.0, 42.0, 0.0)
-  :elephant or :heron => (10.0, 0.0, 0.0)
-  :tiger              => (0.0, 34.0, 0.0)
+  :ground or :gate or :ferry or :peacock => (0.0, 0.0, 0.0)
+  :step                                  => (1.0, 0.0, 0.0)
+  :bridge                                => (0.0, 0.0, 18.0)
+  :tower                                 => (0.0, 150.0, 0.0)
+  :crag                                  => (5.0, 0.0, 0.0)
+  :thorns                                => (32.0, 42.0, 0.0)
+  :elephant or :heron                    => (10.0, 0.0, 0.0)
+  :tiger                                 => (0.0, 34.0, 0.0)
 }
 
 // This is negative if the spot is outside the box.

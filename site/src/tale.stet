@@ -1,10 +1,11 @@
-// The seven scenes of the tale, with their words.
+// The scenes of the tale, with their words.
 //
 // The sizes that the puzzles turn on are these. The shadow is 125 to 400 high, and half as wide.
 // It's sharp up to 251, and misty from 320. It climbs a third of its height.
 import ./rules/geometry { Point, Rect, cloth_width }
 import ./rules/optics { Depth, Place }
 import ./rules/scene { Errand, Kind, Piece, Prop, Scene, Stay, Thing }
+import ./rules/track { Drive, Track, Way }
 
 pub table Chapter | title: Str {
   palace          | "The Little Door"
@@ -14,6 +15,7 @@ pub table Chapter | title: Str {
   stair           | "The Tiger’s Stair"
   well            | "The Heron’s Well"
   summit          | "The Lamp of Morning"
+  river           | "The Ferry"
 }
 
 // The way out is a play in itself. Any scenes after these are the road home.
@@ -45,6 +47,7 @@ pub fn Chapter.script(self) -> Script {
     :stair => stair()
     :well => well()
     :summit => summit()
+    :river => river()
   }
 }
 
@@ -225,6 +228,29 @@ fn summit() -> Script {
   script
 }
 
+fn river() -> Script {
+  deck = piece(:ferry, 360, floor, 640, floor + 52)
+  var script = opening(110, props: [prop(:glass, 235)], pieces: [
+    ground(0, 360),
+    ground(1140, wings),
+    piece(:thorns, 680, 0, 820, 525),
+    moving(deck, :rightward, 500, :shuttle(rest: 120, crossing: 180)),
+    piece(:peacock, 1262, 310, 1490, floor, stay: :until(1)),
+  ])
+
+  script.add(
+    bring(:glass, Rect { left: 1228, top: 310, right: 1262, bottom: floor }),
+    "Across the river a peacock was weeping. Here was light at last, and he could not see himself.",
+    "Put the mirror down on the ferry’s deck, and grow misty for the thorns. Lift it again beyond them.",
+  )
+  script.add(
+    way_out(),
+    "What cannot be held may still be brought along. The peacock was too busy to thank him.",
+    "The road is clear.",
+  )
+  script
+}
+
 const floor = 540
 
 // Ground runs on past the hem, so that a chasm has walls all the way down.
@@ -258,6 +284,10 @@ fn piece(
   stay: Stay = :throughout,
 ) -> Piece {
   Piece { kind, rect: Rect { left, top, right, bottom }, stay }
+}
+
+fn moving(still: Piece, way: Way, length: Int, drive: Drive) -> Piece {
+  Piece { ..still, track: Track { home: still.rect, way, length, drive } }
 }
 
 fn ground(from: Int, to: Int, top: Int = floor) -> Piece { piece(:ground, from, top, to, bedrock) }

@@ -1,6 +1,6 @@
 import ./rules/cue { Cue, Event }
 import ./rules/play { Play }
-import ./walkthrough { Move, cues_for, make }
+import ./walkthrough { Move, cues_for, homeward, make, shuttle_clock }
 
 fn played(chapter: Chapter, moves: [Move]) -> Play {
   var play = Play(chapter.script().scene)
@@ -109,6 +109,7 @@ table chasms(chapter: Chapter) -> List<(Int, Int)> {
   :wood             => [(1250, 1400)]
   :gorge            => [(620, 790)]
   :well             => [(380, 465)]
+  :river            => [(640, 1140)]
   :stair or :summit => []
 }
 
@@ -118,5 +119,69 @@ test "wherever his feet can be, there's ground for a thing to land on, except ov
   for x in 0..=cloth_width {
     is_over_chasm = chasms(chapter).any(((from, to)) => from <= x < to)
     expect (scene.resting_point(Point { x, y: floor }, 0) is none) == is_over_chasm
+  }
+}
+
+fn stand(edit play: Play, ticks: Int) -> List<Event> {
+  var events = List<Event>()
+  for _ in 0..ticks { events.append(play.step(Cue {})) }
+  events
+}
+
+fn rect_of(play: Play, kind: Kind) -> Rect {
+  play.scene.pieces.first_where(piece => piece.kind == kind)?.rect else panic("it isn't there")
+}
+
+// He waits for the ferry, and walks to the middle of its deck with the mirror.
+const boarding: List<Move> = [:right(220), :lift, :right(290), :wait(0), :right(500)]
+
+test "misty, he and the mirror ride through the thorns, each on the same spot of the deck" {
+  var play = played(:river, boarding + [:lift, :grow(330)])
+  (height, aboard) = (play.shadow().height, play.shadow().feet.x - rect_of(play, :ferry).left)
+  var has_met_thorns = false
+  while rect_of(play, :ferry).right < 1140 {
+    _ = play.step(Cue {})
+    spot = Point { x: rect_of(play, :ferry).left + aboard, y: floor }
+    expect play.shadow().feet == spot and play.shadow().height == height
+    expect play.props.lying.map(it => it.at) == [spot]
+    has_met_thorns = has_met_thorns or rect_of(play, :thorns).overlaps(play.shadow().body())
+  }
+
+  for move in [Move.shrink(240), Move.lift, Move.right(1500)] { _ = make(edit play, move) }
+  expect has_met_thorns and play.errand() is none
+}
+
+test "at any sharp size the thorns sweep him off the ferry, and he's put back with the mirror" {
+  var play = played(:river, boarding + [each(Move.shrink(125), Move.grow(0), Move.grow(248))])
+  events = stand(edit play, 400)
+  expect events.has(:caught_by_thorns) and events.last() == :fell
+  expect play.shadow().body().right < 360 and play.shadow().feet.y == floor
+  expect play.props.carried?.thing == :glass
+}
+
+test "the mirror crosses without him and comes back, and he can lift it" {
+  var play = played(:river, boarding[..4] + [:right(380), :lift, :left(320), :wait(330)])
+  x = play.props.lying[0].at.x
+  expect 880 <= x < 885 and play.shadow().feet.x <= 320
+  for move in [Move.wait(0), Move.right(350)] { _ = make(edit play, move) }
+  expect play.props.lying[0].at.x == x - 500
+  expect play.step(Cue { uses_hand: true }) == [:lifted(:glass)]
+}
+
+test "a shuttle rests for a second at each end, never jerks, and is back within twelve" {
+  for piece in each(homeward).script().scene.pieces {
+    if piece.track?.drive is not some(:shuttle(_, _)) { continue }
+    var play = Play(Scene { entrance: river().scene.entrance, pieces: [ground(0, 200), piece] })
+    var places = List<Int>()
+    while places.is_empty() or shuttle_clock(play) != 0 {
+      _ = play.step(Cue {})
+      places.push(rect_of(play, piece.kind).left + rect_of(play, piece.kind).top)
+    }
+
+    expect places.size <= 720 and rect_of(play, piece.kind) == piece.rect
+    for end in [places.min(), places.max()] { expect places.count(it => it == end) >= 60 }
+    for i in 2..places.size {
+      expect (places[i] - 2 * places[i - 1] + places[i - 2]).abs() <= 2
+    }
   }
 }

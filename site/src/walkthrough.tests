@@ -4,8 +4,9 @@ import ./rules/notation
 import ./rules/play { Play }
 import ./tale { Chapter }
 
-// He walks until his feet have passed a point, or changes until his shadow has passed a height.
-pub type Move = right(Int) | left(Int) | grow(Int) | shrink(Int) | lift
+// He walks until his feet have passed a point, or changes until his shadow has passed a height. Or
+// he waits until the scene's shuttle is that many ticks into its round trip.
+pub type Move = right(Int) | left(Int) | grow(Int) | shrink(Int) | lift | wait(Int)
 
 pub fn moves_for(chapter: Chapter) -> List<Move> {
   match chapter {
@@ -24,6 +25,10 @@ pub fn moves_for(chapter: Chapter) -> List<Move> {
       :grow(340), :right(710), :shrink(135), :right(1000), :lift, :left(120), :lift, :right(1040),
       :grow(225), :right(1250), :left(1040), :shrink(135), :left(300), :grow(225), :lift,
       :shrink(135), :right(1040), :grow(225), :right(1300),
+    ]
+    :river => [
+      :right(220), :lift, :right(290), :wait(0), :right(500), :lift, :grow(340), :wait(290),
+      :shrink(200), :lift, :right(1500),
     ]
   }
 }
@@ -58,9 +63,17 @@ pub fn turning_points(chapter: Chapter) -> List<Play> {
   points
 }
 
-// The whole journey, as it would be saved.
-pub fn takes() -> List<Text> {
-  Chapter.all.map(chapter => notation.write(cues_for(chapter)))
+pub const outward = Chapter.all.filter(chapter => not chapter.is_homeward())
+pub const homeward = Chapter.all.filter(chapter => chapter.is_homeward())
+
+// The journey as it would be saved, after the way out or after some other number of scenes.
+pub fn takes(scenes: Int = 7) -> List<Text> {
+  Chapter.all[..scenes].map(chapter => notation.write(cues_for(chapter)))
+}
+
+pub fn shuttle_clock(play: Play) -> Int {
+  tracks = play.scene.pieces.filter_map(piece => piece.track)
+  tracks.first_where(track => track.drive is :shuttle(_, _))?.clock else panic("there's no shuttle")
 }
 
 // What has to be added to the start of a take, for the walkthrough to finish it.
@@ -75,6 +88,7 @@ fn is_made(move: Move, play: Play, ticks: Int) -> Bool {
     :grow(height) => play.shadow().height >= height
     :shrink(height) => play.shadow().height <= height
     :lift => ticks > 0
+    :wait(clock) => shuttle_clock(play) == clock
   }
 }
 
@@ -85,5 +99,6 @@ fn cue_for(move: Move) -> Cue {
     :grow(_) => Cue { pull: :toward_lamp }
     :shrink(_) => Cue { pull: :toward_cloth }
     :lift => Cue { uses_hand: true }
+    :wait(_) => Cue {}
   }
 }

@@ -1,6 +1,6 @@
-// The three creatures who block the road. Each faces left, with the origin at the bottom left
+// The creatures who block the road. Each faces left, with the origin at the bottom left
 // corner of the rectangle that it fills.
-import ./lace { curve, dot, leaf, rosette }
+import ./lace { curve, dot, fractions, leaf, rosette, toward }
 
 const elephant =
   "M58-196C72-222 106-220 120-200C160-222 232-216 254-172C264-152 262-120 256-96L259-12"
@@ -56,4 +56,38 @@ const heron =
 pub view Heron() {
   <path d={heron}/>
   <path class="legs" d="M72-92L78-48L72-2M54-2H86M88-90L108-56L66-60L58-48"/>
+}
+
+const peacock = "M0-178L14-186C18-198 36-198 40-184C43-168 36-152 42-136C48-122 66-120 86-114"
+  + "C102-108 112-96 116-78C106-60 88-50 68-52C36-54 14-80 16-112C17-136 28-154 22-172Q18-175 12-174Z"
+  + dot((26.0, -185.0), 2.8)
+  + curve((32.0, -166.0), (22.0, -120.0), (30.0, -92.0)).dots(8, 2.0)
+  + curve((50.0, -110.0), (42.0, -92.0), (50.0, -72.0)).leaves(4, 46.0, 0.3, 0.05)
+
+const crest = fractions(3)
+  .map(
+    t => leaf((28.0, -193.0), t - 1.9, 20.0, plumpness: 0.1)
+      + dot(toward((28.0, -193.0), t - 1.9, 23.0), 3.5)
+  )
+  .join("")
+
+// A row of feathers that fan out from his rump, each with an eye near its tip.
+fn train(count: Int, first: F64, last: F64, scale: F64) -> Text {
+  fractions(count)
+    .map(t => {
+      (angle, reach) = (first + (last - first) * t, (150.0 - 34.0 * t) * scale)
+      eye = toward((104.0, -82.0), angle, reach - 15.0)
+      leaf((104.0, -82.0), angle, reach - 29.0, plumpness: 0.07)
+        + dot(eye, 15.0)
+        + rosette(eye, 11.5)
+    })
+    .join("")
+}
+
+pub view Peacock() {
+  <path d={train(9, -1.75, 0.45, 1.0)}/>
+  <path d={train(5, -1.5, 0.25, 0.7)}/>
+  <path d={peacock}/>
+  <path d={crest}/>
+  <path class="legs" d="M62-54L66-28L60-2M44-2H72M80-54L88-28L86-2M76-2H98"/>
 }

@@ -80,3 +80,24 @@ pub fn reeds(root: Spot) -> Text {
     .map(lean => leaf(root, lean - pi / 2.0, 96.0 - lean.abs() * 70.0, plumpness: 0.09))
     .join("")
 }
+
+pub fn sun(center: Spot) -> Text {
+  var path = dot(center, 44.0) + rosette(center, 36.0, petals: 12)
+  for ray in 0..20 {
+    angle = tau * F64(ray) / 20.0
+    path.add(leaf(toward(center, angle, 49.0), angle, F64(36 - ray % 2 * 14), plumpness: 0.22))
+  }
+
+  path
+}
+
+// Water from one bank to the other, with a hole under the crest of each wave.
+pub fn river(from: Int, to: Int, level: F64) -> Text {
+  var outline = "M{from} {cloth_height}V{level}", foam = ""
+  for x in from..to by 39 {
+    outline.add("q14 0 26-16q0 16 13 16")
+    foam.add(dot((F64(x) + 23.0, level + 4.0), 3.0))
+  }
+
+  outline + "V{cloth_height}Z" + foam
+}

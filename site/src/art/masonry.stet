@@ -4,9 +4,9 @@ import math { pi }
 import ../rules/geometry { Rect, cloth_height }
 import ./lace { Spot, curve, dot, leaf, rosette, xy }
 
-data Edges { left: F64, top: F64, right: F64, bottom: F64 }
+pub data Edges { left: F64, top: F64, right: F64, bottom: F64 }
 
-fn edges_of(rect: Rect) -> Edges {
+pub fn edges_of(rect: Rect) -> Edges {
   Edges {
     left: F64(rect.left),
     top: F64(rect.top),
@@ -16,7 +16,7 @@ fn edges_of(rect: Rect) -> Edges {
 }
 
 fn Edges.width(self) -> F64 { @right - @left }
-fn Edges.middle(self) -> F64 { (@left + @right) / 2.0 }
+pub fn Edges.middle(self) -> F64 { (@left + @right) / 2.0 }
 fn Edges.outline(self) -> Text { "M{@left} {@top}H{@right}V{@bottom}H{@left}Z" }
 
 // The middles of as many even columns as fit, each about `spacing` wide.

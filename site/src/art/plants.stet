@@ -58,10 +58,11 @@ fn bough(base: Spot, tip: Spot, angle: F64, girth: F64, bend: F64) -> Text {
 // The stems are lines to stroke, and the spines are shapes to fill.
 pub data Briar { stems: Text = "", spines: Text = "" }
 
-pub fn briar(rect: Rect) -> Briar {
+// The stems end at heights that differ by up to twice `raggedness`.
+pub fn briar(rect: Rect, raggedness: F64 = 70.0, headroom: F64 = 75.0) -> Briar {
   var chance = random.new(rect.left), grown = Briar {}
   for x in (rect.left + 28)..=(rect.right - 28) by 13 {
-    top = F64(rect.top) + 75.0 + wobble(edit chance, 70.0)
+    top = F64(rect.top) + headroom + wobble(edit chance, raggedness)
     twist = 0.026 + wobble(edit chance, 0.01)
     grown.climb(F64(x), F64(rect.bottom), top, F64(x) * 0.185, twist)
   }

@@ -4,3 +4,4 @@
 .jar { fill: #1590b0 }
 .sickle { fill: #2fa58c }
 .oil { fill: #f07f12 }
+.glass { fill: #d6247f }

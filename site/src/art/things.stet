@@ -1,7 +1,7 @@
 // The things that he can carry. Each stands on the origin, and is about 48 high.
 import ../rules/geometry { Rect }
 import ../rules/scene { Thing }
-import ./lace { curve, dot, rosette }
+import ./lace { curve, dot, leaf, rosette }
 import ./landscape
 import ./masonry
 
@@ -20,6 +20,10 @@ const sickle = "M-4 0V-20C16-20 20-36 10-44C2-50-12-48-22-40C-14-60 12-62 22-46C
 const oil = "M-12 0C-22-14-14-26-4-30V-44L-7-52H7L4-44V-30Q10-28 13-22L24-38L28-36L17-12Q16-5 12 0Z"
   + rosette((0.0, -14.0), 10.0, petals: 5)
 
+const glass = "M-5 0L-3-19A17 17 0 1 1 3-19L5 0Z"
+  + dot((0.0, -35.5), 10.5)
+  + leaf((-5.0, -31.0), -0.8, 14.0, plumpness: 0.12)
+
 const star = landscape.star((0.0, -24.0), 27.0) + dot((0.0, -24.0), 5.0)
 const drum = masonry.drum(Rect { left: -28, top: -42, right: 28, bottom: 0 })
 
@@ -32,6 +36,7 @@ pub view ThingShape(thing: Thing) {
     :sickle => sickle
     :oil => oil
     :star => star
+    :glass => glass
   }
 
   <path class="thing {thing.name}" d={outline}/>

@@ -5,7 +5,19 @@ import ./optics { Place, Shadow, misty_limit }
 import ./track { Track }
 
 // Everything but thorns is solid. The other kinds differ only in how they're drawn.
-pub type Kind = ground | tower | crag | thorns | gate | bridge | step | elephant | tiger | heron
+pub type Kind =
+  | ground
+  | tower
+  | crag
+  | thorns
+  | gate
+  | bridge
+  | step
+  | elephant
+  | tiger
+  | heron
+  | ferry
+  | peacock
 
 // Finishing an errand can take a piece away or bring one on. Errands are counted from 1.
 pub type Stay = throughout | until(errand: Int) | after(errand: Int)
@@ -21,6 +33,7 @@ pub table Thing | label: Str {
   sickle        | "the sickle"
   oil           | "the oil"
   star          | "the star"
+  glass         | "the mirror"
 }
 
 // A prop's point is the middle of its base.

@@ -39,7 +39,11 @@ pub fn Track.distance_due(self, rect: Rect, clock: Int) -> Int {
       gone = eased(@length, max(clock % leg - rest, 0), crossing)
       (if clock < leg { gone } else { @length - gone }) - along
     }
-    :bell(_, _) => if clock > 0 { min(@length - along, winch_speed) } else { -min(along, winch_speed) }
+    :bell(_, _) => if clock > 0 {
+      min(@length - along, winch_speed)
+    } else {
+      -min(along, winch_speed)
+    }
   }
 }
 

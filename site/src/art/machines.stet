@@ -1,0 +1,39 @@
+// Cut-outs of the pieces that move, each where its track begins, and of the dyed rigging that goes
+// along with them.
+import math { pi }
+import ../rules/geometry { Rect }
+import ./lace { curve, leaf, rosette, xy }
+import ./masonry { Edges, edges_of }
+
+pub fn ferry(rect: Rect) -> Text {
+  edges = edges_of(rect)
+  Edges { left, top, right, bottom } = edges
+  "M{left} {top}H{right}v12Q{right - 16.0} {bottom} {right - 70.0} {bottom}"
+    + "H{left + 70.0}Q{left + 16.0} {bottom} {left} {top + 12.0}Z"
+    + curve((left + 14.0, top + 9.0), (edges.middle(), top + 9.0), (right - 14.0, top + 9.0))
+      .dots(22, 2.0)
+    + curve((left + 62.0, top + 30.0), (edges.middle(), top + 34.0), (right - 62.0, top + 30.0))
+      .rosettes(6, 13.0)
+    + leaf((left + 20.0, top + 20.0), 0.4, 24.0)
+    + leaf((right - 20.0, top + 20.0), pi - 0.4, 24.0)
+}
+
+// A mast, a sail and a pennant, with a swan's neck at each end of the deck.
+pub fn sail(rect: Rect) -> Text {
+  edges = edges_of(rect)
+  (x, y) = (edges.middle(), edges.top)
+  var path = "M{xy((x - 3.0, y))}v-262l44 12l-38 12V{y}Z"
+    + "M{xy((x + 8.0, y - 228.0))}q96 62 100 168q-52-16-100 0Z"
+    + "M{xy((x - 8.0, y - 200.0))}q-56 60-78 140q40-12 78 0Z"
+    + rosette((x + 48.0, y - 118.0), 29.0, petals: 10)
+    + curve((x + 18.0, y - 74.0), (x + 56.0, y - 86.0), (x + 96.0, y - 74.0)).dots(8, 2.4)
+    + curve((x - 22.0, y - 150.0), (x - 26.0, y - 110.0), (x - 44.0, y - 84.0)).rosettes(3, 11.0)
+  for (end, out) in [(edges.left, -1.0), (edges.right, 1.0)] {
+    path.add(
+      "M{xy((end, y))}c{out * 12.0}-26 {out * -14.0}-44 {out * -8.0}-60l{out * 22.0} 2"
+        + "c{out * -8.0}-22 {out * -38.0}-20 {out * -34.0} 4c0 20 {out * 12.0} 40 {out * -22.0} 54Z"
+    )
+  }
+
+  path
+}
