@@ -63,6 +63,7 @@ main { position: relative; container-type: inline-size; width: 100%; outline: 0;
 .well { --dye: #1f7486 }
 .summit { --dye: #56388c }
 .river { --dye: #17799e }
+.town { --dye: #a2451f }
 
 /* The road home is traveled by daylight. */
 .cloth.homeward::before { opacity: 0.25 }

@@ -1,6 +1,6 @@
 // The dyed leather behind each scene. None of it can be touched.
 import ./art/lace { Spot }
-import ./art/landscape { cloud, hills, minaret, moon, mountain, reeds, river, stars, sun }
+import ./art/landscape { cloud, hills, minaret, moon, mountain, rampart, reeds, river, stars, sun }
 import ./art/plants
 import ./tale { Chapter }
 
@@ -67,6 +67,15 @@ pub view Backdrop(chapter: Chapter) {
       <path class="near" d={reeds((290.0, 545.0)) + reeds((1215.0, 545.0))}/>
       <Tree root={(120.0, 545.0)} height={380.0} seed={14}/>
       <Tree root={(1400.0, 545.0)} height={470.0} seed={6}/>
+    }
+    :town => {
+      <path class="far" d={hills(470.0, 90.0, 380.0, 0.9)}/>
+      <path class="far" d={minaret(800.0, 260.0, 60.0) + minaret(1130.0, 210.0, 84.0)}/>
+      <path class="middle" d={minaret(950.0, 200.0, 36.0) + minaret(1465.0, 250.0, 32.0)}/>
+      <path class="middle" d={rampart(650, 1500, 430.0)}/>
+      <path class="middle" d={sun((690.0, 100.0)) + cloud((400.0, 150.0))}/>
+      <Tree root={(250.0, 545.0)} height={330.0} seed={17}/>
+      <Tree root={(500.0, 545.0)} height={250.0} seed={8}/>
     }
   }
 }

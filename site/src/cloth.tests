@@ -61,9 +61,15 @@ fn expect_nothing_else(chapter: Chapter, play: Play, tab: BrowserTab) {
     == elements_in(Scenery.html(pieces, play.done))
       + elements_in(Landmarks.html(chapter, play.done))
 
-  var moving: List<Text> = List.filled(pieces.size - fixed.size, ".carriage")
+  var moving = List<Text>()
+  for track in pieces.filter_map(piece => piece.track) {
+    if track.drive is :bell(_, _) { moving.push(".brass.gate-bell") }
+    moving.push(".carriage")
+  }
+
   moving.append(props.lying.map(_ => ".lying") + ["filter", ".shadow"])
-  expect tab.count(css(".carriage, .carriage *")) == elements_in(Machinery.html(pieces, play.done))
+  expect tab.count(css(".gate-bell, .gate-bell *, .carriage, .carriage *"))
+    == elements_in(Machinery.html(pieces, play.done))
   expect tab.count(css(".carriage > :not(.piece, .rigging)")) == 0
   expect tab.count(css(".lying *")) == props.lying.size
   if props.carried is some(prop) {

@@ -1,7 +1,8 @@
-// The bell and the great lamp, which aren't solid but answer to what he does. They're brass, since
+// The bells and the great lamp, which aren't solid but answer to what he does. They're brass, since
 // whatever is black would stop him.
 import math { tau }
 import ./art/lace { curve, dot, leaf, rosette, toward }
+import ./rules/geometry { Rect }
 import ./tale { Chapter }
 
 pub view Landmarks(chapter: Chapter, done: Int) {
@@ -11,12 +12,31 @@ pub view Landmarks(chapter: Chapter, done: Int) {
   </g>
 }
 
-const bell = "M-2 0H2V104C26 108 24 150 38 172V178H9A9 9 0 0 1-9 178H-38V172C-24 150-26 108-2 104Z"
+// A bell's outline, but for where its rope begins.
+const cup = "H2V104C26 108 24 150 38 172V178H9A9 9 0 0 1-9 178H-38V172C-24 150-26 108-2 104Z"
   + rosette((0.0, 138.0), 15.0)
   + curve((-26.0, 168.0), (0.0, 168.0), (26.0, 168.0)).dots(7, 2.2)
 
 view Bell(is_rung: Bool) {
-  <g transform="translate(1000 0)"><path class="bell" class.rung={is_rung} d={bell}/></g>
+  <g transform="translate(1000 0)"><path class="bell" class.rung={is_rung} d="M-2 0{cup}"/></g>
+}
+
+const swing_ticks = 120
+
+// This bell hangs low enough for any shadow. It swings by the scene's own time, and has come to
+// rest before its portcullis drops.
+pub view GateBell(zone: Rect, ticks_since: Int) {
+  fading = F64(max(swing_ticks - ticks_since, 0)) / F64(swing_ticks)
+  angle = 16.0 * fading * (F64(ticks_since) * tau / 44.0).cos()
+  crown = zone.bottom - 84
+
+  <g class="brass gate-bell" transform="translate({(zone.left + zone.right) / 2} 0)">
+    <path d="M-2 0H2V{crown}H-2Z"/>
+    <path
+      d="M-2 100{cup}"
+      transform="translate(0 {crown}) rotate({angle.to_fixed(1)}) translate(0 -103)"
+    />
+  </g>
 }
 
 const stand =

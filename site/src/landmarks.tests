@@ -10,7 +10,15 @@ test "the bell and the great lamp are drawn around the places where he has to to
   expect drawn.top <= zone.top and drawn.bottom.is_near(zone.bottom, 3.0)
 }
 
-test "they aren't solid, so he can stand in the middle of either at full size" {
+test "a gate's bell is drawn around the place where he has to touch it" {
+  for piece in each(Chapter.all).script().scene.pieces {
+    some(:bell(zone, time)) = piece.track?.drive else continue
+    spots = outline(GateBell.html(zone, time)).filter(spot => spot.1 >= F64(zone.top))
+    expect Extent.around(spots).is_near(Extent.of(zone), 8.0)
+  }
+}
+
+test "the gorge's bell and the great lamp aren't solid, so he can stand in the middle of either at full size" {
   chapter = each(Chapter.gorge, Chapter.summit)
   drawn = Extent.around(outline(Landmarks.html(chapter, 1)))
   expect roaming(turning_points(chapter)[1]).any(
@@ -20,7 +28,7 @@ test "they aren't solid, so he can stand in the middle of either at full size" {
   )
 }
 
-test "no other scene has anything that's only to be touched" {
+test "no other scene has a landmark" {
   drawn = Chapter.all.filter(chapter => not outline(Landmarks.html(chapter, 0)).is_empty())
   expect drawn == [:gorge, :summit]
 }

@@ -119,5 +119,6 @@ table keys_for(move: Move) -> List<Text> {
   :grow(_)   => ["down"]
   :shrink(_) => ["up"]
   :lift      => ["space"]
+  :dash(_)   => ["right", "up"]
   :wait(_)   => []
 }

@@ -3,6 +3,7 @@ import ./art/beasts
 import ./art/machines
 import ./art/masonry
 import ./art/plants
+import ./landmarks { GateBell }
 import ./rules/geometry { Rect }
 import ./rules/scene { Kind, Piece }
 
@@ -24,6 +25,7 @@ pub view Machinery(pieces: [Piece], done: Int) {
     track = piece.track else continue
     (right, down) = (piece.rect.left - track.home.left, piece.rect.top - track.home.top)
 
+    if track.drive is :bell(zone, time) { <GateBell zone={zone} ticks_since={time - track.clock}/> }
     <g class="carriage" transform="translate({right} {down})">
       <Rigging kind={piece.kind} rect={track.home}/>
       <Standing kind={piece.kind} rect={track.home} is_on_stage={piece.is_on_stage(done)}/>
@@ -56,6 +58,7 @@ view CutOut(kind: Kind, rect: Rect) {
     :tiger => <g transform={corner_of(rect)}><beasts.Tiger/></g>
     :heron => <g transform={corner_of(rect)}><beasts.Heron/></g>
     :ferry => <path d={machines.ferry(rect)}/>
+    :portcullis => <path d={machines.portcullis(rect)}/>
     :peacock => <g transform={corner_of(rect)}><beasts.Peacock/></g>
   }
 }

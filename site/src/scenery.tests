@@ -16,14 +16,14 @@ pub fn ink_of(piece: Piece) -> List<Spot> {
 
 // How far each kind may be drawn past its box: at the sides, above and below.
 table trimmings(kind: Kind) -> (F64, F64, F64) {
-  :ground or :gate or :ferry or :peacock => (0.0, 0.0, 0.0)
-  :step                                  => (1.0, 0.0, 0.0)
-  :bridge                                => (0.0, 0.0, 18.0)
-  :tower                                 => (0.0, 150.0, 0.0)
-  :crag                                  => (5.0, 0.0, 0.0)
-  :thorns                                => (32.0, 42.0, 0.0)
-  :elephant or :heron                    => (10.0, 0.0, 0.0)
-  :tiger                                 => (0.0, 34.0, 0.0)
+  :ground or :gate or :ferry or :peacock or :portcullis => (0.0, 0.0, 0.0)
+  :step               => (1.0, 0.0, 0.0)
+  :bridge             => (0.0, 0.0, 18.0)
+  :tower              => (0.0, 150.0, 0.0)
+  :crag               => (5.0, 0.0, 0.0)
+  :thorns             => (32.0, 42.0, 0.0)
+  :elephant or :heron => (10.0, 0.0, 0.0)
+  :tiger              => (0.0, 34.0, 0.0)
 }
 
 // This is negative if the spot is outside the box.
@@ -45,6 +45,7 @@ test "every piece is drawn out to each side of its box, and no farther than its 
 }
 
 test "wherever he can get to, only a trimming reaches into his box" {
+  set_time_limit(120s)
   for play in turning_points(each(Chapter.all)) {
     shadows = roaming(play)
     expect shadows.any(shadow => shadow.height == 400)

@@ -16,6 +16,7 @@ pub table Chapter | title: Str {
   well            | "The Heron’s Well"
   summit          | "The Lamp of Morning"
   river           | "The Ferry"
+  town            | "The Portcullis"
 }
 
 // The way out is a play in itself. Any scenes after these are the road home.
@@ -48,6 +49,7 @@ pub fn Chapter.script(self) -> Script {
     :well => well()
     :summit => summit()
     :river => river()
+    :town => town()
   }
 }
 
@@ -250,6 +252,34 @@ fn river() -> Script {
   )
   script
 }
+
+fn town() -> Script {
+  grating = piece(:portcullis, 1303, 340, 1383, floor)
+  var script = opening(330, depth: 700, pieces: [
+    ground(0, wings),
+    piece(:tower, 1298, 130, 1388, 340),
+    moving(grating, :upward, 200, :bell(zone: gate_bell, time: 186)),
+  ])
+
+  script.add(
+    touch(gate_bell),
+    "The town gate opened to anyone who rang. But the porter had hung the bell as far off as he could.",
+    "Touch the bell, and watch the portcullis.",
+  )
+  script.add(
+    touch(zone(1440, 1460)),
+    "It stayed up for as long as the porter could hold his breath, and he was not a young man.",
+    "Grow to full size at the bell, and run. Keep running as you shrink him, just before the doorway.",
+  )
+  script.add(
+    way_out(),
+    "So the prince came up the road a giant, and went in at the gate a boy.",
+    "He’s through. Walk on.",
+  )
+  script
+}
+
+const gate_bell = Rect { left: 85, top: 365, right: 145, bottom: 445 }
 
 const floor = 540
 

@@ -1,4 +1,4 @@
-import ./rules/cue { Cue, Event }
+import ./rules/cue { Cue, Event, Pull }
 import ./rules/play { Play }
 import ./walkthrough { Move, cues_for, homeward, make, shuttle_clock }
 
@@ -104,13 +104,13 @@ test "a thing that's put down at the very edge of the cloth stays there" {
 }
 
 table chasms(chapter: Chapter) -> List<(Int, Int)> {
-  :palace           => [(870, 1010)]
-  :orchard          => [(590, 680)]
-  :wood             => [(1250, 1400)]
-  :gorge            => [(620, 790)]
-  :well             => [(380, 465)]
-  :river            => [(640, 1140)]
-  :stair or :summit => []
+  :palace                    => [(870, 1010)]
+  :orchard                   => [(590, 680)]
+  :wood                      => [(1250, 1400)]
+  :gorge                     => [(620, 790)]
+  :well                      => [(380, 465)]
+  :river                     => [(640, 1140)]
+  :stair or :summit or :town => []
 }
 
 test "wherever his feet can be, there's ground for a thing to land on, except over a chasm" {
@@ -184,4 +184,80 @@ test "a shuttle rests for a second at each end, never jerks, and is back within 
       expect (places[i] - 2 * places[i - 1] + places[i - 2]).abs() <= 2
     }
   }
+}
+
+fn is_shut(play: Play) -> Bool {
+  play.scene.pieces.any(it => it.kind == :portcullis and it.track?.home == it.rect)
+}
+
+fn time_left(play: Play) -> Int {
+  play.scene.pieces.first_where(it => it.kind == :portcullis)?.track?.clock else panic("no gate")
+}
+
+test "at the largest sharp size he loses the race, and he goes back and wins it at full size" {
+  var play = played(:town, [:left(170), :grow(248), :right(1160), :dash(200)])
+  push_right(edit play)
+  expect is_shut(play) and play.shadow().body().right <= 1303
+  for move in [Move.left(180), Move.grow(400), Move.right(930), Move.dash(200), Move.right(1500)] {
+    _ = make(edit play, move)
+  }
+
+  expect play.errand() is none
+}
+
+// This tries every cue at every tick. Of the runners that are one size, it keeps the foremost.
+test "no shadow that stays sharp gets under the portcullis" {
+  set_time_limit(120s)
+  (nearest_depth, gets_there) = each((397, false), (350, true))
+  scene = town().scene
+  var runners = Map<Int, Play>()
+  for depth in nearest_depth..=800 {
+    // He starts with the portcullis up, and only the last unit of his back on the bell.
+    half_width = Place.behind(Point { x: 0, y: floor }, depth).shadow().half_width
+    start = Place.behind(Point { x: gate_bell.right - 1 + half_width, y: floor }, depth)
+    var play =
+      Play(Scene { ..scene, entrance: Place { ..start, across: start.across + depth - 1 } })
+    expect stand(edit play, 60).has(:rang)
+    runners[depth] = play
+  }
+
+  for _ in 0..240 {
+    var next = Map<Int, Play>()
+    for _, runner in runners {
+      for pull in [none, some(Pull.toward_lamp), some(Pull.toward_cloth)] {
+        var play = copy runner
+        _ = play.step(Cue { walk: :right, pull })
+        is_ahead =
+          next.get(play.place.depth).map(it => it.place.across < play.place.across) else true
+        if is_ahead and play.place.depth >= nearest_depth { next[play.place.depth] = play }
+      }
+    }
+
+    runners = next
+  }
+
+  expect runners.any((_, play) => play.shadow().body().right > 1303) == gets_there
+}
+
+test "a giant who shrinks late is under the portcullis with half a second to spare" {
+  var play = played(:town, [:left(170), :grow(400), :right(each(750, 900, 1020)), :dash(200)])
+  while play.shadow().body().right <= 1303 and not is_shut(play) {
+    _ = play.step(Cue { walk: :right })
+  }
+
+  expect time_left(play) >= 30
+}
+
+test "a giant who shrinks only when the doorway stops him still gets through" {
+  var play = played(:town, [:left(170), :grow(400), :right(1190), :shrink(200)])
+  push_right(edit play)
+  expect play.errand() is none
+}
+
+test "the portcullis comes down as far as his head and waits, and then shuts behind him" {
+  var play = played(:town, [:left(170), :grow(400), :right(900), :dash(150), :right(1350)])
+  expect stand(edit play, 600).last() == :holding_up(:portcullis)
+  expect rect_of(play, :portcullis).bottom == play.shadow().body().top
+  _ = make(edit play, :right(1450))
+  expect not stand(edit play, 30).has(:holding_up(:portcullis)) and is_shut(play)
 }

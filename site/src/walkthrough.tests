@@ -5,8 +5,9 @@ import ./rules/play { Play }
 import ./tale { Chapter }
 
 // He walks until his feet have passed a point, or changes until his shadow has passed a height. Or
-// he waits until the scene's shuttle is that many ticks into its round trip.
-pub type Move = right(Int) | left(Int) | grow(Int) | shrink(Int) | lift | wait(Int)
+// he waits until the scene's shuttle is that many ticks into its round trip. To dash is to shrink as he
+// walks right.
+pub type Move = right(Int) | left(Int) | grow(Int) | shrink(Int) | lift | wait(Int) | dash(Int)
 
 pub fn moves_for(chapter: Chapter) -> List<Move> {
   match chapter {
@@ -30,6 +31,7 @@ pub fn moves_for(chapter: Chapter) -> List<Move> {
       :right(220), :lift, :right(290), :wait(0), :right(500), :lift, :grow(340), :wait(290),
       :shrink(200), :lift, :right(1500),
     ]
+    :town => [:left(170), :grow(400), :right(930), :dash(190), :right(1500)]
   }
 }
 
@@ -86,7 +88,7 @@ fn is_made(move: Move, play: Play, ticks: Int) -> Bool {
     :right(x) => play.shadow().feet.x >= x
     :left(x) => play.shadow().feet.x <= x
     :grow(height) => play.shadow().height >= height
-    :shrink(height) => play.shadow().height <= height
+    :shrink(height) | :dash(height) => play.shadow().height <= height
     :lift => ticks > 0
     :wait(clock) => shuttle_clock(play) == clock
   }
@@ -100,5 +102,6 @@ fn cue_for(move: Move) -> Cue {
     :shrink(_) => Cue { pull: :toward_cloth }
     :lift => Cue { uses_hand: true }
     :wait(_) => Cue {}
+    :dash(_) => Cue { walk: :right, pull: :toward_cloth }
   }
 }

@@ -101,3 +101,14 @@ pub fn river(from: Int, to: Int, level: F64) -> Text {
 
   outline + "V{cloth_height}Z" + foam
 }
+
+// A town's wall, with battlements and a row of loopholes.
+pub fn rampart(from: Int, to: Int, top: F64) -> Text {
+  var outline = "M{from} {cloth_height}V{top}", holes = ""
+  for x in from..to by 50 {
+    outline.add("h10v-14l15-16l15 16v14h10")
+    holes.add(arch((F64(x) + 25.0, top + 52.0), 6.0, 32.0) + dot((F64(x) + 25.0, top - 9.0), 4.0))
+  }
+
+  outline + "V{cloth_height}Z" + holes
+}

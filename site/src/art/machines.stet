@@ -3,7 +3,7 @@
 import math { pi }
 import ../rules/geometry { Rect }
 import ./lace { curve, leaf, rosette, xy }
-import ./masonry { Edges, edges_of }
+import ./masonry { Edges, arch, edges_of }
 
 pub fn ferry(rect: Rect) -> Text {
   edges = edges_of(rect)
@@ -33,6 +33,22 @@ pub fn sail(rect: Rect) -> Text {
       "M{xy((end, y))}c{out * 12.0}-26 {out * -14.0}-44 {out * -8.0}-60l{out * 22.0} 2"
         + "c{out * -8.0}-22 {out * -38.0}-20 {out * -34.0} 4c0 20 {out * 12.0} 40 {out * -22.0} 54Z"
     )
+  }
+
+  path
+}
+
+// A grating whose bars end in spikes.
+pub fn portcullis(rect: Rect) -> Text {
+  edges = edges_of(rect)
+  Edges { left, top, right, bottom } = edges
+  bays = edges.columns(20.0)
+  half = (right - left) / F64(bays.size) / 2.0
+  var path = "M{right} {bottom - 18.0}V{top}H{left}V{bottom - 18.0}"
+  for x in bays { path.add("L{xy((x, bottom))}L{xy((x + half, bottom - 18.0))}") }
+  path.add("Z")
+  for y in (rect.top + 28)..(rect.bottom - 20) by 28 {
+    for x in bays { path.add(arch((x, F64(y)), half - 4.0, 21.0)) }
   }
 
   path

@@ -20,7 +20,7 @@ pub fn Edges.middle(self) -> F64 { (@left + @right) / 2.0 }
 fn Edges.outline(self) -> Text { "M{@left} {@top}H{@right}V{@bottom}H{@left}Z" }
 
 // The middles of as many even columns as fit, each about `spacing` wide.
-fn Edges.columns(self, spacing: F64) -> List<F64> {
+pub fn Edges.columns(self, spacing: F64) -> List<F64> {
   count = (@width() / spacing).round().to_int_clamped(1, 1000)
   List.filled_by(count, i => @left + @width() * (F64(i) + 0.5) / F64(count))
 }

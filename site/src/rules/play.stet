@@ -322,7 +322,7 @@ fn why_stopped(obstacle: Piece) -> Event {
     :thorns => :caught_by_thorns
     :tower | :crag => :too_tall
     :ground | :step | :bridge => :too_short
-    :gate | :elephant | :tiger | :heron | :ferry | :peacock => :barred
+    :gate | :elephant | :tiger | :heron | :ferry | :peacock | :portcullis => :barred
   }
 }
 

@@ -18,6 +18,7 @@ pub type Kind =
   | heron
   | ferry
   | peacock
+  | portcullis
 
 // Finishing an errand can take a piece away or bring one on. Errands are counted from 1.
 pub type Stay = throughout | until(errand: Int) | after(errand: Int)
