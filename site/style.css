@@ -64,6 +64,7 @@ main { position: relative; container-type: inline-size; width: 100%; outline: 0;
 .summit { --dye: #56388c }
 .river { --dye: #17799e }
 .town { --dye: #a2451f }
+.home { --dye: #8f2a5e }
 
 /* The road home is traveled by daylight. */
 .cloth.homeward::before { opacity: 0.25 }

@@ -1,5 +1,5 @@
 // The dyed leather behind each scene. None of it can be touched.
-import ./art/lace { Spot }
+import ./art/lace { Spot, curve }
 import ./art/landscape { cloud, hills, minaret, moon, mountain, rampart, reeds, river, stars, sun }
 import ./art/plants
 import ./tale { Chapter }
@@ -77,8 +77,18 @@ pub view Backdrop(chapter: Chapter) {
       <Tree root={(250.0, 545.0)} height={330.0} seed={17}/>
       <Tree root={(500.0, 545.0)} height={250.0} seed={8}/>
     }
+    :home => {
+      <path class="far" d={hills(500.0, 90.0, 420.0, 2.0)}/>
+      <path class="far" d={minaret(850.0, 215.0, 96.0)}/>
+      <path class="middle" d={minaret(690.0, 280.0, 36.0) + minaret(1000.0, 260.0, 34.0)}/>
+      <path class="middle" d={sun((520.0, 300.0)) + cloud((610.0, 120.0))}/>
+      <path class="near" d={reeds((420.0, 545.0)) + reeds((940.0, 545.0)) + lift_chain}/>
+      <Tree root={(250.0, 545.0)} height={400.0} seed={11}/>
+    }
   }
 }
+
+const lift_chain = curve((1170.0, 146.0), (1170.0, 380.0), (1170.0, 614.0)).dots(48, 3.5)
 
 const well = "M130 545V485H122V472H140V385H116L185 335L254 385H230V472H248V485H240V545Z"
   + "M149 472V404H183V436H175L178 456H192L195 436H187V404H221V472ZM149 385H221V397H149Z"

@@ -42,7 +42,7 @@ test "every line is spoken in turn, for at least two seconds, and never ahead of
     ticks_spoken.get_or_insert((reel.chapter(), line), 0) += 1
   }
 
-  expect ticks_spoken.size == 25
+  expect ticks_spoken.size == 28
   expect ticks_spoken.all((_, ticks) => ticks >= 120)
 }
 

@@ -18,6 +18,7 @@ pub fn remark_on(event: Event) -> Text? {
     :nothing_in_reach => "There’s nothing within his reach."
     :not_wanted(thing) => "This isn’t the time or place for {thing.label}."
     :in_the_way => "He’s standing just where it has to go. Walk him clear of it."
+    :holding_up(:lift) => "The lift is waiting until he’s all the way on it, or clear of it."
     :holding_up(kind) => "The {kind.name} is waiting until he’s clear of it."
     :too_tall_to_ride(kind) =>
       "The {kind.name} is waiting, since his head has met the roof. Move him toward the cloth."

@@ -7,8 +7,8 @@
 .thorns .stems { fill: none; stroke: #4a0f1f; stroke-width: 4; stroke-linejoin: round }
 .thorns.off { transform: scaleY(0.05); transition-duration: 0.5s; opacity: 0.6 }
 
-.gate { transform-origin: top }
-.gate.off { transform: scaleY(0); transition-duration: 0.4s; transition-timing-function: ease-out }
+.gate, .portcullis { transform-origin: top }
+.gate.off, .portcullis.off { transform: scaleY(0); transition-duration: 0.4s; transition-timing-function: ease-out }
 
 .bridge { transform-origin: right top; transition-duration: 0.5s }
 .bridge.off { transform: rotate(78deg); fill: var(--dye); opacity: 0.6 }

@@ -35,6 +35,7 @@ pub view Machinery(pieces: [Piece], done: Int) {
 
 view Rigging(kind: Kind, rect: Rect) {
   if kind == :ferry { <path class="rigging" d={machines.sail(rect)}/> }
+  if kind == :lift { <path class="rigging" d={machines.cage(rect)}/> }
 }
 
 view Standing(kind: Kind, rect: Rect, is_on_stage: Bool) {
@@ -59,6 +60,9 @@ view CutOut(kind: Kind, rect: Rect) {
     :heron => <g transform={corner_of(rect)}><beasts.Heron/></g>
     :ferry => <path d={machines.ferry(rect)}/>
     :portcullis => <path d={machines.portcullis(rect)}/>
+    :lift => <path d={machines.lift(rect)}/>
+    :roof => <path d={masonry.roof(rect)}/>
+    :nurse => <g transform={corner_of(rect)}><beasts.Nurse/></g>
     :peacock => <g transform={corner_of(rect)}><beasts.Peacock/></g>
   }
 }

@@ -16,7 +16,7 @@ pub fn ink_of(piece: Piece) -> List<Spot> {
 
 // How far each kind may be drawn past its box: at the sides, above and below.
 table trimmings(kind: Kind) -> (F64, F64, F64) {
-  :ground or :gate or :ferry or :peacock or :portcullis => (0.0, 0.0, 0.0)
+  :ground or :gate or :ferry or :peacock or :portcullis or :lift or :roof or :nurse => (0.0, 0.0, 0.0)
   :step               => (1.0, 0.0, 0.0)
   :bridge             => (0.0, 0.0, 18.0)
   :tower              => (0.0, 150.0, 0.0)

@@ -1,4 +1,4 @@
-// The scenes of the tale, with their words.
+// The ten scenes of the tale, with their words.
 //
 // The sizes that the puzzles turn on are these. The shadow is 125 to 400 high, and half as wide.
 // It's sharp up to 251, and misty from 320. It climbs a third of its height.
@@ -17,6 +17,7 @@ pub table Chapter | title: Str {
   summit          | "The Lamp of Morning"
   river           | "The Ferry"
   town            | "The Portcullis"
+  home            | "Home"
 }
 
 // The way out is a play in itself. Any scenes after these are the road home.
@@ -50,6 +51,7 @@ pub fn Chapter.script(self) -> Script {
     :summit => summit()
     :river => river()
     :town => town()
+    :home => home()
   }
 }
 
@@ -276,6 +278,34 @@ fn town() -> Script {
     "So the prince came up the road a giant, and went in at the gate a boy.",
     "He’s through. Walk on.",
   )
+  script
+}
+
+// There's no room to stand between the portcullis and the nurse, so he can't be shut in.
+fn home() -> Script {
+  landing = 330
+  platform = piece(:lift, 1060, floor, 1280, floor + 38)
+  grating = piece(:portcullis, 1372, 140, 1412, landing, stay: :until(2))
+  var script = opening(300, props: [prop(:cat, 580)], pieces: [
+    ground(0, 1060),
+    ground(1280, wings, top: landing),
+    piece(:roof, 1000, 0, wings, 140),
+    piece(:nurse, 1436, 178, 1497, landing),
+    moving(platform, :upward, floor - landing, :shuttle(rest: 120, crossing: 150)),
+    moving(grating, :upward, 190, :bell(zone: gate_bell, time: 360)),
+  ])
+
+  script.add(
+    touch(zone(1020, 1040)),
+    "In the palace garden sat the cat, who had lent him her door and been shut out ever since.",
+    "Carry the cat to the lift. The nurse is waiting for you both, at the top.",
+  )
+  script.add(
+    bring(:cat, Rect { left: 1420, top: 180, right: 1436, bottom: landing }),
+    "The nurse’s gate was at the top of the lift, and its bell was at the bottom of the garden.",
+    "Leave the cat on the lift. Wait at the bell as a giant, and run as the lift lands. Shrink, and take her in.",
+  )
+  script.epilogue = "“There you both are,” said the nurse. “And how you have grown!” “Now and then,” said the prince."
   script
 }
 

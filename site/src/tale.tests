@@ -1,6 +1,6 @@
 import ./rules/cue { Cue, Event, Pull }
 import ./rules/play { Play }
-import ./walkthrough { Move, cues_for, homeward, make, shuttle_clock }
+import ./walkthrough { Move, cues_for, homeward, make, moves_for, shuttle_clock }
 
 fn played(chapter: Chapter, moves: [Move]) -> Play {
   var play = Play(chapter.script().scene)
@@ -109,6 +109,7 @@ table chasms(chapter: Chapter) -> List<(Int, Int)> {
   :wood                      => [(1250, 1400)]
   :gorge                     => [(620, 790)]
   :well                      => [(380, 465)]
+  :home                      => []
   :river                     => [(640, 1140)]
   :stair or :summit or :town => []
 }
@@ -260,4 +261,40 @@ test "the portcullis comes down as far as his head and waits, and then shuts beh
   expect rect_of(play, :portcullis).bottom == play.shadow().body().top
   _ = make(edit play, :right(1450))
   expect not stand(edit play, 30).has(:holding_up(:portcullis)) and is_shut(play)
+}
+
+test "the lift waits when his head meets the roof, where he can't grow, and goes on as he shrinks" {
+  var play = played(:home, [:right(960), :wait(0), :grow(each(200, 251, 400)), :right(1170)])
+  expect stand(edit play, 600).last() == :too_tall_to_ride(:lift)
+  expect play.shadow().body().top == 140 and play.shadow().feet.y == rect_of(play, :lift).top
+  before = copy play.place
+  for _ in 0..30 { _ = play.step(Cue { pull: :toward_lamp }) }
+  expect play.place == before
+  for move in [Move.shrink(190), Move.wait(300)] { _ = make(edit play, move) }
+  expect play.shadow().feet.y == 330
+}
+
+// Each of these leaves one thing out of the way through.
+test "home can't be reached without the cat, the bell, a giant's run and the lift's own time" {
+  (leaving, racing, arriving) =
+    (moves_for(:home)[..7], moves_for(:home)[7..10], moves_for(:home)[10..14])
+  var play = played(
+    :home,
+    each(
+      leaving + racing + [:right(1160), :shrink(180), :wait(270)],
+      leaving[..5] + [:wait(270)],
+      leaving + [:left(170), :wait(460), :right(980), :wait(0)] + arriving,
+      leaving + racing + [:wait(300), :right(900), :wait(0)] + arriving,
+    ),
+  )
+
+  push_right(edit play)
+  expect play.shadow().feet.y == 330 and play.shadow().body().right > 1360 and play.done == 1
+}
+
+test "a giant can set off for the lift at any time within a second, and still be in time" {
+  rest: List<Move> = [
+    :wait(each(510, 0, 30)), :right(1160), :shrink(180), :lift, :wait(270), :right(1500),
+  ]
+  expect played(:home, moves_for(:home)[..9] + rest).errand() is none
 }

@@ -32,6 +32,10 @@ pub fn moves_for(chapter: Chapter) -> List<Move> {
       :shrink(200), :lift, :right(1500),
     ]
     :town => [:left(170), :grow(400), :right(930), :dash(190), :right(1500)]
+    :home => [
+      :right(560), :lift, :right(980), :wait(0), :right(1170), :lift, :left(1000), :grow(400),
+      :left(220), :wait(0), :right(1160), :shrink(180), :lift, :wait(270), :right(1500),
+    ]
   }
 }
 

@@ -1,4 +1,4 @@
-// The creatures who block the road. Each faces left, with the origin at the bottom left
+// Those who stand in the road. Each faces left, with the origin at the bottom left
 // corner of the rectangle that it fills.
 import ./lace { curve, dot, fractions, leaf, rosette, toward }
 
@@ -90,4 +90,21 @@ pub view Peacock() {
   <path d={peacock}/>
   <path d={crest}/>
   <path class="legs" d="M62-54L66-28L60-2M44-2H72M80-54L88-28L86-2M76-2H98"/>
+}
+
+// She stoops over her stick, with a shawl over her head.
+const nurse = "M9-127L15-133C15-146 26-152 36-148C42-154 52-150 50-140C48-132 46-128 48-122"
+  + "C60-110 60-90 56-74C60-50 62-20 61 0H16C18-24 22-48 25-70L24-86L8-78L3-84L22-100C22-106 24-112 27-116"
+  + "C20-114 15-117 15-121L16-123L13-125Z"
+  + leaf((18.0, -134.0), 0.2, 9.0)
+  + curve((28.0, -144.0), (40.0, -132.0), (33.0, -116.0)).dots(5, 1.5)
+  + curve((32.0, -106.0), (40.0, -110.0), (47.0, -108.0)).leaves(3, 22.0, 1.7, 1.4)
+  + curve((30.0, -72.0), (41.0, -68.0), (52.0, -72.0)).dots(5, 1.5)
+  + rosette((41.0, -50.0), 11.0)
+  + curve((28.0, -24.0), (40.0, -22.0), (52.0, -24.0)).rosettes(2, 9.0)
+  + curve((22.0, -7.0), (39.0, -7.0), (56.0, -7.0)).dots(7, 1.6)
+
+pub view Nurse() {
+  <path d={nurse}/>
+  <path d="M3-90H8L6 0H2Z"/>
 }

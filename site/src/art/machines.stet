@@ -53,3 +53,24 @@ pub fn portcullis(rect: Rect) -> Text {
 
   path
 }
+
+pub fn lift(rect: Rect) -> Text {
+  edges = edges_of(rect)
+  Edges { left, top, right, bottom } = edges
+  bays = edges.columns(22.0)
+  half = (right - left) / F64(bays.size) / 2.0
+  var path = "M{right} {bottom - 12.0}V{top}H{left}V{bottom - 12.0}"
+  for x in bays { path.add("Q{xy((x, bottom + 12.0))} {xy((x + half, bottom - 12.0))}") }
+  path + "Z" + bays.map(x => rosette((x, top + 17.0), 10.0)).join("")
+}
+
+// Two slender posts, and the arch that the lift hangs by.
+pub fn cage(rect: Rect) -> Text {
+  edges = edges_of(rect)
+  Edges { left, top, right, .. } = edges
+  (middle, spring) = (edges.middle(), top - 118.0)
+  "M{left + 4.0} {top}V{spring}Q{left + 4.0} {top - 170.0} {middle} {top - 188.0}"
+    + "Q{right - 4.0} {top - 170.0} {right - 4.0} {spring}V{top}H{right - 11.0}V{spring}"
+    + "Q{right - 16.0} {top - 140.0} {middle} {top - 152.0}Q{left + 16.0} {top - 140.0} {left + 11.0} {spring}V{top}Z"
+    + curve((left + 36.0, top - 147.0), (middle, top - 188.0), (right - 36.0, top - 147.0)).rosettes(7, 7.5)
+}

@@ -3,5 +3,5 @@
 .key, .star { fill: #ffc21a }
 .jar { fill: #1590b0 }
 .sickle { fill: #2fa58c }
-.oil { fill: #f07f12 }
+.oil, .cat { fill: #f07f12 }
 .glass { fill: #d6247f }

@@ -24,6 +24,12 @@ const glass = "M-5 0L-3-19A17 17 0 1 1 3-19L5 0Z"
   + dot((0.0, -35.5), 10.5)
   + leaf((-5.0, -31.0), -0.8, 14.0, plumpness: 0.12)
 
+const cat = "M-16 0C-20-12-14-22-11-27C-18-31-18-38-17-41L-18-53L-10-46H-4L4-53L3-41C4-36 3-32 1-29"
+  + "C10-24 14-14 13-6C20-8 14-22 20-29C24-33 28-28 25-25C21-20 29-2 12 0Z"
+  + dot((-11.5, -38.0), 1.2)
+  + dot((-2.5, -38.0), 1.2)
+  + curve((-4.0, -20.0), (3.0, -18.0), (4.0, -10.0)).leaves(2, 9.0, 2.5, 2.7)
+
 const star = landscape.star((0.0, -24.0), 27.0) + dot((0.0, -24.0), 5.0)
 const drum = masonry.drum(Rect { left: -28, top: -42, right: 28, bottom: 0 })
 
@@ -37,6 +43,7 @@ pub view ThingShape(thing: Thing) {
     :oil => oil
     :star => star
     :glass => glass
+    :cat => cat
   }
 
   <path class="thing {thing.name}" d={outline}/>

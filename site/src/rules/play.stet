@@ -320,9 +320,9 @@ fn Play.climb(edit self, ledge: Piece, ahead: Place) -> Bool {
 fn why_stopped(obstacle: Piece) -> Event {
   match obstacle.kind {
     :thorns => :caught_by_thorns
-    :tower | :crag => :too_tall
+    :tower | :crag | :roof => :too_tall
     :ground | :step | :bridge => :too_short
-    :gate | :elephant | :tiger | :heron | :ferry | :peacock | :portcullis => :barred
+    :gate | :elephant | :tiger | :heron | :ferry | :peacock | :portcullis | :lift | :nurse => :barred
   }
 }
 

@@ -19,6 +19,9 @@ pub type Kind =
   | ferry
   | peacock
   | portcullis
+  | lift
+  | roof
+  | nurse
 
 // Finishing an errand can take a piece away or bring one on. Errands are counted from 1.
 pub type Stay = throughout | until(errand: Int) | after(errand: Int)
@@ -35,6 +38,7 @@ pub table Thing | label: Str {
   oil           | "the oil"
   star          | "the star"
   glass         | "the mirror"
+  cat           | "the cat"
 }
 
 // A prop's point is the middle of its base.
