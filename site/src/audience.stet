@@ -8,6 +8,7 @@ import ./curtain { Curtain }
 import ./house
 import ./invitation
 import ./metronome { every_tick }
+import ./offer { Offer }
 import ./reel { Reel }
 import ./rules/cue { ticks_a_second }
 import ./rules/geometry { cloth_width }
@@ -69,6 +70,7 @@ view Transport(position: Int, length: Int) {
     <span class="clock">"{clock(position)} / {clock(length)}"</span>
     <CopyLink/>
     <button on.click={house.go_on()}>"Go backstage"</button>
+    <Offer/>
   </div>
 }
 

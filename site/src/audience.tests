@@ -8,8 +8,8 @@ with test_tabs
 
 const backstage_things = ".puppet, .hand, .rod, .beam, .lamp, .hint, .gauge, .pointer, .prompt"
 
-fn seated() -> BrowserTab {
-  tab = return_with(takes())
+fn seated(scenes: Int = 7) -> BrowserTab {
+  tab = return_with(takes(scenes))
   tab.click("Watch your play")
   tab
 }
@@ -23,7 +23,9 @@ fn expect_only_the_auditorium(tab: BrowserTab) {
   expect_children(tab, "main", ["header", "p.line", ".proscenium", ".transport"])
   expect_children(tab, "header", ["button", "h1", "button"])
   expect_children(tab, ".line", [])
-  expect_children(tab, ".transport", ["button", "input", ".clock", "button", "button"])
+  var transport: List<Text> = ["button", "input", ".clock", "button", "button"]
+  if tab.is_visible("Take the road home") { transport.push("button.offer") }
+  expect_children(tab, ".transport", transport)
   expect_children(tab, ".proscenium", [".stage"])
 
   var layers: List<Text> = [".floor", ".mirror"]
@@ -46,7 +48,7 @@ fn expect_only_the_auditorium(tab: BrowserTab) {
 
 test "playing or paused, the audience's side has nothing on it but the cloth and the auditorium" {
   set_time_limit(120s)
-  tab = seated()
+  tab = seated(scenes: each(7, 10))
   tab.set_frame_rate(10)
   length = tab.attribute(css("input"), "max")?.to_int() else panic("the slider has no end")
   for position in 0..length - 10 by 200 {

@@ -2,7 +2,7 @@
 h1 { margin: 0; color: var(--lamplight); font-size: 2rem; font-weight: 700; line-height: 1; text-align: center }
 h1 span { font-size: 0.55em; font-style: italic; font-weight: 400 }
 .choices { display: flex; flex-wrap: wrap; gap: 0.5em; justify-content: center; font-size: 1.1rem }
-.choices button { padding: 0.5em 1.3em; height: auto; border-radius: 2em; font-size: 1em }
+.choices :global(button) { padding: 0.5em 1.3em; height: auto; border-radius: 2em; font-size: 1em }
 .notes { display: grid; gap: 0.6em; padding: 1rem; color: var(--parchment); line-height: 1.35 }
 .notes p { margin: 0 }
 
@@ -13,7 +13,7 @@ h1 span { font-size: 0.55em; font-style: italic; font-weight: 400 }
   .choices { font-size: max(0.8rem, 1.65cqw) }
   .choices button { border-color: var(--ink); background: #fff3cfb0; color: var(--ink) }
   .choices .primary { background: var(--ink); color: var(--lamplight) }
-  .choices button:focus-visible { outline-color: var(--ink) }
+  .choices :global(button):focus-visible { outline-color: var(--ink) }
   .notes {
     position: absolute;
     inset: auto 0 3cqw;

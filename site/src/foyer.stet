@@ -4,6 +4,7 @@ import ./cloth { Cloth }
 import ./house
 import ./invitation { Invitation }
 import ./metronome { every_tick }
+import ./offer { Offer }
 import ./rules/cue { Cue }
 import ./rules/play { Play }
 import ./saved
@@ -17,10 +18,11 @@ table demonstration(tick: Int) -> Cue {
   else      => Cue {}
 }
 
-table greeting(visitor: Invitation) -> Str {
-  :absent   => "A shadow play in seven scenes, and you are the puppeteer."
-  :damaged  => "The performance in this link is damaged, or was cut short. You can still put on your own."
-  :whole(_) => "Someone has put on this shadow play for you."
+table greeting(visitor: Invitation, is_sun_lit: Bool) -> Str {
+  :absent | false => "A shadow play in seven scenes, and you are the puppeteer."
+  :absent | true => "A shadow play in seven scenes, and three more on the road home."
+  :damaged | _ => "The performance in this link is damaged, or was cut short. You can still put on your own."
+  :whole(_) | _ => "Someone has put on this shadow play for you."
 }
 
 pub view Foyer() {
@@ -39,7 +41,7 @@ pub view Foyer() {
     await every_tick(() => tick())
   }
 
-  <Line words={greeting(house.invited)}/>
+  <Line words={greeting(house.invited, saved.first_unplayed is none)}/>
   <Stage focus={@play.shadow().feet.x}>
     <Cloth chapter={:palace} play={@play}/>
     <Backstage play={@play}/>
@@ -65,6 +67,8 @@ view Choices() {
   } else if saved.first_unplayed is none {
     <button class="primary" autofocus on.click={house.take_a_seat()}>"Watch your play"</button>
   }
+
+  <Offer/>
 
   is_only_choice = house.invited is not :whole(_) and saved.first_unplayed is not none
 

@@ -100,3 +100,10 @@ test "a link with anything after its seventh scene that isn't the whole road hom
   expect read("play=" + journey) is :whole(_)
   expect read("play=" + journey + each(".", ".c5", ".nonsense", ".c5.c5.c5")) is :damaged
 }
+
+test "a link of ten scenes is damaged if it's cut anywhere on the road home, or has an eleventh" {
+  set_time_limit(120s)
+  (way_out, whole) = ("play=" + takes().join("."), "play=" + takes(10).join("."))
+  expect read(whole) is :whole(_) and read(whole + "." + takes(10)[9]) is :damaged
+  for size in way_out.size + 1..whole.size { expect read(whole.first_bytes(size)) is :damaged }
+}

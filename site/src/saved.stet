@@ -25,6 +25,9 @@ live next_chapter = Chapter.all.get(@acts.size)
 // This is none once the way out has been played, and so there's a performance to watch.
 pub live first_unplayed = if @next_chapter?.is_homeward() == false { @next_chapter } else { none }
 
+// This is none until then, and again once he's home.
+pub live on_offer = if @first_unplayed is none { @next_chapter } else { none }
+
 // A scene that's played again replaces its old take, and leaves the others alone.
 pub fn keep(chapter: Chapter, cues: [Cue]) {
   written = notation.write(cues)
