@@ -2,7 +2,7 @@
 import ./backstage { Backstage }
 import ./cloth { Cloth }
 import ./curtain { Curtain }
-import ./desk { Desk }
+import ./desk { Countdown, Desk }
 import ./dragging
 import ./guides { Guides }
 import ./journey
@@ -13,9 +13,11 @@ pub view Booth() {
   task perform { await every_tick(() => journey.tick()) }
 
   <Line words={journey.line}/>
+  <Countdown/>
   <Stage
     focus={journey.play.shadow().feet.x}
     class="draggable"
+    class.whole={journey.chapter == :home}
     on.pointerdown={dragging.take_hold(event)}
     on.pointermove={dragging.follow(event)}
     on.pointerup={dragging.end(event)}

@@ -3,8 +3,36 @@
 
 .advice { display: grid; gap: 0.4em; align-content: end; line-height: 1.3; min-height: 6.9em }
 .remark { color: #ff9d7a; font-style: italic }
+.ask {
+  display: inline-flex;
+  gap: 0.4em;
+  align-items: center;
+  padding: 0.5em 0.9em;
+  border: 1px solid #8a5f33;
+  border-radius: 2em;
+  background: #24140c;
+  font-size: 1em;
+  pointer-events: auto;
+}
 .tools { display: grid; gap: 0.6em; align-content: end }
 .power { font-size: 0.9em; padding-bottom: 0.35em }
+
+/* This takes no room, so the buttons stay under the fingers when a race begins. */
+.perch { position: relative; z-index: 1; pointer-events: none }
+.countdown {
+  position: absolute;
+  top: 0.4em;
+  left: 50%;
+  margin: 0;
+  padding: 0.15em 0.9em 0.5em;
+  border-radius: 0.45em;
+  background: linear-gradient(90deg, #f0b95a var(--left), #5b3c22 0) bottom / 100% 0.35em no-repeat var(--ink);
+  color: var(--lamplight);
+  font-size: clamp(0.85rem, 1.75cqw, 1.5rem);
+  font-variant-numeric: tabular-nums;
+  white-space: nowrap;
+  translate: -50%;
+}
 
 .scale { position: relative; display: grid; grid-template-columns: var(--sharp) 1fr var(--misty) }
 .scale span { border: 1px solid #5b3c22; color: #b39572; font-size: 0.85em; line-height: 1.6; text-align: center }

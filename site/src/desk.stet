@@ -3,19 +3,50 @@ import icons { Icon }
 import ./controls { Direction }
 import ./journey
 import ./remarks { power_of }
+import ./rules/cue { ticks_a_second }
 import ./rules/optics { Focus, Shadow, least_blur, misty_limit, most_blur, sharp_limit }
 
 pub view Desk() {
   <div class="desk">
     <div class="advice">
       <p class="remark" role="status">{journey.remark else ""}</p>
-      <p class="hint" aria-live="polite">{journey.hint else ""}</p>
+      <p class="hint" aria-live="polite">
+        if journey.is_hint_hidden { <HintButton/> } else { {journey.hint else ""} }
+      </p>
     </div>
     <div class="tools">
       <Gauge shadow={journey.play.shadow()}/>
       <Pad/>
     </div>
   </div>
+}
+
+// This hangs in the window and not on the stage, since a phone shows only a part of that.
+pub view Countdown() {
+  <div class="perch">
+    for i, piece in journey.play.scene.pieces key i {
+      track = piece.track else continue
+      :bell(_, time) = track.drive else continue
+      if track.clock == 0 or not piece.is_on_stage(journey.play.done) { continue }
+      tenths = (track.clock * 10).ceil_div(ticks_a_second)
+
+      <p class="countdown" role="timer" style.--left="{track.clock * 100 / time}%">
+        "The portcullis drops in {tenths / 10}.{tenths % 10} s"
+      </p>
+    }
+  </div>
+}
+
+// Space presses this once it has been tabbed to, and doesn't also reach the prince.
+view HintButton() {
+  <button
+    class="plain ask"
+    on.click={journey.ask_for_hint()}
+    on.keydown={if event.code == "Space" { event.stop_propagation() }}
+  >
+    <Icon name={icons.lightbulb}/>
+    "Show a hint"
+  </button>
 }
 
 fn percent_along(blur: Int) -> Int { (blur - least_blur) * 100 / (most_blur - least_blur) }

@@ -1,5 +1,7 @@
 import test_tabs { BrowserTab, css, role, wait }
 import ./puppeteer { begin, begin_at, hold, play_moves, play_scene, shadow_height, shadow_x }
+import ./tale { Chapter }
+import ./walkthrough { Move, homeward }
 
 with test_tabs
 
@@ -87,4 +89,93 @@ test "he's warned before a prop slips, and told when it has" {
   expect remark(tab) == "Any nearer the lamp, and he’ll drop the water jar."
   hold(tab, "down", 800ms)
   expect remark(tab) == "He has grown too blurred to hold the water jar."
+}
+
+fn hint(tab: BrowserTab) -> Text { tab.texts(css(".hint")).join("") }
+
+test "on the road home a hint is hidden until it's asked for, and again when the scene restarts" {
+  chapter = each(homeward)
+  tab = begin_at(chapter)
+  expect hint(tab) == "Show a hint"
+  if each(true, false) { tab.click("Show a hint") } else { tab.press_in("Show a hint", "space") }
+  wait(100ms)
+  expect hint(tab) == chapter.script().passages[0].hint and remark(tab) == ""
+  expect tab.is_focused(css("main"))
+  tab.click("Start this scene again")
+  expect hint(tab) == "Show a hint"
+}
+
+test "asking for one hint doesn't give away the next" {
+  tab = begin_at(:town)
+  tab.click("Show a hint")
+  play_moves(tab, :town, [:left(170)])
+  expect hint(tab) == "Show a hint"
+  tab.click("Show a hint")
+  expect hint(tab).starts_with("Grow to full size at the bell")
+}
+
+test "backstage counts down from the bell's last touch" {
+  tab = begin_at(:town)
+  expect tab.count(role(:timer)) == 0
+  for _ in 0..2 {
+    hold(tab, "left", 1s)
+    expect tab.texts(role(:timer)) == ["The portcullis drops in 3.1 s"]
+    tab.key_down("right")
+    while shadow_x(tab) < 180.0 { wait(10ms) }
+    wait(500ms)
+    tab.key_up("right")
+    wait(1550ms)
+    expect tab.texts(role(:timer)) == ["The portcullis drops in 1.1 s"]
+  }
+
+  wait(1100ms)
+  expect tab.count(role(:timer)) == 0
+}
+
+test "on a phone the time left is in the window, it moves no button, and the lift shows from the bell" {
+  set_time_limit(120s)
+  (width, height) = each((360, 640), (390, 844), (844, 390))
+  tab = begin_at(:home)
+  tab.resize(width, height)
+  tab.set_frame_rate(15)
+  buttons = tab.bounding_boxes(css("button"))
+  hold(tab, "left", 700ms)
+  expect tab.bounding_boxes(css("button")) == buttons
+  for box in buttons + [tab.bounding_box(role(:timer)), tab.bounding_box(css(".lift"))] {
+    expect 0.0 <= box.x and box.x + box.width <= F64(width)
+    expect 0.0 <= box.y and box.y + box.height <= F64(height)
+  }
+}
+
+test "the page says why a piece is waiting, for as long as it waits" {
+  (chapter, moves, why): (Chapter, List<Move>, Text) = each(
+    (
+      :town,
+      [:left(170), :grow(400), :right(900), :dash(150), :right(1340)],
+      "The portcullis is waiting until he’s clear of it.",
+    ),
+    (
+      :home,
+      [:right(960), :wait(0), :right(1060)],
+      "The lift is waiting until he’s all the way on it, or clear of it.",
+    ),
+    (
+      :home,
+      [:right(960), :wait(0), :grow(240), :right(1170)],
+      "The lift is waiting, since his head has met the roof. Move him toward the cloth.",
+    ),
+  )
+
+  tab = begin_at(chapter)
+  play_moves(tab, chapter, moves)
+  wait(10s)
+  expect remark(tab) == why
+}
+
+test "he's told that the thorns have caught him on the ferry, and not that his stride was short" {
+  tab = begin_at(:river)
+  play_moves(tab, :river, [:right(290), :wait(0), :right(500), :wait(220)])
+  expect remark(tab) == "The thorns catch him. Only a misty shadow slips through."
+  wait(2s)
+  expect remark(tab) == "There was nothing left to stand on. You fish him out."
 }

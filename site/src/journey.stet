@@ -24,6 +24,16 @@ pub live play = @recording.play
 live script = @chapter.script()
 live done = @play.done
 pub live hint = @script.passages.get(@done)?.hint
+
+// On the road home, each errand's hint has to be asked for.
+var asked_at: Int? = none
+pub live is_hint_hidden = @chapter.is_homeward() and @hint is not none and @asked_at != @done
+
+pub fn ask_for_hint() {
+  @asked_at = @done
+  house.free_the_keys()
+}
+
 live lines = @script.lines()
 pub live line = @lines.get(@done) else @lines[@done - 1]
 
@@ -31,6 +41,7 @@ pub fn open(next: Chapter) {
   @chapter = next
   @recording = Take(next.script().scene)
   @remark = none
+  @asked_at = none
   @is_closing = false
   @openings += 1
   dragging.let_go()
@@ -57,7 +68,8 @@ pub fn tick() {
   events = @recording.step(cue)
   sound.play(notes_between(before, @play, events))
   for event in events {
-    if remark_on(event) is some(words) { say_briefly(words) } else { @remark = none }
+    if event is :rode(_) { continue }
+    if remark_on(event, @chapter) is some(words) { say_briefly(words) } else { @remark = none }
 
     // A drag that went on would lead him straight back into the pit.
     if event == :fell { dragging.let_go() }

@@ -1,8 +1,9 @@
 // What the page says about the shadow, and about what has just happened to it.
 import ./rules/cue { Event }
 import ./rules/optics { Focus }
+import ./tale { Chapter }
 
-pub fn remark_on(event: Event) -> Text? {
+pub fn remark_on(event: Event, chapter: Chapter) -> Text? {
   match event {
     :too_tall => "He’s too tall to go under. Move him toward the cloth."
     :too_short => "He can’t climb that at this size."
@@ -10,6 +11,7 @@ pub fn remark_on(event: Event) -> Text? {
     :no_room_to_grow => "There’s no room for him to grow here."
     :caught_by_thorns => "The thorns catch him. Only a misty shadow slips through."
     :held_by_thorns => "He can’t sharpen until he’s clear of the thorns."
+    :fell if chapter.is_homeward() => "There was nothing left to stand on. You fish him out."
     :fell => "His stride was too short. You fish him out."
     :swapped(from, to) => "One thing at a time: he leaves {from.label}, and takes {to.label}."
     :about_to_slip(thing) => "Any nearer the lamp, and he’ll drop {thing.label}."

@@ -24,7 +24,7 @@
 @media (orientation: portrait) {
   .proscenium { overflow-clip-margin: 0px }
   .stage {
-    --width: clamp(100cqw, (100dvh - 25rem) * 1500 / 900, 180cqw);
+    --width: clamp(100cqw, (100dvh - 25rem) * 1500 / 900, var(--widest, 180cqw));
     width: var(--width);
     translate: clamp(100cqw - var(--width), 50cqw - var(--focus) * var(--width), 0px);
   }
