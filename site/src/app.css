@@ -15,4 +15,7 @@ nav button[aria-current] { background: #f0b95a; color: var(--ink) }
   h1 { position: absolute; opacity: 0; pointer-events: none }
 }
 
-@media (orientation: landscape) and (max-height: 520px) { header { height: 2.2rem } }
+@media (orientation: landscape) and (max-height: 520px) {
+  header { height: 2.2rem }
+  header:has(nav > :nth-child(8)) { margin-inline: -5rem }
+}

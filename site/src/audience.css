@@ -20,6 +20,7 @@
 @media (orientation: landscape) {
   .the-end { inset: 20% auto auto 54%; color: var(--ink); font-size: 6.4cqw }
   .transport { position: absolute; inset: auto 0 0; flex-wrap: nowrap; padding: 1.2cqw 2cqw }
+  .transport :global(.offer) { position: absolute; right: 2cqw; bottom: 100% }
 }
 
 @keyframes appear { from { opacity: 0 } }

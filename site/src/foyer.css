@@ -23,3 +23,10 @@ h1 span { font-size: 0.55em; font-style: italic; font-weight: 400 }
     font-size: clamp(0.7rem, 1.65cqw, 1.4rem);
   }
 }
+
+/* Three buttons in a column would push the title off a small cloth. */
+@media (orientation: landscape) and (max-height: 600px) {
+  .bill:has(:global(.offer)) { justify-content: center }
+  .choices:has(:global(.offer)) { flex-wrap: nowrap; white-space: nowrap }
+  .choices:has(:global(.offer)) :global(button) { padding-inline: 0.8em }
+}

@@ -79,3 +79,19 @@ test "an old journey goes on home, and its play grows to ten scenes only when he
   expect cut_short.has_text(css(".line"), "damaged")
     and not cut_short.is_visible("Watch their play")
 }
+
+test "the offer leaves the title on the cloth and room for the slider, on a phone or a laptop" {
+  set_time_limit(120s)
+  (width, height) = each((360, 640), (844, 390), (1366, 650))
+  tab = return_with(takes())
+  tab.resize(width, height)
+  tab.set_frame_rate(4)
+  expect tab.bounding_box(css("h1")).y >= tab.bounding_box(css(".cloth")).y
+  var buttons = tab.bounding_boxes(css("button"))
+  tab.click("Watch your play")
+  expect tab.bounding_box(css("input")).width >= 80.0
+  buttons.append(tab.bounding_boxes(css("button")))
+  for box in buttons {
+    expect 0.0 <= box.x and box.x + box.width <= F64(width) and box.y + box.height <= F64(height)
+  }
+}
