@@ -1,14 +1,15 @@
 // Dragging the puppet. A drag can start anywhere on the stage, so a finger needn't cover him.
 import ./controls
 import ./journey
-import ./rules/geometry { cloth_width }
+import ./rules/geometry { Point, cloth_width }
 import ./rules/optics { Place }
 import ./rules/steering { dragged }
 
 // A press that moves fewer pixels than this is a tap.
 const tap_distance = 6.0
 
-data Grip { pointer: Int, x: F64, y: F64, from: Place }
+// `ridden` is how far the scenery has carried him since he was taken hold of.
+data Grip { pointer: Int, x: F64, y: F64, from: Place, ridden: Point = Point { x: 0, y: 0 } }
 
 var grip: Grip? = none
 
@@ -26,7 +27,17 @@ pub fn follow(event: PointerEvent) {
   if held.pointer != event.id { return }
   (right, down) = (event.client_x - held.x, event.client_y - held.y)
   if @target is none and right.hypot(down) < tap_distance { return }
-  @target = dragged(held.from, in_units(right, event), in_units(down, event))
+  wanted = dragged(held.from, in_units(right, event), in_units(down, event))
+  @target = wanted.shifted(right: held.ridden.x, down: held.ridden.y)
+}
+
+// A drag rides along with him, or a finger that was held still would walk him off the ferry.
+pub fn ride(distance: Point) {
+  if edit @grip is some(held) {
+    held.ridden = Point { x: held.ridden.x + distance.x, y: held.ridden.y + distance.y }
+  }
+
+  @target = @target.map(place => place.shifted(right: distance.x, down: distance.y))
 }
 
 fn in_units(pixels: F64, event: PointerEvent) -> Int {

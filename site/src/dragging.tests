@@ -1,5 +1,7 @@
 import test_tabs { BrowserTab, css, wait }
 import ./puppeteer { begin, begin_at, play_moves, shadow_height, shadow_x, transform_of }
+import ./tale { Chapter }
+import ./walkthrough { Move }
 
 with test_tabs
 
@@ -53,4 +55,31 @@ test "a tap lifts a thing that's in reach, and a second tap doesn't drop it" {
     wait(100ms)
     expect tab.count(css(".carried .jar")) == 1
   }
+}
+
+test "a drag that's held still, or only trembles, leaves a rider on his spot and at his size" {
+  set_time_limit(120s)
+  (chapter, moves, deck): (Chapter, List<Move>, Text) = each(
+    (:river, [:right(250), :grow(340), :wait(0), :right(500)], ".ferry"),
+    (:home, [:right(980), :wait(0), :right(1170)], ".lift"),
+  )
+
+  tab = begin_at(chapter)
+  tab.set_frame_rate(15)
+  play_moves(tab, chapter, moves)
+  point(tab, 700.0, 600.0)
+  tab.pointer_down()
+  point(tab, 710.0, 608.0)
+  wait(300ms)
+  start = (transform_of(tab, ".shadow"), shadow_height(tab))
+  for tremble in [709.0, 710.0] {
+    wait(1900ms)
+    point(tab, tremble, 608.0)
+  }
+
+  wait(300ms)
+  (right, down) = transform_of(tab, ".carriage:has({deck})")
+  expect (right, down) == (if chapter == :river { (500.0, 0.0) } else { (0.0, -210.0) })
+  expect transform_of(tab, ".shadow") == (start.0.0 + right, start.0.1 + down)
+  expect shadow_height(tab) == start.1
 }

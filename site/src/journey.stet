@@ -68,7 +68,11 @@ pub fn tick() {
   events = @recording.step(cue)
   sound.play(notes_between(before, @play, events))
   for event in events {
-    if event is :rode(_) { continue }
+    if event is :rode(distance) {
+      dragging.ride(distance)
+      continue
+    }
+
     if remark_on(event, @chapter) is some(words) { say_briefly(words) } else { @remark = none }
 
     // A drag that went on would lead him straight back into the pit.
