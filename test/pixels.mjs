@@ -2,9 +2,9 @@
 // Reads the cloth's pixels, on both sides, so that no style sheet can hide a shape, give it the
 // color of another kind of shape, or turn off the blur.
 import assert from "node:assert/strict";
-import { takes, withTab } from "./lib/chromium.mjs";
+import { roadHome, takes, withTab } from "./lib/chromium.mjs";
 
-const scenes = ["palace", "orchard", "wood", "gorge", "stair", "well", "summit"];
+const scenes = ["palace", "orchard", "wood", "gorge", "stair", "well", "summit", "river", "town", "home"];
 
 // This is README.md's table of colors.
 const isBlack = ([r, g, b]) => r < 60 && g < 40 && b < 40;
@@ -13,7 +13,7 @@ const colors = {
   ".thorns:not(.off)": ([r, g, b]) => 60 <= r && r < 100 && g < 35 && b < 50,
   ".cloth .brass > *": ([r, g, b]) => 110 < r && r < 150 && 65 < g && g < 100 && b < 35,
   ".lying": (color) => Math.min(...color) < 55 && Math.max(...color) > 155,
-  ".dyed, .doorway, .bridge.off": (color) => Math.max(...color) > 100,
+  ".dyed, .doorway, .rigging, .bridge.off": (color) => Math.max(...color) > 100,
 };
 
 // Runs in the page. It compares pictures with and without a shape, and gives the colors that the
@@ -104,7 +104,7 @@ async function backstage(tab) {
   await tab.click(".choices > :last-child");
   await tab.waitFor("nav");
   const seen = new Set();
-  for (const number of [1, 2, 3, 4, 5, 6, 0]) {
+  for (const number of [1, 2, 3, 4, 5, 6, 7, 8, 9, 0]) {
     await open(number);
     await checkColors(tab, `backstage in ${scenes[number]}`, seen);
   }
@@ -148,10 +148,10 @@ async function audience(tab) {
   await checkBlur(tab, "for the audience", (_, selector) => windUntil(selector));
 }
 
-await withTab(async (tab) => {
+// The two sides are read at once, each in a browser of its own, to keep this under a minute.
+await Promise.all([backstage, audience].map((side) => withTab(async (tab) => {
   await tab.visit();
-  await tab.run((takes) => localStorage.setItem("prince-and-lamp", JSON.stringify({ takes })), takes);
+  await tab.run((takes) => localStorage.setItem("prince-and-lamp", JSON.stringify({ takes })), [...takes, ...roadHome]);
   await tab.visit();
-  await backstage(tab);
-  await audience(tab);
-});
+  await side(tab);
+})));

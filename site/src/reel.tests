@@ -63,6 +63,31 @@ test "a journey that an earlier version saved still plays to its end" {
   expect acts.map(act => act.chapter) == outward
 }
 
+const old_road_home: [u8] = embed "../../test/road_home.txt"
+
+test "a road home that was written down, with its near misses, plays and winds to the same moments" {
+  written = (old_journey.utf8_lossy() + old_road_home.utf8_lossy()).lines().map(line => Text(line))
+  var watched = Reel.of(read_acts(written)) else panic("the journey isn't whole")
+  expect watched.acts.map(act => act.chapter) == Chapter.all
+  watched.wind_to(watched.start_of(:river))
+  var wound = copy watched, events = List<Event>()
+  while not watched.is_over() {
+    events.append(watched.advance())
+    if watched.tick % 97 != 0 { continue }
+    wound.wind_to(watched.position())
+    expect wound == watched
+  }
+
+  for miss in [
+    Event.fell,
+    Event.caught_by_thorns,
+    Event.holding_up(:portcullis),
+    Event.too_tall_to_ride(:lift),
+  ] {
+    expect events.has(miss)
+  }
+}
+
 // Stirs all that can be seen of a tick into one number.
 fn stirred(sum: Int, play: Play, events: [Event]) -> Int {
   lying = play.props.lying.sum(it => it.at.x * 3 + it.at.y)

@@ -8,7 +8,9 @@ import { tmpdir } from "node:os";
 import { extname, join } from "node:path";
 import { setTimeout as sleep } from "node:timers/promises";
 
-export const takes = readFileSync("test/journey.txt", "utf8").trim().split("\n");
+const linesOf = (file) => readFileSync(file, "utf8").trim().split("\n");
+export const takes = linesOf("test/journey.txt");
+export const roadHome = linesOf("test/road_home.txt");
 
 const types = { ".html": "text/html", ".js": "text/javascript", ".css": "text/css" };
 
