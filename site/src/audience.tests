@@ -6,7 +6,8 @@ import ./walkthrough { finishing_from, outward, takes }
 
 with test_tabs
 
-const backstage_things = ".puppet, .hand, .rod, .beam, .lamp, .hint, .gauge, .pointer, .prompt, .countdown"
+const backstage_things =
+  ".puppet, .hand, .rod, .beam, .lamp, .hint, .gauge, .pointer, .prompt, .countdown"
 
 fn seated(scenes: Int = 7) -> BrowserTab {
   tab = return_with(takes(scenes))

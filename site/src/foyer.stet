@@ -19,10 +19,10 @@ table demonstration(tick: Int) -> Cue {
 }
 
 table greeting(visitor: Invitation, is_sun_lit: Bool) -> Str {
-  :absent | false => "A shadow play in seven scenes, and you are the puppeteer."
-  :absent | true => "A shadow play in seven scenes, and three more on the road home."
-  :damaged | _ => "The performance in this link is damaged, or was cut short. You can still put on your own."
-  :whole(_) | _ => "Someone has put on this shadow play for you."
+  :absent   | false => "A shadow play in seven scenes, and you are the puppeteer."
+  :absent   | true  => "A shadow play in seven scenes, and three more on the road home."
+  :damaged  | _     => "The performance in this link is damaged, or was cut short. You can still put on your own."
+  :whole(_) | _     => "Someone has put on this shadow play for you."
 }
 
 pub view Foyer() {

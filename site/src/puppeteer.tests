@@ -34,7 +34,9 @@ pub fn return_with(takes: [Text]) -> BrowserTab {
 // Opens a later scene, and waits for the curtain.
 pub fn begin_at(chapter: Chapter) -> BrowserTab {
   tab = return_with(takes(Int(chapter)))
-  tab.click(if chapter == :river { "Take the road home" } else { "Go on to scene {Int(chapter) + 1}" })
+  tab.click(
+    if chapter == :river { "Take the road home" } else { "Go on to scene {Int(chapter) + 1}" }
+  )
   wait(1100ms)
   tab
 }

@@ -5,8 +5,8 @@ import ./rules/play { Play }
 import ./tale { Chapter }
 
 // He walks until his feet have passed a point, or changes until his shadow has passed a height. Or
-// he waits until the scene's shuttle is that many ticks into its round trip. To dash is to shrink as he
-// walks right.
+// he waits until the scene's shuttle is that many ticks into its round trip. To dash is to shrink
+// as he walks right.
 pub type Move = right(Int) | left(Int) | grow(Int) | shrink(Int) | lift | wait(Int) | dash(Int)
 
 pub fn moves_for(chapter: Chapter) -> List<Move> {

@@ -45,7 +45,10 @@ pub fn portcullis(rect: Rect) -> Text {
   bays = edges.columns(20.0)
   half = (right - left) / F64(bays.size) / 2.0
   var path = "M{right} {bottom - 18.0}V{top}H{left}V{bottom - 18.0}"
-  for x in bays { path.add("L{xy((x, bottom))}L{xy((x + half, bottom - 18.0))}") }
+  for x in bays {
+    path.add("L{xy((x, bottom))}L{xy((x + half, bottom - 18.0))}")
+  }
+
   path.add("Z")
   for y in (rect.top + 28)..(rect.bottom - 20) by 28 {
     for x in bays { path.add(arch((x, F64(y)), half - 4.0, 21.0)) }
@@ -60,7 +63,10 @@ pub fn lift(rect: Rect) -> Text {
   bays = edges.columns(22.0)
   half = (right - left) / F64(bays.size) / 2.0
   var path = "M{right} {bottom - 12.0}V{top}H{left}V{bottom - 12.0}"
-  for x in bays { path.add("Q{xy((x, bottom + 12.0))} {xy((x + half, bottom - 12.0))}") }
+  for x in bays {
+    path.add("Q{xy((x, bottom + 12.0))} {xy((x + half, bottom - 12.0))}")
+  }
+
   path + "Z" + bays.map(x => rosette((x, top + 17.0), 10.0)).join("")
 }
 
@@ -72,5 +78,6 @@ pub fn cage(rect: Rect) -> Text {
   "M{left + 4.0} {top}V{spring}Q{left + 4.0} {top - 170.0} {middle} {top - 188.0}"
     + "Q{right - 4.0} {top - 170.0} {right - 4.0} {spring}V{top}H{right - 11.0}V{spring}"
     + "Q{right - 16.0} {top - 140.0} {middle} {top - 152.0}Q{left + 16.0} {top - 140.0} {left + 11.0} {spring}V{top}Z"
-    + curve((left + 36.0, top - 147.0), (middle, top - 188.0), (right - 36.0, top - 147.0)).rosettes(7, 7.5)
+    + curve((left + 36.0, top - 147.0), (middle, top - 188.0), (right - 36.0, top - 147.0))
+      .rosettes(7, 7.5)
 }

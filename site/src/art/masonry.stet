@@ -138,8 +138,9 @@ pub fn roof(rect: Rect) -> Text {
   edges = edges_of(rect)
   Edges { left, top, right, bottom } = edges
   storey = Edges { ..edges, left: left + 90.0 }
-  var path = "M{left} {bottom - 34.0}q8 14 26 12Q{left + 76.0} {bottom - 30.0} {storey.left} {bottom - 66.0}"
-    + "V{top + 30.0}q-22 0-36-16q30 6 48-14H{right}V{bottom}H{left + 24.0}q-24-6-24-34Z"
+  var path =
+    "M{left} {bottom - 34.0}q8 14 26 12Q{left + 76.0} {bottom - 30.0} {storey.left} {bottom - 66.0}"
+      + "V{top + 30.0}q-22 0-36-16q30 6 48-14H{right}V{bottom}H{left + 24.0}q-24-6-24-34Z"
   path.add(Edges { ..edges, left: left + 26.0 }.beading(bottom - 11.0) + storey.beading(top + 16.0))
   for x in storey.columns(39.0) {
     path.add(arch((x, bottom - 58.0), 10.0, 52.0) + rosette((x, bottom - 37.0), 14.0))
