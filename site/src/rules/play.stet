@@ -4,8 +4,9 @@ import ./cue { Cue, Event, Pull, Side }
 import ./gait { Gait }
 import ./geometry { Point, cloth_height }
 import ./promises {
-  brought, growth_is_gradual, handles, is_grounded, is_left_lying, leaves_things_be, must_warn,
-  obeys, pace_is_even, runs_errand, stance_of,
+  brought, growth_is_gradual, handles, has_shifted, is_all_fixed, may_shift, only_carries,
+  is_grounded, is_left_lying, leaves_things_be, must_warn, obeys, pace_is_even, runs_errand,
+  stance_of,
 }
 import ./optics { Depth, Place, Shadow, farthest, focus_follows_depth, nearest }
 import ./props { Lying, Props }
@@ -46,8 +47,8 @@ pub type Play {
     @props.number_of(prop) == @scene.props.count(it => it == prop)
   }
   // He has room where he is, and there's always somewhere to put him back after a fall.
-  claim @scene.has_room(@place.shadow(), @done)
-  claim @scene.has_room(@footing.shadow(), @done)
+  claim stance_of(@place).fits(@scene, @done)
+  claim stance_of(@footing).fits(@scene, @done)
   // He'd be sharp enough there to keep what he's carrying.
   claim if @props.carried is not none { @footing.shadow().focus() == :sharp }
 
@@ -80,15 +81,42 @@ pub fn Play.in_reach(self) -> Lying? {
 }
 
 pub fn Play.step(edit self, cue: Cue) -> List<Event> {
+  // promises.stet spells these out. The claims on the private steps below lead up to them.
+  spec set = with_scenery_moved(old self)
+  claim only_carries(old self, set)
+  claim if is_all_fixed(old @scene) { identical(set, old self) }
+  claim identical(@scene, set.scene)
+  claim obeys(set, cue, self)
+  claim is_grounded(set, cue, @place)
+  claim handles(set, cue, self)
+  claim runs_errand(set, self)
+  claim leaves_things_be(set, cue, self)
+
   var events = @move_scenery()
   events.append(@act(cue))
   events
 }
 
+// How things stand in the middle of a tick, before he has done anything.
+spec fn with_scenery_moved(play: Play) -> Play {
+  var set = play
+  _ = set.move_scenery()
+  set
+}
+
 fn Play.move_scenery(edit self) -> List<Event> {
+  claim only_carries(old self, self)
+  claim if is_all_fixed(old @scene) { identical(self, old self) }
+
   var events = List<Event>()
   from = @shadow().feet
-  for index in 0..@scene.pieces.size { @run_piece(index, edit events) }
+  for index in 0..copy @scene.pieces.size {
+    invariant only_carries(old self, self)
+    invariant if is_all_fixed(old @scene) { identical(self, old self) }
+
+    @run_piece(index, edit events)
+  }
+
   to = @shadow().feet
   if to != from {
     events.push(:rode(Point { x: to.x - from.x, y: to.y - from.y }))
@@ -100,6 +128,9 @@ fn Play.move_scenery(edit self) -> List<Event> {
 // A piece goes a unit at a time, so that it comes right up to him before it waits. Its clock waits
 // with it, and so it never has to jump to catch up.
 fn Play.run_piece(edit self, index: Int, edit events: List<Event>) {
+  claim only_carries(old self, self)
+  claim if old @scene.pieces[index].track is none { identical(self, old self) }
+
   piece = copy @scene.pieces[index]
   track = piece.track else return
   if not piece.is_on_stage(@done) { return }
@@ -108,6 +139,8 @@ fn Play.run_piece(edit self, index: Int, edit events: List<Event>) {
   distance = track.distance_due(piece.rect, clock)
   (right, down) = (track.way.right * distance.sign(), track.way.down * distance.sign())
   for _ in 0..distance.abs() {
+    invariant only_carries(old self, self)
+
     if not @nudge(index, right, down) {
       events.push(
         if @rides(index) { :too_tall_to_ride(piece.kind) } else { :holding_up(piece.kind) }
@@ -124,19 +157,39 @@ fn Play.run_piece(edit self, index: Int, edit events: List<Event>) {
 }
 
 fn Play.set_clock(edit self, index: Int, clock: Int) {
+  claim only_carries(old self, self) and @place == old @place and identical(@props, old @props)
+  claim every i, piece in old @scene.pieces { @scene.pieces[i].rect == piece.rect }
+
   var scene = copy @scene.value
   if edit scene.pieces[index].track is some(track) { track.clock = clock }
   @scene = Frozen.of(scene)
 }
 
-fn Play.rides(self, index: Int) -> Bool { @scene.is_only_support(index, @place, @done) }
+fn Play.rides(self, index: Int) -> Bool {
+  claim result == stance_of(@place).is_held_up_only_by(index, @scene, @done)
+
+  proof focus_follows_depth(@place.shifted(down: 1))
+  @scene.is_only_support(index, @place, @done)
+}
 
 // Moves a piece with what lies on it, and with its rider if he has room to go along. It refuses if
 // he'd be left without room.
 fn Play.nudge(edit self, index: Int, right: Int, down: Int) -> Bool {
+  proved require 0 <= index < @scene.pieces.size and @scene.pieces[index].track is not none
+  claim only_carries(old self, self)
+  claim result == may_shift(old self, index, right, down)
+  claim if result {
+    has_shifted(old self, index, right, down, self)
+  } else {
+    identical(self, old self)
+  }
+
   var scene = copy @scene.value
   scene.pieces[index].rect = @scene.pieces[index].rect.moved(right, down)
   along = @place.shifted(right: right, down: down)
+  proof focus_follows_depth(@place)
+  proof focus_follows_depth(along)
+  proof focus_follows_depth(@footing)
   place = if @rides(index) and scene.has_room(along.shadow(), @done) { along } else { copy @place }
   if not scene.has_room(place.shadow(), @done) { return false }
   if not scene.has_room(@footing.shadow(), @done) { @footing = place }
@@ -147,7 +200,6 @@ fn Play.nudge(edit self, index: Int, right: Int, down: Int) -> Bool {
 }
 
 fn Play.act(edit self, cue: Cue) -> List<Event> {
-  // promises.stet spells these out. The claims on the private steps below lead up to them.
   claim identical(@scene, old @scene)
   claim obeys(old self, cue, self)
   claim is_grounded(old self, cue, @place)
@@ -322,7 +374,8 @@ fn why_stopped(obstacle: Piece) -> Event {
     :thorns => :caught_by_thorns
     :tower | :crag | :roof => :too_tall
     :ground | :step | :bridge => :too_short
-    :gate | :elephant | :tiger | :heron | :ferry | :peacock | :portcullis | :lift | :nurse => :barred
+    :gate | :elephant | :tiger | :heron | :ferry | :peacock | :portcullis | :lift | :nurse =>
+      :barred
   }
 }
 
@@ -414,6 +467,7 @@ fn Play.try_errand(edit self) -> Event? {
     if offered != wanted { return :not_wanted(offered) }
   }
 
+  proof focus_follows_depth(@footing)
   if not @scene.has_room(@shadow(), @done + 1) { return :in_the_way }
   if not @scene.has_room(@footing.shadow(), @done + 1) { @footing = @place }
   if errand.needs is not none { @props.give() }

@@ -5,7 +5,79 @@ import ./geometry { Point, Rect, cloth_height, cloth_width }
 import ./optics { Depth, Place }
 import ./play { Play, hand_speed, next_depth }
 import ./props { Props }
-import ./scene { Prop, Scene }
+import ./scene { Piece, Prop, Scene }
+
+pub spec fn is_all_fixed(scene: Scene) -> Bool {
+  every piece in scene.pieces { piece.track is none }
+}
+
+// The scenery's move never changes his size, his pose or what he has, and moves no fixed piece. Nor
+// does it move him while a fixed piece holds him up.
+pub spec fn only_carries(before: Play, after: Play) -> Bool {
+  is_ashore = any piece in before.scene.pieces {
+    piece.track is none and stance_of(before.place).moved(0, 1).is_stopped_by(piece, before.done)
+  }
+
+  after.place.depth == before.place.depth
+    and (not is_ashore or stance_of(after.place) == stance_of(before.place))
+    and after.gait == before.gait
+    and after.ticks_warned == before.ticks_warned
+    and after.done == before.done
+    and after.props.carried == before.props.carried
+    and after.props.given == before.props.given
+    and after.scene.errands == before.scene.errands
+    and after.scene.pieces.size == before.scene.pieces.size
+    and every i in 0..before.scene.pieces.size {
+      is_same_piece(before.scene.pieces[i], after.scene.pieces[i])
+    }
+}
+
+spec fn is_same_piece(before: Piece, after: Piece) -> Bool {
+  after.kind == before.kind
+    and after.stay == before.stay
+    and (after.track is none) == (before.track is none)
+    and (before.track is not none or after.rect == before.rect)
+}
+
+// A piece waits exactly when its move would leave him without room, whether he stayed where he is
+// or, as its rider, went along. So a prop never holds it up.
+pub spec fn may_shift(play: Play, index: Int, right: Int, down: Int) -> Bool {
+  is_carried(play, index, right, down) or stance_of(play.place).fits_after(play, index, right, down)
+}
+
+// He goes along if this piece alone holds him up, unless something stops him.
+spec fn is_carried(play: Play, index: Int, right: Int, down: Int) -> Bool {
+  from = stance_of(play.place)
+  from.is_held_up_only_by(index, play.scene, play.done)
+    and from.moved(right, down).fits_after(play, index, right, down)
+}
+
+// Just that piece moves, with its rider and with what lies on it. He's never pushed.
+pub spec fn has_shifted(before: Play, index: Int, right: Int, down: Int, after: Play) -> Bool {
+  (from, deck) = (stance_of(before.place), before.scene.pieces[index].rect)
+  is_piece_moved = every i, piece in before.scene.pieces {
+    box_of(after.scene.pieces[i].rect, 0, 0)
+      == (if i == index { box_of(deck, right, down) } else { box_of(piece.rect, 0, 0) })
+  }
+
+  are_props_moved = after.props.lying.size == before.props.lying.size
+    and every i, it in before.props.lying {
+      is_aboard = it.at.y == deck.top and deck.left <= it.at.x < deck.right
+      now = after.props.lying[i]
+      now.prop == it.prop
+        and (now.at.x - it.at.x, now.at.y - it.at.y)
+          == (if is_aboard { (right, down) } else { (0, 0) })
+    }
+
+  is_piece_moved
+    and are_props_moved
+    and stance_of(after.place)
+      == (if is_carried(before, index, right, down) { from.moved(right, down) } else { from })
+}
+
+spec fn box_of(rect: Rect, right: Int, down: Int) -> (Int, Int, Int, Int) {
+  (rect.left + right, rect.top + down, rect.right + right, rect.bottom + down)
+}
 
 // A pull changes his size whenever there's room, unless it's resting to warn that a prop will slip.
 // Nothing else changes his size. He then walks from there. Letting go starts the warning afresh.
@@ -130,6 +202,21 @@ pub spec fn Stance.fits(self, scene: Scene, done: Int) -> Bool {
       or is_over_or_under
       or not piece.is_on_stage(done)
       or (piece.kind == :thorns and @is_misty())
+  }
+}
+
+spec fn Stance.is_stopped_by(self, piece: Piece, done: Int) -> Bool {
+  piece.is_on_stage(done) and @touches(piece.rect) and not (piece.kind == :thorns and @is_misty())
+}
+
+pub spec fn Stance.is_held_up_only_by(self, index: Int, scene: Scene, done: Int) -> Bool {
+  every i, piece in scene.pieces { @moved(0, 1).is_stopped_by(piece, done) == (i == index) }
+}
+
+// Whether he'd fit here once that piece had moved, which to it is as if he'd moved the other way.
+spec fn Stance.fits_after(self, play: Play, index: Int, right: Int, down: Int) -> Bool {
+  0 <= @x <= cloth_width and every i, piece in play.scene.pieces {
+    not (if i == index { @moved(-right, -down) } else { self }).is_stopped_by(piece, play.done)
   }
 }
 

@@ -92,6 +92,8 @@ pub fn Scene.has_room(self, shadow: Shadow, done: Int) -> Bool {
 pub fn Scene.is_only_support(self, index: Int, place: Place, done: Int) -> Bool {
   sunk = place.shifted(down: 1).shadow()
   for i, piece in @pieces {
+    invariant every j in 0..i { @pieces[j].stops(sunk, done) == (j == index) }
+
     if piece.stops(sunk, done) != (i == index) { return false }
   }
 

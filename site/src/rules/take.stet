@@ -75,6 +75,8 @@ fn Take.cut_round_trips(edit self) {
 
   var play = copy @before_wait
   for tick in @wait_start..@cues.size {
+    invariant identical(self, old self) and identical(play, replayed(@opening, @cues[..tick]))
+
     if play == @play {
       @cues.truncate(tick)
       return
