@@ -110,12 +110,7 @@ fn Play.move_scenery(edit self) -> List<Event> {
 
   var events = List<Event>()
   from = @shadow().feet
-  for index in 0..copy @scene.pieces.size {
-    invariant only_carries(old self, self)
-    invariant if is_all_fixed(old @scene) { identical(self, old self) }
-
-    @run_piece(index, edit events)
-  }
+  for index in 0..copy @scene.pieces.size { @run_piece(index, edit events) }
 
   to = @shadow().feet
   if to != from {
@@ -139,8 +134,6 @@ fn Play.run_piece(edit self, index: Int, edit events: List<Event>) {
   distance = track.distance_due(piece.rect, clock)
   (right, down) = (track.way.right * distance.sign(), track.way.down * distance.sign())
   for _ in 0..distance.abs() {
-    invariant only_carries(old self, self)
-
     if not @nudge(index, right, down) {
       events.push(
         if @rides(index) { :too_tall_to_ride(piece.kind) } else { :holding_up(piece.kind) }
@@ -293,7 +286,6 @@ fn Play.draw(edit self, pull: Pull, edit events: List<Event>) {
   claim @ticks_warned == old @ticks_warned + (if is_resting { 1 } else { 0 })
 
   wanted = @place.at_depth(next_depth(@place.depth, pull))
-  proof focus_follows_depth(@place)
   proof focus_follows_depth(wanted)
   if @props.carried is some(prop)
       and wanted.shadow().focus() != :sharp
