@@ -23,3 +23,16 @@ test "growing runs down the scale, and standing still or pushing at a wall is si
   expect heard(edit play, Cue { walk: :right }, 30).size == 1
   expect heard(edit play, Cue { walk: :right }, 100).is_empty()
 }
+
+test "a gate's bell chimes once for each touch, and riding is silent" {
+  var play = Play(Chapter.town.script().scene)
+  _ = heard(edit play, Cue { walk: :left }, 60)
+  expect heard(edit play, Cue {}, 100).all(note => note.voice != :chime)
+  _ = heard(edit play, Cue { walk: :right }, 60)
+  expect heard(edit play, Cue { walk: :left }, 60).filter(note => note.voice == :chime).size == 3
+
+  var rider = Play(Chapter.river.script().scene)
+  _ = heard(edit rider, Cue { walk: :right, pull: :toward_lamp }, 65)
+    + heard(edit rider, Cue {}, 10)
+  expect heard(edit rider, Cue {}, 300).is_empty() and rider.shadow().feet.x > 900
+}

@@ -275,7 +275,7 @@ test "the lift waits when his head meets the roof, where he can't grow, and goes
 }
 
 // Each of these leaves one thing out of the way through.
-test "home can't be reached without the cat, the bell, a giant's run and the lift's own time" {
+test "home can't be reached without the cat or the bell, at a walk, or after missing the lift" {
   (leaving, racing, arriving) =
     (moves_for(:home)[..7], moves_for(:home)[7..10], moves_for(:home)[10..14])
   var play = played(
@@ -297,4 +297,13 @@ test "a giant can set off for the lift at any time within a second, and still be
     :wait(each(510, 0, 30)), :right(1160), :shrink(180), :lift, :wait(270), :right(1500),
   ]
   expect played(:home, moves_for(:home)[..9] + rest).errand() is none
+}
+
+test "a well-timed run at the largest sharp size gets home too, with the cat in his hand" {
+  play = played(:home, [
+    :right(560), :lift, :grow(248), :left(200), :wait(500), :right(1170), :shrink(180), :wait(270),
+    :right(1500),
+  ])
+
+  expect play.errand() is none
 }
