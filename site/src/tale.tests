@@ -70,17 +70,25 @@ test "however he's moved, he never jumps, sticks in the air, or leaves a prop in
   var play = Play(chapter.script().scene)
   for (cue, ticks) in stretches {
     for _ in 0..ticks / 4 {
-      before = play.shadow().feet
-      if play.step(cue).has(:fell) { continue }
+      var before = play.shadow().feet
+      events = play.step(cue)
+      if events.has(:fell) { continue }
+      for event in events {
+        :rode(ride) = event else continue
+        expect chapter.is_homeward() and ride.x.abs() + ride.y.abs() <= 5
+        before = Point { x: before.x + ride.x, y: before.y + ride.y }
+      }
+
       after = play.shadow().feet
       expect (after.x - before.x).abs() <= 12 and (after.y - before.y).abs() <= 18
     }
   }
 
-  for _ in 0..60 { _ = play.step(Cue {}) }
+  // The ferry may take most of a round trip to sweep him off.
+  _ = stand(edit play, if chapter == :river { 600 } else { 60 })
   expect not play.scene.has_room(play.place.shifted(down: 1).shadow(), play.done)
   for it in play.props.lying {
-    expect not play.scene.is_solid_at(Point { x: it.at.x, y: it.at.y - 1 }, play.done)
+    expect not play.scene.is_buried(Point { x: it.at.x, y: it.at.y - 1 }, play.done)
   }
 }
 
@@ -297,6 +305,14 @@ test "a giant can set off for the lift at any time within a second, and still be
     :wait(each(510, 0, 30)), :right(1160), :shrink(180), :lift, :wait(270), :right(1500),
   ]
   expect played(:home, moves_for(:home)[..9] + rest).errand() is none
+}
+
+test "a giant who walks along the moving ferry goes his own pace and the ferry's" {
+  var play = played(:river, [:right(200), :grow(400), :wait(0), :right(470), :wait(205)])
+  (feet, deck) = (play.shadow().feet.x, rect_of(play, :ferry).left)
+  for _ in 0..10 { _ = play.step(Cue { walk: :right }) }
+  ride = rect_of(play, :ferry).left - deck
+  expect ride > 40 and play.shadow().feet.x - feet == 88 + ride
 }
 
 test "a well-timed run at the largest sharp size gets home too, with the cat in his hand" {
