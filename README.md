@@ -1,12 +1,13 @@
 # The Prince and the Lamp
 
-A shadow play in seven scenes, and you are the puppeteer. You hold a lacy leather prince between a
+A shadow play in ten scenes, and you are the puppeteer. You hold a lacy leather prince between a
 flame and a cloth, and only his shadow touches the scenery. Draw him toward the lamp and it grows
 larger, faster and softer: it strides over chasms, climbs ledges and slips through thorns. Move him
 back and it's small enough for doors, and sharp enough to carry things.
 
-When he has relit the sun, you go round to the audience's side and watch the play that you just
-gave, with the hand, the rods and the lamp hidden. You can send it to a friend as a link.
+When he has relit the sun, and again when he's home, you go round to the audience's side and watch
+the play that you just gave, with the hand, the rods and the lamp hidden. You can send it to a
+friend as a link.
 
 | To | Press | Or |
 |-|-|-|
@@ -20,11 +21,11 @@ again. A shape's color says what it is to him.
 
 | Color | What | To his shadow, it's |
 |-|-|-|
-| Black | Ground, towers, crags, the gate, the lowered bridge, the drum once it's a step, and the beasts | Solid |
+| Black | Ground, towers, crags, the roof, the gate, the lowered bridge, the drum once it's a step, the beasts, the nurse, and all the pieces that move | Solid |
 | Dark red | Thorns | Solid, unless he's misty |
-| Brass | The bell and the great lamp | Only to be touched. He can walk through them, and grow there |
+| Brass | The bells and the great lamp | Only to be touched. He can walk through them, and grow there |
 | Bright | Props | To be carried |
-| Dyed | The backdrop, doorways and the raised bridge | Only a picture |
+| Dyed | The backdrop, doorways, the raised bridge, the ferry's sail and the lift's cage | Only a picture |
 
     stet run --watch    # serves it at http://127.0.0.1:8080
     stet test --scripts
@@ -70,20 +71,33 @@ one that's half as wide as it's high, and each piece of scenery has a box of its
 - **The shadow follows from the puppet's place.** Its size, position and blur are what similar
   triangles give, to within one unit of a cloth that's 1,500 wide. Nearer the lamp, it's never
   smaller or sharper, and no slower but for that rounding.
-- **It's never inside solid scenery,** whether it grows, walks or falls, or the scenery changes.
+- **It's never inside solid scenery,** whether it grows, walks, rides or falls, or the scenery
+  changes or moves.
 - **It's among thorns only while it's misty,** and thorns never stop a misty shadow from walking.
 - **He carries a thing only while the shadow is sharp, and only one at a time.** No prop is ever
   lost or doubled.
 - **An errand is done exactly when** he touches its place with the thing that it needs, and is clear
   of any piece that it brings on. Errands are done in order, and take nothing else from him.
-- **A scene's recorded cues play back to just where the puppeteer left it,** though long pauses are
-  cut, and recording changes nothing about how it plays.
+- **A scene's recorded cues play back to just where the puppeteer left it,** though long pauses
+  and waits are cut, and recording changes nothing about how it plays.
+
+In each tick the scenery moves first, a unit at a time, and then he does. When a piece is due to
+move, and how far, is only tested.
+
+- **The scenery's move never changes his size or what he carries,** and no fixed piece moves. It
+  never moves him while a fixed piece holds him up. Where no piece can move, it changes nothing.
+- **With each unit that a piece moves, he goes along exactly when** it alone holds him up and he has
+  room to. So he's never pushed. Just the props that lie on top of it go along too.
+- **A piece is refused a unit exactly when** that would leave him without room, whether he stayed or
+  rode. So no prop ever holds it up.
+
+The rest are about his own move, from where the scenery's move has left him.
+
 - **His hand does what's asked.** If he stays sharp, using it gets him a thing that's within 24
   units of his box, or puts down what he has if there's none. If he doesn't use it, he keeps what he
   has, through a fall too, until it's handed over or a pull blurs him. That pull has rested for its
   half second by then.
-- **A prop stays where it lies,** in any tick in which he neither uses his hand nor finishes an
-  errand.
+- **A prop stays where it lies,** unless he uses his hand or finishes an errand.
 
 The next three are proved of each tick that he starts with his feet above the hem, and so not of the
 end of a fall.
@@ -92,9 +106,9 @@ end of a fall.
   warn that a prop will slip. That rest is half a second. Nothing else changes his size.
 - **A walk takes him a pace that way whenever there's room,** and without one he doesn't move
   sideways. This leaves out a tick in which he grows against a wall, and is eased away from it.
-- **He never jumps or flies.** A tick moves his shadow at most 12 units sideways, 7 up and 18 down.
-  He rises only while walking, beside a ledge that's within a third of his height. Otherwise he
-  sinks exactly when there's nothing under any part of his stride.
+- **He never jumps or flies.** His own move takes his shadow at most 12 units sideways, 7 up and 18
+  down. He rises only while walking, beside a ledge that's within a third of his height. Otherwise
+  he sinks exactly when there's nothing under any part of his stride.
 
 ### Only tested
 
@@ -102,17 +116,27 @@ end of a fall.
   happened. Takes are saved, put in a link and shown to the audience. A link that's too long is
   refused in under 100 MB. Nothing panics.
 - He does get up a ledge that's within a third of his height. After a fall he's put back on the last
-  firm ground. If he was blurred there and has lifted a thing since, it's where that thing lay.
+  firm ground, which is fixed and clear of where any piece moves. If he was blurred there and has
+  lifted a thing since, it's where that thing lay, unless a piece moves near there. Then it's that
+  ground, at the size at which he lifted it.
+- The ferry and the lift keep their times, and never jerk. A bell holds its portcullis up for its
+  time. The page says why a piece waits, and shows the time left backstage alone.
+- No shadow that stays sharp wins scene 9's race. That's tried from the best start at each size, with
+  every pull at every tick. A giant who shrinks late wins it with over half a second to spare.
+- The audience sees at most eighteen seconds of a wait, from some hundreds of random positions.
+- The first seven scenes play tick for tick as they did before any scenery moved, along one old
+  journey and some 200 strayings from it.
 - A dropped prop lands below him, or goes back where it began if that's over a chasm. Pieces come
   and go with the right errands.
 - Every scene can be finished, by keyboard on the page itself, and none by walking right at the
   smallest, a middling or the largest size.
 - A scene can still be finished after stray moves, falls and dropped props. A search finds the way,
   after six kinds of mishap at each second of each scene, and after random wandering. That's some
-  hundreds of positions and not all of them, so there's still a button to start a scene again.
+  hundreds of positions and not all of them, so there's still a button to start a scene again. On
+  the road home a scripted player takes the search's place, after missed ferries and lost races too.
 - The page draws the shadow, the puppet, the scenery and the props where the rules put them and at
   their sizes, as Chromium measures them. The shadow's blur and the gauge follow the rules too.
-- Nothing is on the cloth but the prince and what the table of colors lists. The bell and the great
+- Nothing is on the cloth but the prince and what the table of colors lists. The bells and the great
   lamp are drawn where they answer to his touch, and don't stop him.
 - In Chromium's own pixels, on both sides of the cloth, each shape has the color in that table as its
   scene opens. The shadow is dark and crisp at its smallest, and pale and soft at its largest.
@@ -142,13 +166,25 @@ takes up to 1.6 seconds. The tests check which notes are played, but nobody has 
   slide him along the flame's ray, so that the shadow grows where it stands.
 - Space presses a button that has been tabbed to. Moving him by key gives Space back to him, and Tab
   does nothing while he's being moved.
-- The bell and the great lamp aren't solid, since he has to reach into them.
-- The audience sees every stumble and fall, but no more than half a second of any pause.
+- The bells and the great lamp aren't solid, since he has to reach into them.
+- The audience sees every stumble and fall, but no more than half a second of a pause in which
+  nothing moves. While scenery moves, a wait of up to eighteen seconds is kept whole, and a longer
+  one loses whole round trips. Holding a key that does nothing counts as waiting.
+- The ferry's round trip takes ten seconds and the lift's nine, with two at each end. The bells give
+  3.1 seconds in scene 9 and 6 in scene 10, from when he last touches them.
+- In scene 10 the bell is in the garden and its portcullis is at the top of the lift. The hint has him
+  leave the cat on the lift and run as a giant, but a well-timed run with her in his hand also wins.
+  A phone shows that whole stage, since the run is timed by the lift.
+- With a toe on fixed ground he isn't riding. The ferry leaves without him, and the lift waits.
+- A drag rides along with him, so a finger that's held still leaves him on his spot.
+- On the road home each errand's hint is asked for separately. The marks that point at props stay.
+- Finishing scene 7 always leads to the audience's side, where the play has ten scenes if all ten are
+  saved. A link with anything at all after its seventh scene has to have the whole road home.
 - A link holds at most an hour of movement, and the button that copies it says so if there's more.
 - A scene in progress isn't kept. Going to the title, choosing a scene, opening a link or reloading
   drops it, and finishing a scene again replaces its old take, both without asking.
 - A fall may carry the key over the gorge, if the far bank was his last firm ground. The bell still
-  has to be rung.
+  has to be rung. In the same way, a fall may carry the mirror over the river once he has crossed it.
 - It's enough that his box stays out of solid scenery. At full size his hand, or a prop, can reach 28
   units into a wall, and he can walk through a beast for the second or so that it takes to leave.
 - A take is a list of cues, so a change to a scene or to how he moves can spoil saved journeys and
@@ -159,15 +195,15 @@ takes up to 1.6 seconds. The tests check which notes are played, but nobody has 
 
 | In site/src | |
 |-|-|
-| rules/ | The optics, the scenery, movement, props and recording. Start at play.stet. promises.stet says what each tick has to do |
-| tale.stet, reel.stet, score.stet | The seven scenes, their playback and the music, as plain values |
+| rules/ | The optics, the scenery and its tracks, movement, props and recording. Start at play.stet. promises.stet says what each tick has to do |
+| tale.stet, reel.stet, score.stet | The ten scenes, their playback and the music, as plain values |
 | house.stet, journey.stet, show.stet, controls.stet, saved.stet | The page's state |
 | foyer.stet, booth.stet, audience.stet | Its three screens |
 | art/ | The cut-outs, as SVG paths |
-| tracing.tests, rescue.tests | For the tests, a tracer of SVG outlines and a search for a way through a scene |
+| tracing.tests, rescue.tests, homing.tests | For the tests, a tracer of SVG outlines, a search for a way through a scene, and a player of the road home |
 
 The scripts in test/ run the built site in Chromium. test/journey.txt is a journey as an earlier
-version saved it, and has to go on playing.
+version saved it, and test/road_home.txt has three more scenes. Both have to go on playing.
 
 It uses Stet's look, icons, tooltips and storage. It leaves widgets/shortcuts, which runs a command
 for each press, since these keys are held.
