@@ -34,6 +34,21 @@ again. A shape's color says what it is to him.
 
 It's written in Stet, whose pages are experimental, and has been tried only in Chromium.
 
+## His size between scenes
+
+Each scene after the first opens with the puppet as far from the lamp as he was when he last finished
+the scene before it, however it's opened. Only his size comes along: he enters at the scene's own
+spot, facing right, with nothing in his hand. Every scene can be finished from every size.
+
+The audience, and a friend who has the link, see each scene from the size at which it was played. So
+they see him keep his size too, with two exceptions, where the only other way would be to throw a
+finished scene away or to show a movement that nobody made.
+
+- If a scene is finished again at another size, the later ones stay saved as they were played. His
+  size then changes at that curtain, until the next scene is played again too.
+- A scene that was saved or sent before he kept his size plays as it always did, from a set size.
+  Backstage, the scene after it opens at the size at which it ended.
+
 ## The road home
 
 After scene 7 the audience sees seven scenes. Three harder ones are then offered, there and on the
@@ -179,7 +194,9 @@ takes up to 1.6 seconds. The tests check which notes are played, but nobody has 
 - A drag rides along with him, so a finger that's held still leaves him on his spot.
 - On the road home each errand's hint is asked for separately. The marks that point at props stay.
 - Finishing scene 7 always leads to the audience's side, where the play has ten scenes if all ten are
-  saved. A link with anything at all after its seventh scene has to have the whole road home.
+  saved.
+- One full stop at the end of a link is ignored, since a sentence may end there. A link with anything
+  else after its seventh scene has to have the whole road home.
 - A link holds at most an hour of movement, and the button that copies it says so if there's more.
 - A scene in progress isn't kept. Going to the title, choosing a scene, opening a link or reloading
   drops it, and finishing a scene again replaces its old take, both without asking.
