@@ -17,7 +17,10 @@ pub fn write(reel: Reel) -> Text? {
 }
 
 pub fn read(fragment: Str) -> Invitation {
-  written = fragment.strip_prefix(prefix) else return :absent
+  pasted = fragment.strip_prefix(prefix) else return :absent
+
+  // A link that ends a sentence picks up its full stop.
+  written = pasted.strip_suffix(".") else pasted
   if written.size > most_ticks * 2 { return :damaged }
   takes = written.split('.').list().map(part => Text(part))
 

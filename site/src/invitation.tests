@@ -95,15 +95,26 @@ test "a link is copied exactly when it can be opened, and it holds the same play
   }
 }
 
-test "a link with anything after its seventh scene that isn't the whole road home is damaged" {
+test "a link of seven scenes or ten plays the same with a full stop after it, and no other plays" {
+  scenes = each(0..=10)
+  link = "play=" + takes(scenes).join(".")
+  expect read(link + ".") == read(link)
+  expect (read(link) is :damaged) == (scenes != 7 and scenes != 10)
+  expect read(link + "..") is :damaged
+}
+
+test "a link with anything else after its seventh scene but the whole road home is damaged" {
   journey = takes().join(".")
   expect read("play=" + journey) is :whole(_)
-  expect read("play=" + journey + each(".", ".c5", ".nonsense", ".c5.c5.c5")) is :damaged
+  expect read("play=" + journey + each(".c5", ".c5.", ".nonsense", ".c5.c5.c5")) is :damaged
 }
 
 test "a link of ten scenes is damaged if it's cut anywhere on the road home, or has an eleventh" {
   set_time_limit(120s)
   (way_out, whole) = ("play=" + takes().join("."), "play=" + takes(10).join("."))
   expect read(whole) is :whole(_) and read(whole + "." + takes(10)[9]) is :damaged
-  for size in way_out.size + 1..whole.size { expect read(whole.first_bytes(size)) is :damaged }
+
+  // A cut at the road's first dot leaves seven scenes and a full stop.
+  expect read(whole.first_bytes(way_out.size + 1)) == read(way_out)
+  for size in way_out.size + 2..whole.size { expect read(whole.first_bytes(size)) is :damaged }
 }
