@@ -105,7 +105,7 @@ test "it can be paused, wound on, and watched again when it's over" {
   x = shadow_x(tab)
   wait(2s)
   expect time(tab) == "0:03" and shadow_x(tab) == x
-  expect tab.texts(css(".clock")) == ["0:03 / 2:04"]
+  expect tab.texts(css(".clock")) == ["0:03 / 2:03"]
   expect tab.has_text(css(".line"), "One day the sun did not rise")
 
   tab.type("Time", tab.attribute(css("input"), "max") else panic("the slider has no end"))

@@ -114,7 +114,7 @@ fn expect_rescue(chapter: Chapter, strayed: [Cue]) -> List<Event> {
     else => player.finish_home()
   }
 
-  expect Act.of(chapter, player.cues) is not none
+  expect Act.of(chapter, chapter.set_depth(), player.cues) is not none
   events
 }
 

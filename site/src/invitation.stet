@@ -1,19 +1,23 @@
 // A whole performance, written into the part of a link that follows the "#".
-import ./reel { Reel, read_acts }
+import ./reel { Reel, read_acts, write_take }
 import ./rules/cue { ticks_a_second }
 import ./rules/notation
+import ./tale { Chapter }
 
 const prefix = "play="
 
 // Checking a take means playing it, so a stranger's link is held to an hour of movement.
 const most_ticks = 60 * 60 * ticks_a_second
 
+// A tick takes two letters at most, and each scene may add a depth and a dot.
+const most_letters = most_ticks * 2 + Chapter.all.size * "800.".size
+
 pub type Invitation = absent | damaged | whole(Reel)
 
 // This is none for a performance that's too long for `read` to accept.
 pub fn write(reel: Reel) -> Text? {
   if reel.acts.sum(act => act.cues.size) > most_ticks { return none }
-  prefix + reel.acts.map(act => notation.write(act.cues)).join(".")
+  prefix + reel.acts.map(act => write_take(act.chapter, act.first_depth, act.cues)).join(".")
 }
 
 pub fn read(fragment: Str) -> Invitation {
@@ -21,7 +25,7 @@ pub fn read(fragment: Str) -> Invitation {
 
   // A link that ends a sentence picks up its full stop.
   written = pasted.strip_suffix(".") else pasted
-  if written.size > most_ticks * 2 { return :damaged }
+  if written.size > most_letters { return :damaged }
   takes = written.split('.').list().map(part => Text(part))
 
   // A take that can't be read is never played, so it costs nothing.

@@ -1,12 +1,28 @@
 import test_tabs { css, open_tab, wait }
 import ./puppeteer { begin, return_with, shadow_height, title }
 import ./rules/cue { Cue }
-import ./walkthrough { cues_for, finishing_from, outward, takes }
+import ./walkthrough { finishing_from, legs, takes }
 
 test "a link of more than an hour is refused, though it's otherwise whole" {
   journey = takes().join(".")
   expect read("play=" + "a99".repeat(2000) + journey) is :whole(_)
   expect read("play=" + "a99".repeat(2200) + journey) is :damaged
+}
+
+test "the hour counts a take that begins with a depth, and the depths don't shorten it" {
+  set_time_limit(120s)
+  ticks = each(216_000, 216_001)
+  journey = legs(10)
+  spare = ticks - journey.sum(leg => leg.cues.size)
+
+  // Each tick is written by itself, which takes the most letters.
+  written = journey.map(leg => {
+    depth = if leg.chapter == :palace { "" } else { "{leg.depth}" }
+    pause = "a1".repeat(if leg.chapter == :orchard { spare } else { 0 })
+    depth + pause + leg.cues.map(cue => notation.write([cue])).join("")
+  })
+
+  expect (read("play={written.join(".")}.") is :whole(_)) == (ticks == 216_000)
 }
 
 test "a friend sees the performance that was copied, and keeps a journey of their own"
@@ -79,7 +95,7 @@ test "a link is copied exactly when it can be opened, and it holds the same play
 
   // He turns on the spot, which takes the most letters to write, or else stands still.
   pair = each([Cue { walk: :left }, Cue { walk: :right }], [Cue {}, Cue {}])
-  spare = ticks - outward.sum(chapter => cues_for(chapter).size)
+  spare = ticks - legs().sum(leg => leg.cues.size)
   padding = List.filled_by(spare, i => if i < spare / 2 * 2 { pair[i % 2] } else { Cue {} })
   journey = [notation.write(padding) + takes()[0]] + takes()[1..]
 

@@ -1,6 +1,7 @@
 // The finished takes, joined into one performance that can be played or wound to any moment.
 import ./rules/cue { Cue, Event }
 import ./rules/notation
+import ./rules/optics { Depth }
 import ./rules/play { Play }
 import ./tale { Chapter, outward_scenes }
 
@@ -12,15 +13,16 @@ const reading_ticks_a_letter = 3
 // One scene as the audience sees it. `line_starts` has the tick at which each line is spoken.
 pub type Act {
   pub readonly chapter: Chapter,
+  pub readonly first_depth: Depth,
   pub readonly cues: List<Cue>,
   line_starts: List<Int>,
   length: Int,
 }
 
 // This is none unless the cues finish the scene, with the last of them.
-pub fn Act.of(chapter: Chapter, cues: [Cue]) -> Act? {
+pub fn Act.of(chapter: Chapter, first_depth: Depth, cues: [Cue]) -> Act? {
   script = chapter.script()
-  var play = Play(script.scene), turning_points: List<Int> = [0]
+  var play = Play(script.scene.entered_at(first_depth)), turning_points: List<Int> = [0]
   for tick, cue in cues {
     if play.errand() is none { return none }
     if play.step(cue).has(:errand_done) { turning_points.push(overture_ticks + tick + 1) }
@@ -37,7 +39,15 @@ pub fn Act.of(chapter: Chapter, cues: [Cue]) -> Act? {
   }
 
   length = max(read_by, overture_ticks + cues.size) + curtain_ticks
-  Act { chapter, cues, line_starts, length }
+  Act { chapter, first_depth, cues, line_starts, length }
+}
+
+fn Act.opening(self) -> Play { Play(@chapter.script().scene.entered_at(@first_depth)) }
+
+// Each take has its own depth, so that it still plays when the scene before it is played again. The
+// set depth goes unsaid, as it did before there was any other.
+pub fn write_take(chapter: Chapter, first_depth: Depth, cues: [Cue]) -> Text {
+  notation.write_take(if first_depth == chapter.set_depth() { none } else { first_depth }, cues)
 }
 
 // Reads a take for each scene in order, and stops at the first that's missing or damaged.
@@ -45,8 +55,9 @@ pub fn read_acts(takes: [Text]) -> List<Act> {
   var acts = List<Act>()
   for i, chapter in Chapter.all {
     written = takes.get(i) else break
-    cues = notation.read(written) else break
-    acts.push(Act.of(chapter, cues) else break)
+    (depth, cues) = notation.read_take(written) else break
+    if chapter == :palace and depth is not none { break }
+    acts.push(Act.of(chapter, depth else chapter.set_depth(), cues) else break)
   }
 
   acts
@@ -64,7 +75,7 @@ pub fn Reel.of(acts: [Act]) -> Reel? {
   if acts.size < outward_scenes { return none }
   var all = List<Act>()
   all.extend(if acts.size == Chapter.all.size { acts } else { acts[..outward_scenes] })
-  Reel { acts: Frozen.of(all), play: Play(acts[0].chapter.script().scene) }
+  Reel { acts: Frozen.of(all), play: acts[0].opening() }
 }
 
 fn Reel.act(self) -> read Act { @acts[@act_number] }
@@ -106,5 +117,5 @@ pub fn Reel.wind_to(edit self, position: Int) {
 fn Reel.open(edit self, chapter: Chapter) {
   @act_number = Int(chapter)
   @tick = 0
-  @play = Play(chapter.script().scene)
+  @play = @act().opening()
 }

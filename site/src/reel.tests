@@ -1,5 +1,5 @@
 import random
-import ./walkthrough { cues_for, outward, takes }
+import ./walkthrough { entering, finishing_from, legs, outward, takes }
 
 fn whole_reel() -> Reel {
   Reel.of(read_acts(takes(Chapter.all.size))) else panic("a walkthrough doesn't finish")
@@ -7,14 +7,34 @@ fn whole_reel() -> Reel {
 
 test "the audience sees every movement that the puppeteer made, in order" {
   var reel = whole_reel()
-  for chapter in Chapter.all {
-    reel.wind_to(reel.start_of(chapter) + overture_ticks)
-    var play = Play(chapter.script().scene)
-    for cue in cues_for(chapter) {
+  for leg in legs(Chapter.all.size) {
+    reel.wind_to(reel.start_of(leg.chapter) + overture_ticks)
+    var play = entering(leg.chapter, leg.depth)
+    for cue in leg.cues {
       expect reel.advance() == play.step(cue)
-      expect reel.chapter() == chapter and reel.play == play
+      expect reel.chapter() == leg.chapter and reel.play == play
     }
   }
+}
+
+test "at every curtain, the audience sees him come on at the size at which he went off" {
+  var reel = whole_reel(), heights = List<Int>()
+  while not reel.is_over() {
+    (chapter, went_off) = (reel.chapter(), reel.play.shadow())
+    _ = reel.advance()
+    if reel.chapter() == chapter { continue }
+    came_on = reel.play.shadow()
+    expect (came_on.height, came_on.blur) == (went_off.height, went_off.blur)
+    heights.push(came_on.height)
+  }
+
+  expect heights == [170, 139, 362, 139, 390, 224, 226, 200, 189]
+}
+
+test "the first scene has only its set size, so a take of it that gives another is damaged" {
+  // These cues would finish it from any size, since they begin by making him as small as he goes.
+  written = "g99" + finishing_from(:palace, "g99")
+  expect read_acts([written]).size == 1 and read_acts(["800" + written]).is_empty()
 }
 
 test "winding to a moment gives the same picture as watching up to it" {

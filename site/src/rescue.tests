@@ -101,7 +101,7 @@ fn expect_rescue(chapter: Chapter, strayed: [Cue]) -> List<Event> {
   }
 
   rest = rescue(play) else panic("he's stuck at {play.shadow().feet.x}, after {play.done} errands")
-  expect Act.of(chapter, cues + rest) is not none
+  expect Act.of(chapter, chapter.set_depth(), cues + rest) is not none
   events
 }
 

@@ -27,6 +27,9 @@ pub fn Chapter.is_homeward(self) -> Bool { Int(self) >= outward_scenes }
 
 pub fn Chapter.next(self) -> Chapter? { Chapter.all.get(Int(self) + 1) }
 
+// How far from the lamp he comes on in the first scene, and in a take that doesn't say.
+pub fn Chapter.set_depth(self) -> Depth { @script().scene.entrance.depth }
+
 // The storyteller's line and the puppeteer's hint for one errand.
 pub data Passage { line: Text, hint: Text }
 

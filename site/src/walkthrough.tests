@@ -1,6 +1,8 @@
 // A way through each scene, for the tests of the tale and of the page.
+import ./reel { write_take }
 import ./rules/cue { Cue }
 import ./rules/notation
+import ./rules/optics { Depth }
 import ./rules/play { Play }
 import ./tale { Chapter }
 
@@ -51,9 +53,13 @@ pub fn make(edit play: Play, move: Move) -> List<Cue> {
   cues
 }
 
-// Every cue of the way through a scene, one for each tick.
-pub fn cues_for(chapter: Chapter, start: [Cue] = []) -> List<Cue> {
-  var play = Play(chapter.script().scene), cues = List<Cue>()
+pub fn entering(chapter: Chapter, depth: Depth) -> Play {
+  Play(chapter.script().scene.entered_at(depth))
+}
+
+// Every cue of the way through a scene, one for each tick, from its set depth or from another.
+pub fn cues_for(chapter: Chapter, start: [Cue] = [], depth: Depth? = none) -> List<Cue> {
+  var play = entering(chapter, depth else chapter.set_depth()), cues = List<Cue>()
   for cue in start { _ = play.step(cue) }
   for move in moves_for(chapter) { cues.append(make(edit play, move)) }
   cues
@@ -72,9 +78,24 @@ pub fn turning_points(chapter: Chapter) -> List<Play> {
 pub const outward = Chapter.all.filter(chapter => not chapter.is_homeward())
 pub const homeward = Chapter.all.filter(chapter => chapter.is_homeward())
 
+// One scene of the whole journey, which he comes to at the depth that he left the last one at.
+pub data Leg { chapter: Chapter, depth: Depth, cues: List<Cue> }
+
+pub fn legs(scenes: Int = 7) -> List<Leg> {
+  var played = List<Leg>(), depth = Chapter.palace.set_depth()
+  for chapter in Chapter.all[..scenes] {
+    var play = entering(chapter, depth), cues = List<Cue>()
+    for move in moves_for(chapter) { cues.append(make(edit play, move)) }
+    played.push(Leg { chapter, depth, cues })
+    depth = play.place.depth
+  }
+
+  played
+}
+
 // The journey as it would be saved, after the way out or after some other number of scenes.
 pub fn takes(scenes: Int = 7) -> List<Text> {
-  Chapter.all[..scenes].map(chapter => notation.write(cues_for(chapter)))
+  legs(scenes).map(leg => write_take(leg.chapter, leg.depth, leg.cues))
 }
 
 pub fn shuttle_clock(play: Play) -> Int {

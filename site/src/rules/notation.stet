@@ -1,6 +1,7 @@
 // Writes cues as short text, to be saved. Each run of one cue is a letter and a count, as in
-// "g40b12".
+// "g40b12". A take may begin with the depth that he came on at, as in "250g40b12".
 import ./cue { Cue, Pull, Side }
+import ./optics { Depth }
 
 // A short limit on a run means that damaged text can't ask for an endless performance.
 const longest_run = 99
@@ -34,8 +35,27 @@ pub fn read(text: Str) -> List<Cue>? {
   cues
 }
 
-// How many cues `read` would give, without the memory that they'd take.
-pub fn ticks_in(text: Str) -> Int? { (try runs_in(text)).sum(((_, run)) => run) }
+pub fn write_take(depth: Depth?, cues: [Cue]) -> Text {
+  if depth is some(number) { "{number}{write(cues)}" } else { write(cues) }
+}
+
+pub fn read_take(text: Str) -> (Depth?, List<Cue>)? {
+  (depth, runs) = try cut_depth(text)
+  (depth, try read(runs))
+}
+
+// How many cues `read_take` would give, without the memory that they'd take.
+pub fn ticks_in(text: Str) -> Int? {
+  (_, runs) = try cut_depth(text)
+  (try runs_in(runs)).sum(((_, run)) => run)
+}
+
+fn cut_depth(text: Str) -> (Depth?, Str)? {
+  end = text.bytes.skip(0, digits)
+  if end == 0 { return (none, text) }
+  depth = try Depth.of(try (try text.bytes[..end].utf8()).to_int())
+  (some(depth), try text.bytes[end..].utf8())
+}
 
 fn runs_in(text: Str) -> List<(Cue, Int)>? {
   var runs = List<(Cue, Int)>(), at = 0
@@ -64,6 +84,17 @@ expect ["a", "a0", "a100", "z1", "1", "a1é", "a99999999999999999999"].all(
 
 test "whatever is written reads back" (cues: List<Cue>) {
   expect read(write(cues)) == cues and ticks_in(write(cues)) == cues.size
+}
+
+expect write_take(250, [Cue {}, Cue {}]) == "250a2" and write_take(none, [Cue {}]) == "a1"
+
+expect ["249a1", "801a1", "0a1", "-250a1", "250 a1", "250é", "99999999999999999999a1"].all(
+  text => read_take(text) is none and ticks_in(text) is none
+)
+
+test "a take reads back with its depth, or with none" (depth: Depth?, cues: List<Cue>) {
+  written = write_take(depth, cues)
+  expect read_take(written) == (depth, cues) and ticks_in(written) == cues.size
 }
 
 test "no text can ask for more than fifty ticks a letter" (text: Text) {

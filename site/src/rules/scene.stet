@@ -1,7 +1,7 @@
 // What stands on the cloth in one scene, what the prince has to do there, and where a shadow has
 // room. Much of this depends on `done`, which is how many of the scene's errands he has finished.
 import ./geometry { Point, Rect, cloth_width }
-import ./optics { Place, Shadow, misty_limit }
+import ./optics { Depth, Place, Shadow, misty_limit }
 import ./track { Track }
 
 // Everything but thorns is solid. The other kinds differ only in how they're drawn.
@@ -53,6 +53,11 @@ pub data Scene {
   pieces: List<Piece>,
   props: List<Prop> = [],
   errands: List<Errand> = [],
+}
+
+// The same scene, with him coming on this far from the lamp.
+pub fn Scene.entered_at(self, depth: Depth) -> Scene {
+  Scene { ..self, entrance: @entrance.at_depth(depth) }
 }
 
 pub fn Piece.is_on_stage(self, done: Int) -> Bool {
