@@ -122,7 +122,7 @@ test "Space presses a button that has been tabbed to" {
 test "after a stray Tab, he walks on and Space still lifts" {
   tab = begin_at(:well)
   tab.press("tab")
-  play_moves(tab, :well, [:right(260), :lift])
+  play_moves(tab, :well, [:shrink(153), :right(260), :lift])
   expect title(tab) == "The Heron’s Well" and tab.count(css(".carried .jar")) == 1
 }
 

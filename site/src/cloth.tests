@@ -10,7 +10,7 @@ import ./reel { Reel, read_acts }
 import ./rules/scene { Thing }
 import ./scenery { ink_of }
 import ./tracing { Extent, outline }
-import ./walkthrough { finishing_from, takes }
+import ./walkthrough { entering, finishing_from, legs, takes }
 
 with test_tabs
 
@@ -121,9 +121,9 @@ test "backstage, each scene opens with everything where the rules have it" {
   tab = return_with(takes(Chapter.all.size))
   tab.set_frame_rate(4)
   tab.click("Perform again")
-  for chapter in Chapter.all {
+  for leg in legs(Chapter.all.size) {
+    (chapter, play) = (leg.chapter, entering(leg.chapter, leg.depth))
     tab.click("Scene {Int(chapter) + 1}")
-    play = Play(chapter.script().scene)
     expect_picture_of(chapter, play, tab, :from_backstage)
     if chapter is :gorge | :summit {
       wanted = Extent.around(outline(Landmarks.html(chapter, 0)))

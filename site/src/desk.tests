@@ -84,7 +84,7 @@ test "he's told to step back when he's standing where the drum has to go" {
 
 test "he's warned before a prop slips, and told when it has" {
   tab = begin_at(:well)
-  play_moves(tab, :well, [:right(260), :lift])
+  play_moves(tab, :well, [:shrink(153), :right(260), :lift])
   hold(tab, "down", 800ms)
   expect remark(tab) == "Any nearer the lamp, and he’ll drop the water jar."
   hold(tab, "down", 800ms)
@@ -116,6 +116,7 @@ test "asking for one hint doesn't give away the next" {
 
 test "backstage counts down from the bell's last touch" {
   tab = begin_at(:town)
+  play_moves(tab, :town, [:shrink(142)])
   expect tab.count(role(:timer)) == 0
   for _ in 0..2 {
     hold(tab, "left", 1s)

@@ -49,7 +49,7 @@ test "a drag that leads him into the moat ends with the fall" {
 
 test "a tap lifts a thing that's in reach, and a second tap doesn't drop it" {
   tab = begin_at(:well)
-  play_moves(tab, :well, [:right(260)])
+  play_moves(tab, :well, [:shrink(153), :right(260)])
   for _ in 0..2 {
     tab.click(css(".stage"))
     wait(100ms)
@@ -61,7 +61,7 @@ test "a drag that's held still, or only trembles, leaves a rider on his spot and
   set_time_limit(120s)
   (chapter, moves, deck): (Chapter, List<Move>, Text) = each(
     (:river, [:right(250), :grow(340), :wait(0), :right(500)], ".ferry"),
-    (:home, [:right(980), :wait(0), :right(1170)], ".lift"),
+    (:home, [:shrink(166), :right(980), :wait(0), :right(1170)], ".lift"),
   )
 
   tab = begin_at(chapter)

@@ -2,6 +2,7 @@
 import ./controls
 import ./dragging
 import ./house
+import ./reel { depth_for }
 import ./remarks { remark_on }
 import ./rules/cue { Cue }
 import ./rules/take { Take }
@@ -38,8 +39,12 @@ live lines = @script.lines()
 pub live line = @lines.get(@done) else @lines[@done - 1]
 
 pub fn open(next: Chapter) {
+  // Another tab may have cleared what's saved. He can still start this scene again, or go on from
+  // it.
+  unsaved = if next == @chapter { @recording.opening.place.depth } else { @play.place.depth }
+  depth = depth_for(next, saved.acts) else unsaved
   @chapter = next
-  @recording = Take(next.script().scene)
+  @recording = Take(next.script().scene.entered_at(depth))
   @remark = none
   @asked_at = none
   @is_closing = false
@@ -85,7 +90,7 @@ pub fn tick() {
 pub action finish() {
   skip if running
 
-  saved.keep(@chapter, @recording.cues)
+  saved.keep(@chapter, @recording.opening.place.depth, @recording.cues)
   if @script.epilogue is not none { await sleep(6s) }
   @is_closing = true
   await sleep(850ms)

@@ -3,10 +3,10 @@ import html
 import json
 import markup { Html }
 import test_tabs { BrowserTab, css, open_tab, wait }
-import ./rules/play { Play }
+import ./rules/optics { Depth }
 import ./tale { Chapter }
 import ./tracing { Extent }
-import ./walkthrough { Move, make, moves_for, takes }
+import ./walkthrough { Move, entering, make, moves_for, takes }
 
 // Sound would move a test to Chromium, where a whole scene takes several times as long.
 pub fn open_quietly() -> BrowserTab {
@@ -63,6 +63,12 @@ pub fn shadow_height(tab: BrowserTab) -> F64 {
   (transform_of(tab, ".shadow .figure").1 * 400.0).round()
 }
 
+// The puppet is this many thousandths of the way from the flame, at 850, to his shadow's feet.
+pub fn puppet_depth(tab: BrowserTab) -> Depth {
+  part = (850.0 - transform_of(tab, ".puppet").1) / (850.0 - transform_of(tab, ".shadow").1)
+  Depth.of((part * 1000.0).round().to_int() else 0) else panic("he's out of the arm's reach")
+}
+
 // This follows the shadow's own `filter`, so a blur that isn't applied to it doesn't count.
 pub fn shadow_blur(tab: BrowserTab) -> Text? {
   filter = try tab.attribute(css(".shadow"), "filter")
@@ -105,7 +111,7 @@ pub fn play_scene(tab: BrowserTab, chapter: Chapter) {
 
 // The moves are rehearsed off the page, to find how long each key has to be held.
 pub fn play_moves(tab: BrowserTab, chapter: Chapter, moves: [Move]) {
-  var rehearsal = Play(chapter.script().scene)
+  var rehearsal = entering(chapter, puppet_depth(tab))
   for move in moves {
     ticks = make(edit rehearsal, move).size
     keys = keys_for(move)

@@ -15,6 +15,7 @@ pub type Act {
   pub readonly chapter: Chapter,
   pub readonly first_depth: Depth,
   pub readonly cues: List<Cue>,
+  last_depth: Depth,
   line_starts: List<Int>,
   length: Int,
 }
@@ -39,7 +40,7 @@ pub fn Act.of(chapter: Chapter, first_depth: Depth, cues: [Cue]) -> Act? {
   }
 
   length = max(read_by, overture_ticks + cues.size) + curtain_ticks
-  Act { chapter, first_depth, cues, line_starts, length }
+  Act { chapter, first_depth, cues, last_depth: play.place.depth, line_starts, length }
 }
 
 fn Act.opening(self) -> Play { Play(@chapter.script().scene.entered_at(@first_depth)) }
@@ -61,6 +62,11 @@ pub fn read_acts(takes: [Text]) -> List<Act> {
   }
 
   acts
+}
+
+// How far from the lamp he comes on backstage. This is none if the scene before isn't among `acts`.
+pub fn depth_for(chapter: Chapter, acts: [Act]) -> Depth? {
+  if chapter == :palace { chapter.set_depth() } else { acts.get(Int(chapter) - 1)?.last_depth }
 }
 
 pub type Reel {

@@ -1,9 +1,9 @@
 // What the browser keeps between visits.
 import json { Json }
 import storage
-import ./reel { read_acts }
+import ./reel { read_acts, write_take }
 import ./rules/cue { Cue }
-import ./rules/notation
+import ./rules/optics { Depth }
 import ./tale { Chapter }
 
 // There's one take for each scene that has been finished, in order.
@@ -29,8 +29,8 @@ pub live first_unplayed = if @next_chapter?.is_homeward() == false { @next_chapt
 pub live on_offer = if @first_unplayed is none { @next_chapter } else { none }
 
 // A scene that's played again replaces its old take, and leaves the others alone.
-pub fn keep(chapter: Chapter, cues: [Cue]) {
-  written = notation.write(cues)
+pub fn keep(chapter: Chapter, first_depth: Depth, cues: [Cue]) {
+  written = write_take(chapter, first_depth, cues)
   @slot.change(it => {
     while it.takes.size <= Int(chapter) { it.takes.push("") }
     it.takes[Int(chapter)] = written
