@@ -2,13 +2,15 @@
 // many moments for the search in rescue.tests, so this does what a patient player would.
 import random
 import ./reel { Act, Reel, read_acts }
+import ./rescue { straying }
 import ./rules/cue { Cue, Event }
 import ./rules/geometry { Point }
 import ./rules/notation
+import ./rules/optics { Depth }
 import ./rules/play { Play }
 import ./rules/take { Take }
 import ./tale { Chapter }
-import ./walkthrough { Move, cues_for, homeward, make, moves_for, takes }
+import ./walkthrough { Move, cues_for, entering, homeward, make, moves_for, takes }
 
 type Player { play: Play, cues: List<Cue> = [] }
 
@@ -104,8 +106,9 @@ fn Player.finish_home(edit self) {
 }
 
 // As in rescue.tests, this returns what the stray cues led to.
-fn expect_rescue(chapter: Chapter, strayed: [Cue]) -> List<Event> {
-  var player = Player { play: Play(chapter.script().scene) }
+fn expect_rescue(chapter: Chapter, strayed: [Cue], depth: Depth? = none) -> List<Event> {
+  first_depth = depth else chapter.set_depth()
+  var player = Player { play: entering(chapter, first_depth) }
   events = player.hold(strayed)
   if player.play.errand() is none { return events }
   match chapter {
@@ -114,7 +117,7 @@ fn expect_rescue(chapter: Chapter, strayed: [Cue]) -> List<Event> {
     else => player.finish_home()
   }
 
-  expect Act.of(chapter, chapter.set_depth(), player.cues) is not none
+  expect Act.of(chapter, first_depth, player.cues) is not none
   events
 }
 
@@ -163,20 +166,22 @@ test "the cat can be got back from under the shut portcullis, or from behind it"
 fn wandering(chapter: Chapter, seed: u32) -> List<Cue> {
   var chance = random.new(seed), cues = cues_for(chapter)
   cues.truncate(chance.below(cues.size))
-  for _ in 0..chance.below(30) {
-    walk = [left, right, idle][chance.below(3)].walk
-    pull = [grow, shrink, idle][chance.below(3)].pull
-    cues.append(held(Cue { walk, pull }, chance.below(90)))
-    if chance.below(3) == 0 { cues.push(hand) }
-  }
-
-  cues
+  cues + straying(edit chance)
 }
 
 test "the road home can still be finished after wandering off from any point of it" (seed: u32) {
   set_time_limit(120s)
   chapter = homeward[seed % 3]
   _ = expect_rescue(chapter, wandering(chapter, seed))
+}
+
+test "the road home can still be finished after coming on at any size and wandering off" (
+  seed: u32,
+  depth: Depth,
+) {
+  set_time_limit(120s)
+  var chance = random.new(seed)
+  _ = expect_rescue(homeward[seed % 3], straying(edit chance), depth: depth)
 }
 
 test "however he wanders, a fall puts him back on fixed ground, with what he carries" (seed: u32) {

@@ -4,11 +4,11 @@ import random
 import ./reel { Act }
 import ./rules/cue { Cue, Event }
 import ./rules/geometry { Point, Rect }
-import ./rules/optics { Place, Shadow }
+import ./rules/optics { Depth, Place, Shadow }
 import ./rules/play { Play }
 import ./rules/scene { Errand, Piece, Scene, Thing }
 import ./tale { Chapter }
-import ./walkthrough { cues_for, outward }
+import ./walkthrough { cues_for, entering, outward }
 
 const left = Cue { walk: :left }
 const right = Cue { walk: :right }
@@ -92,8 +92,9 @@ pub fn roaming(start: Play) -> List<Shadow> {
 
 // Plays the cues, or as many as come before the scene's end, and expects that the rest of the scene
 // can then be played, as a take that the page would keep. It returns what the cues led to.
-fn expect_rescue(chapter: Chapter, strayed: [Cue]) -> List<Event> {
-  var play = Play(chapter.script().scene), cues = List<Cue>(), events = List<Event>()
+fn expect_rescue(chapter: Chapter, strayed: [Cue], depth: Depth? = none) -> List<Event> {
+  first_depth = depth else chapter.set_depth()
+  var play = entering(chapter, first_depth), cues = List<Cue>(), events = List<Event>()
   for cue in strayed {
     if play.errand() is none { break }
     events.append(play.step(cue))
@@ -101,7 +102,7 @@ fn expect_rescue(chapter: Chapter, strayed: [Cue]) -> List<Event> {
   }
 
   rest = rescue(play) else panic("he's stuck at {play.shadow().feet.x}, after {play.done} errands")
-  expect Act.of(chapter, chapter.set_depth(), cues + rest) is not none
+  expect Act.of(chapter, first_depth, cues + rest) is not none
   events
 }
 
@@ -149,6 +150,22 @@ test "every scene can still be finished after wandering off from any point of it
   chapter = outward[chance.below(outward.size)]
   var cues = cues_for(chapter)
   cues.truncate(chance.below(cues.size))
+  _ = expect_rescue(chapter, cues + straying(edit chance))
+}
+
+test "every scene can still be finished after coming on at any size and wandering off" (
+  seed: u32,
+  depth: Depth,
+) {
+  set_time_limit(120s)
+  var chance = random.new(seed)
+  chapter = outward[chance.below(outward.size)]
+  _ = expect_rescue(chapter, straying(edit chance), depth: depth)
+}
+
+// Up to thirty random stretches.
+pub fn straying(edit chance: random.Rng) -> List<Cue> {
+  var cues = List<Cue>()
   for _ in 0..chance.below(30) {
     walk = [left, right, Cue {}][chance.below(3)].walk
     pull = [grow, shrink, Cue {}][chance.below(3)].pull
@@ -156,7 +173,7 @@ test "every scene can still be finished after wandering off from any point of it
     if chance.below(3) == 0 { cues.push(hand) }
   }
 
-  _ = expect_rescue(chapter, cues)
+  cues
 }
 
 test "the search gives up on a chasm that's wider than any stride" {

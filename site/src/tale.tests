@@ -1,6 +1,6 @@
 import ./rules/cue { Cue, Event, Pull }
 import ./rules/play { Play }
-import ./walkthrough { Move, cues_for, homeward, make, moves_for, shuttle_clock }
+import ./walkthrough { Move, cues_for, entering, homeward, make, moves_for, shuttle_clock }
 
 fn played(chapter: Chapter, moves: [Move]) -> Play {
   var play = Play(chapter.script().scene)
@@ -21,6 +21,18 @@ test "every scene can be finished without a fall or a dropped prop" {
 
   expect play.errand() is none
   expect play.props.lying.is_empty() and play.props.carried is none
+}
+
+test "every scene can be finished, whatever size he comes on at" {
+  set_time_limit(120s)
+  chapter = each(Chapter.all)
+  for depth in 250..=800 {
+    var play = entering(chapter, depth)
+    expect play.step(Cue {}).is_empty()
+      and play.shadow().feet == chapter.script().scene.entrance.shadow().feet
+    for move in [Move.shrink(125)] + moves_for(chapter) { _ = make(edit play, move) }
+    expect play.errand() is none
+  }
 }
 
 test "no scene can be finished by walking right at one size" {
