@@ -3,6 +3,7 @@ import ./rules/cue { Cue, Event }
 import ./rules/notation
 import ./rules/optics { Depth }
 import ./rules/play { Play }
+import ./rules/take { replayed }
 import ./tale { Chapter, outward_scenes }
 
 // Each act waits this long for its title to fade, and ends with this long for the curtain.
@@ -19,12 +20,26 @@ pub type Act {
   line_starts: List<Int>,
   length: Int,
 }
+  // He goes off at just the depth that these cues leave him at.
+  claim @last_depth == replayed(opening_at(@chapter, @first_depth), @cues).place.depth
+
+fn opening_at(chapter: Chapter, depth: Depth) -> Play {
+  claim result.place.depth == depth
+
+  Play(chapter.script().scene.entered_at(depth))
+}
 
 // This is none unless the cues finish the scene, with the last of them.
 pub fn Act.of(chapter: Chapter, first_depth: Depth, cues: [Cue]) -> Act? {
+  claim if result is some(act) {
+    act.chapter == chapter and act.first_depth == first_depth and act.cues == cues
+  }
+
   script = chapter.script()
-  var play = Play(script.scene.entered_at(first_depth)), turning_points: List<Int> = [0]
+  var play = opening_at(chapter, first_depth), turning_points: List<Int> = [0]
   for tick, cue in cues {
+    invariant identical(play, replayed(opening_at(chapter, first_depth), cues[..tick]))
+
     if play.errand() is none { return none }
     if play.step(cue).has(:errand_done) { turning_points.push(overture_ticks + tick + 1) }
   }
@@ -43,7 +58,7 @@ pub fn Act.of(chapter: Chapter, first_depth: Depth, cues: [Cue]) -> Act? {
   Act { chapter, first_depth, cues, last_depth: play.place.depth, line_starts, length }
 }
 
-fn Act.opening(self) -> Play { Play(@chapter.script().scene.entered_at(@first_depth)) }
+fn Act.opening(self) -> Play { opening_at(@chapter, @first_depth) }
 
 // Each take has its own depth, so that it still plays when the scene before it is played again. The
 // set depth goes unsaid, as it did before there was any other.
@@ -53,6 +68,8 @@ pub fn write_take(chapter: Chapter, first_depth: Depth, cues: [Cue]) -> Text {
 
 // Reads a take for each scene in order, and stops at the first that's missing or damaged.
 pub fn read_acts(takes: [Text]) -> List<Act> {
+  claim every i, act in result { Int(act.chapter) == i }
+
   var acts = List<Act>()
   for i, chapter in Chapter.all {
     written = takes.get(i) else break
@@ -66,6 +83,12 @@ pub fn read_acts(takes: [Text]) -> List<Act> {
 
 // How far from the lamp he comes on backstage. This is none if the scene before isn't among `acts`.
 pub fn depth_for(chapter: Chapter, acts: [Act]) -> Depth? {
+  claim every i, act in acts {
+    if Int(chapter) == i + 1 {
+      result == replayed(opening_at(act.chapter, act.first_depth), act.cues).place.depth
+    }
+  }
+
   if chapter == :palace { chapter.set_depth() } else { acts.get(Int(chapter) - 1)?.last_depth }
 }
 

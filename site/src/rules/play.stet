@@ -54,6 +54,8 @@ pub type Play {
 
 pub fn Play.new(take scene: Scene) -> Play {
   require scene.has_room(scene.entrance.shadow(), 0)
+  claim result.place == scene.entrance and result.gait.facing == :right
+  claim result.props.carried is none and result.done == 0
 
   place = copy scene.entrance
   props = Props(scene.props)

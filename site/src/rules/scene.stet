@@ -57,6 +57,9 @@ pub data Scene {
 
 // The same scene, with him coming on this far from the lamp.
 pub fn Scene.entered_at(self, depth: Depth) -> Scene {
+  claim result.entrance.depth == depth and result.entrance.shadow().feet == @entrance.shadow().feet
+  claim identical(result, Scene { ..self, entrance: result.entrance })
+
   Scene { ..self, entrance: @entrance.at_depth(depth) }
 }
 

@@ -25,7 +25,7 @@ pub type Take {
   claim @wait_start <= @cues.size
     and identical(@before_wait, replayed(@opening, @cues[..@wait_start]))
 
-spec fn replayed(opening: Play, cues: [Cue]) -> Play {
+pub spec fn replayed(opening: Play, cues: [Cue]) -> Play {
   last = cues.last() else return opening
   stepped(replayed(opening, cues[..cues.size - 1]), last).0
 }
@@ -36,6 +36,8 @@ fn stepped(take play: Play, cue: Cue) -> (Play, List<Event>) {
 }
 
 pub fn Take.new(scene: Scene) -> Take {
+  claim identical(result.opening, Play(scene)) and result.cues.is_empty()
+
   opening = Play(scene)
   Take { opening, play: opening, before_wait: opening }
 }
@@ -43,6 +45,7 @@ pub fn Take.new(scene: Scene) -> Take {
 pub fn Take.step(edit self, cue: Cue) -> List<Event> {
   // Recording changes nothing about how a scene plays, so all that Play.step promises holds here.
   claim (@play, result) == stepped(old @play, cue)
+  claim identical(@opening, old @opening)
 
   (next, events) = stepped(@play, cue)
   @still_ticks = if next == @play { min(@still_ticks, longest_pause) + 1 } else { 0 }
