@@ -1,7 +1,7 @@
 #!/usr/bin/env node
 // A stranger's link that asks for days of movement has to be refused without using much memory.
 import assert from "node:assert/strict";
-import { roadHome, takes, withTab } from "./lib/chromium.mjs";
+import { keptSize, roadHome, takes, withTab } from "./lib/chromium.mjs";
 
 const mostMegabytes = 100;
 
@@ -12,6 +12,8 @@ const links = {
   "seven long takes": takes.map((take) => "a99".repeat(20_000) + take).join("."),
   "a long take after a whole journey": [...takes, "a99".repeat(143_000)].join("."),
   "a long take on the road home": [...takes, "a99".repeat(142_000) + roadHome.join(".")].join("."),
+  "a long take that begins with a depth": [takes[0], "250" + "a99".repeat(143_000)].join("."),
+  "a depth that goes on and on": [takes[0], "2".repeat(430_000)].join("."),
   "takes of just under an hour each": Array(66).fill("a99".repeat(2_160)).join("."),
   "nothing but empty takes": ".".repeat(430_000),
 };
@@ -27,10 +29,17 @@ for (const [name, link] of Object.entries(links)) {
 
 // Moving scenery makes a tick dearer to check. This waits for 363 round trips of the lift, which
 // brings the link close to the hour.
-await withTab(async (tab) => {
-  const link = [...takes, ...roadHome.slice(0, 2), "a99".repeat(1_980) + roadHome[2]].join(".");
-  await tab.visit(`#play=${link}`);
-  const megabytes = await tab.run(() => performance.memory.totalJSHeapSize >> 20);
-  assert.match(await tab.run(() => document.querySelector(".line").textContent), /Someone has put on/);
-  assert(megabytes < mostMegabytes, `opening an hour of the road home took ${megabytes} MB`);
-});
+const wait = "a99".repeat(1_980);
+const longest = [
+  [...takes, ...roadHome.slice(0, 2), wait + roadHome[2]].join("."),
+  [...keptSize.slice(0, 9), keptSize[9].replace(/^\d+/, (depth) => depth + wait)].join(".") + ".",
+];
+
+for (const link of longest) {
+  await withTab(async (tab) => {
+    await tab.visit(`#play=${link}`);
+    const megabytes = await tab.run(() => performance.memory.totalJSHeapSize >> 20);
+    assert.match(await tab.run(() => document.querySelector(".line").textContent), /Someone has put on/);
+    assert(megabytes < mostMegabytes, `opening an hour of the road home took ${megabytes} MB`);
+  });
+}

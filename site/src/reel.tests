@@ -108,6 +108,14 @@ test "a road home that was written down, with its near misses, plays and winds t
   }
 }
 
+const kept_size: [u8] = embed "../../test/kept_size.txt"
+
+test "a journey that was written down with its sizes still plays, each scene from the last one's" {
+  acts = read_acts(kept_size.utf8_lossy().lines().map(line => Text(line)))
+  expect acts.map(act => act.chapter) == Chapter.all
+  for act in acts { expect depth_for(act.chapter, acts) == act.first_depth }
+}
+
 // Stirs all that can be seen of a tick into one number.
 fn stirred(sum: Int, play: Play, events: [Event]) -> Int {
   lying = play.props.lying.sum(it => it.at.x * 3 + it.at.y)
