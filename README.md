@@ -80,8 +80,9 @@ all ten. A link with more than seven scenes, but not ten whole ones, is damaged.
 ### Proved
 
 These hold for any scenery and any cues, where a cue is what the puppeteer does in one tick. The
-claims are in site/src/rules, and cover calls that return. They're about boxes: the shadow counts as
-one that's half as wide as it's high, and each piece of scenery has a box of its own.
+claims are in site/src/rules and site/src/reel.stet, and cover calls that return. They're about
+boxes: the shadow counts as one that's half as wide as it's high, and each piece of scenery has a box
+of its own.
 
 - **The shadow follows from the puppet's place.** Its size, position and blur are what similar
   triangles give, to within one unit of a cloth that's 1,500 wide. Nearer the lamp, it's never
@@ -95,6 +96,9 @@ one that's half as wide as it's high, and each piece of scenery has a box of its
   of any piece that it brings on. Errands are done in order, and take nothing else from him.
 - **A scene's recorded cues play back to just where the puppeteer left it,** though long pauses
   and waits are cut, and recording changes nothing about how it plays.
+- **The size that's worked out for a scene is the one at which the take before it ends.** Coming on
+  at that size changes nothing else: he's at the scene's own spot, facing right and empty-handed.
+  Saving that take, and opening the scene on the page at that size, are only tested.
 
 In each tick the scenery moves first, a unit at a time, and then he does. When a piece is due to
 move, and how far, is only tested.
@@ -130,6 +134,9 @@ end of a fall.
 - Keys, drags and buttons become the right cues, at the right speed, and the page says what has
   happened. Takes are saved, put in a link and shown to the audience. A link that's too long is
   refused in under 100 MB. Nothing panics.
+- He keeps his size after the curtain, from the title screen, by a scene's number, on taking the road
+  home and on starting again, and for the audience and a friend. That holds backstage when the browser
+  can't save, too.
 - He does get up a ledge that's within a third of his height. After a fall he's put back on the last
   firm ground, which is fixed and clear of where any piece moves. If he was blurred there and has
   lifted a thing since, it's where that thing lay, unless a piece moves near there. Then it's that
@@ -145,10 +152,13 @@ end of a fall.
   and go with the right errands.
 - Every scene can be finished, by keyboard on the page itself, and none by walking right at the
   smallest, a middling or the largest size.
+- Every scene has room for him at each of the puppet's 551 distances from the lamp, and can be
+  finished from each. All of them are tried.
 - A scene can still be finished after stray moves, falls and dropped props. A search finds the way,
-  after six kinds of mishap at each second of each scene, and after random wandering. That's some
-  hundreds of positions and not all of them, so there's still a button to start a scene again. On
-  the road home a scripted player takes the search's place, after missed ferries and lost races too.
+  after six kinds of mishap at each second of each scene, and after random wandering, which may
+  begin at any size. That's some hundreds of positions and not all of them, so there's still a button
+  to start a scene again. On the road home a scripted player takes the search's place, after missed
+  ferries and lost races too.
 - The page draws the shadow, the puppet, the scenery and the props where the rules put them and at
   their sizes, as Chromium measures them. The shadow's blur and the gauge follow the rules too.
 - Nothing is on the cloth but the prince and what the table of colors lists. The bells and the great
@@ -204,9 +214,9 @@ takes up to 1.6 seconds. The tests check which notes are played, but nobody has 
   has to be rung. In the same way, a fall may carry the mirror over the river once he has crossed it.
 - It's enough that his box stays out of solid scenery. At full size his hand, or a prop, can reach 28
   units into a wall, and he can walk through a beast for the second or so that it takes to leave.
-- A take is a list of cues, so a change to a scene or to how he moves can spoil saved journeys and
-  links. The journey then goes on from the first scene whose take no longer finishes it. A test
-  replays one old journey, though a small change could miss it.
+- A take is an opening size and a list of cues, so a change to a scene or to how he moves can spoil
+  saved journeys and links. The journey then goes on from the first scene whose take no longer
+  finishes it. The tests replay two written-down journeys, though a small change could miss them.
 
 ## The code
 
@@ -220,7 +230,8 @@ takes up to 1.6 seconds. The tests check which notes are played, but nobody has 
 | tracing.tests, rescue.tests, homing.tests | For the tests, a tracer of SVG outlines, a search for a way through a scene, and a player of the road home |
 
 The scripts in test/ run the built site in Chromium. test/journey.txt is a journey as an earlier
-version saved it, and test/road_home.txt has three more scenes. Both have to go on playing.
+version saved it, and test/road_home.txt has three more scenes. test/kept_size.txt is a whole journey
+in which he keeps his size. All three have to go on playing.
 
 It uses Stet's look, icons, tooltips and storage. It leaves widgets/shortcuts, which runs a command
 for each press, since these keys are held.
