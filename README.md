@@ -79,55 +79,64 @@ all ten. A link with more than seven scenes, but not ten whole ones, is damaged.
 
 ### Proved
 
-These hold for any scenery and any cues, where a cue is what the puppeteer does in one tick. The
-claims are in site/src/rules and site/src/reel.stet, and cover calls that return. They're about
-boxes: the shadow counts as one that's half as wide as it's high, and each piece of scenery has a box
-of its own.
+The play runs in ticks, sixty to a second. A *cue* is what the puppeteer does in one tick, and a
+*take* is the record of a scene's cues. In each tick the scenery moves first, and then he does.
+
+These rules hold for any scenery and any cues. They're about boxes: the shadow counts as one that's
+half as wide as it's high, and each piece of scenery has its own. That the page draws what the rules
+work out, and never crashes, is only tested. The claims are in site/src/rules and site/src/reel.stet.
 
 - **The shadow follows from the puppet's place.** Its size, position and blur are what similar
   triangles give, to within one unit of a cloth that's 1,500 wide. Nearer the lamp, it's never
-  smaller or sharper, and no slower but for that rounding.
+  smaller or sharper, and no slower but for that rounding. This blur decides whether he's sharp or
+  misty. The page draws less of it, so that his lace shows.
 - **It's never inside solid scenery,** whether it grows, walks, rides or falls, or the scenery
   changes or moves.
 - **It's among thorns only while it's misty,** and thorns never stop a misty shadow from walking.
-- **He carries a thing only while the shadow is sharp, and only one at a time.** No prop is ever
-  lost or doubled.
-- **An errand is done exactly when** he touches its place with the thing that it needs, and is clear
-  of any piece that it brings on. Errands are done in order, and take nothing else from him.
-- **A scene's recorded cues play back to just where the puppeteer left it,** though long pauses
-  and waits are cut, and recording changes nothing about how it plays.
-- **The size that's worked out for a scene is the one at which the take before it ends.** Coming on
-  at that size changes nothing else: he's at the scene's own spot, facing right and empty-handed.
-  Saving that take, and opening the scene on the page at that size, are only tested.
+- **He carries a thing only while the shadow is sharp, and only one at a time.**
+- **No prop vanishes or is doubled.** Each is lying somewhere, in his hand or handed over. That he
+  can get back to one that he has dropped is only tested.
+- **The next errand is done exactly when** he touches its place with the thing that it needs, and is
+  clear of any piece that it brings on. It takes nothing else from him.
+- **A take plays back to the ending that the puppeteer reached,** though long pauses and waits are
+  cut. Recording changes nothing about how a scene plays. That the audience sees every move on the
+  way is only tested.
+- **He keeps his size from one scene to the next.** What's proved is that the size is worked out
+  rightly from the take before, and that nothing else comes along: he's at the scene's own spot,
+  facing right and empty-handed. Saving that take, and opening the page's scene at that size, are
+  only tested.
 
-In each tick the scenery moves first, a unit at a time, and then he does. When a piece is due to
-move, and how far, is only tested.
+When the scenery moves:
 
-- **The scenery's move never changes his size or what he carries,** and no fixed piece moves. It
-  never moves him while a fixed piece holds him up. Where no piece can move, it changes nothing.
-- **With each unit that a piece moves, he goes along exactly when** it alone holds him up and he has
-  room to. So he's never pushed. Just the props that lie on top of it go along too.
-- **A piece is refused a unit exactly when** that would leave him without room, whether he stayed or
-  rode. So no prop ever holds it up.
+- **It never changes his size or what he carries.** Fixed pieces stay put, and so does he while one
+  holds him up. In a scene with no moving pieces, this part of the tick changes nothing.
+- **A piece carries him, and never pushes him.** It moves in steps of one unit. In each, he goes
+  along exactly when it alone holds him up and he has room to. Just the props on top of it go too.
+- **A piece waits exactly when** its step would leave him without room, whether he stayed or rode.
+  So a prop never makes it wait.
 
-The rest are about his own move, from where the scenery's move has left him.
+Those last two are proved of a single step. That a piece takes its steps on time, and that the
+scenery moves him and the props in no other way, are only tested.
+
+When he moves:
 
 - **His hand does what's asked.** If he stays sharp, using it gets him a thing that's within 24
   units of his box, or puts down what he has if there's none. If he doesn't use it, he keeps what he
-  has, through a fall too, until it's handed over or a pull blurs him. That pull has rested for its
-  half second by then.
+  has, through a fall too, until it's handed over or a pull blurs him.
+- **A pull rests for half a second before it makes a prop slip,** as a warning. This leaves out a
+  tick in which he uses his hand.
 - **A prop stays where it lies,** unless he uses his hand or finishes an errand.
-
-The next three are proved of each tick that he starts with his feet above the hem, and so not of the
-end of a fall.
-
-- **A pull changes his size whenever there's room** and the arm can reach, unless it's resting to
-  warn that a prop will slip. That rest is half a second. Nothing else changes his size.
+- **A pull changes his size whenever there's room** and the arm can reach, apart from that rest.
+  Nothing else changes his size.
 - **A walk takes him a pace that way whenever there's room,** and without one he doesn't move
   sideways. This leaves out a tick in which he grows against a wall, and is eased away from it.
-- **He never jumps or flies.** His own move takes his shadow at most 12 units sideways, 7 up and 18
+- **He never jumps or flies.** In a tick he takes his shadow at most 12 units sideways, 7 up and 18
   down. He rises only while walking, beside a ledge that's within a third of his height. Otherwise
   he sinks exactly when there's nothing under any part of his stride.
+
+Those last three stop applying once a fall has taken his feet below the cloth's hem. He's then put
+back on firm ground, usually at the size that he had there, so a fall can change his size. Where
+he's put back, and at what size, are only tested.
 
 ### Only tested
 
