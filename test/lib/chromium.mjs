@@ -61,8 +61,10 @@ async function openTab(call, site) {
   const waitFor = async (selector) => { while (!(await has(selector))) await sleep(20); };
   const click = (selector) => run((it) => document.querySelector(it).click(), selector);
 
+  // A navigation that starts before the last one has ended may never be answered.
   async function visit(fragment = "") {
     await send("Page.navigate", { url: "about:blank" });
+    while (!(await run(() => location.href == "about:blank" && document.readyState == "complete"))) await sleep(20);
     await send("Page.navigate", { url: site + fragment });
     await waitFor(".bill");
   }
