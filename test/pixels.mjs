@@ -3,83 +3,8 @@
 // color of another kind of shape, or turn off the blur.
 import assert from "node:assert/strict";
 import { roadHome, takes, withTab } from "./lib/chromium.mjs";
-
-const scenes = ["palace", "orchard", "wood", "gorge", "stair", "well", "summit", "river", "town", "home"];
-
-// This is README.md's table of colors.
-const isBlack = ([r, g, b]) => r < 60 && g < 40 && b < 40;
-const colors = {
-  ".piece:not(.off, .thorns)": isBlack,
-  ".thorns:not(.off)": ([r, g, b]) => 60 <= r && r < 100 && g < 35 && b < 50,
-  ".cloth .brass > *": ([r, g, b]) => 110 < r && r < 150 && 65 < g && g < 100 && b < 35,
-  ".lying": (color) => Math.min(...color) < 55 && Math.max(...color) > 155,
-  ".dyed, .doorway, .rigging, .bridge.off": (color) => Math.max(...color) > 100,
-};
-
-// Runs in the page. It compares pictures with and without a shape, and gives the colors that the
-// shape adds, commonest first, how much light it stops at most, and the width of its sharpest edge.
-async function compare(...pictures) {
-  const [shown, hidden] = await Promise.all(pictures.map(async (base64) => {
-    const bitmap = await createImageBitmap(new Blob([Uint8Array.from(atob(base64), (it) => it.charCodeAt())]));
-    const pen = new OffscreenCanvas(bitmap.width, bitmap.height).getContext("2d");
-    pen.drawImage(bitmap, 0, 0);
-    return pen.getImageData(0, 0, bitmap.width, bitmap.height);
-  }));
-
-  const tally = new Map();
-  let darkest = 0, steepest = 0, before = null;
-  for (let at = 0; at < shown.data.length; at += 4) {
-    const [color, behind] = [shown, hidden].map((it) => [...it.data.subarray(at, at + 3)]);
-    if (color.some((it, i) => Math.abs(it - behind[i]) > 12)) {
-      const rough = color.map((it) => (it & ~7) + 4).join();
-      tally.set(rough, (tally.get(rough) ?? 0) + 1);
-    }
-
-    // Shade only shows where the cloth is lit.
-    const shade = behind[0] > 180 ? 1 - color[0] / behind[0] : null;
-    const isSameRow = at / 4 % shown.width > 0;
-    if (shade != null && before != null && isSameRow) steepest = Math.max(steepest, Math.abs(shade - before));
-    darkest = Math.max(darkest, shade ?? 0);
-    before = shade;
-  }
-
-  const commonest = [...tally].sort((a, b) => b[1] - a[1]).slice(0, 4);
-  return { added: commonest.map((it) => it[0].split(",").map(Number)), darkest, edge: darkest / steepest };
-}
-
-async function paintOf(tab, selector, index = 0) {
-  const photograph = async (visibility) => {
-    const clip = await tab.run((selector, index, visibility) => {
-      for (const it of document.getAnimations()) {
-        if (it.effect.getTiming().iterations == Infinity) it.cancel(); else it.finish();
-      }
-
-      const shape = document.querySelectorAll(selector)[index];
-      shape.style.visibility = visibility;
-      const { x, y, width, height } = shape.getBoundingClientRect();
-      return { x, y, width, height: Math.min(height, innerHeight - y), scale: 1 };
-    }, selector, index, visibility);
-
-    return (await tab.send("Page.captureScreenshot", { clip, optimizeForSpeed: true })).data;
-  };
-
-  const hidden = await photograph("hidden");
-  return tab.run(compare, await photograph(""), hidden);
-}
-
-async function checkColors(tab, where, seen) {
-  for (const [selector, isRight] of Object.entries(colors)) {
-    const count = await tab.run((it) => document.querySelectorAll(it).length, selector);
-    for (let index = 0; index < count; index++) {
-      const { added } = await paintOf(tab, selector, index);
-
-      // A thin prop is mostly outline.
-      const color = added.find((it) => selector != ".lying" || !isBlack(it));
-      assert(color && isRight(color), `${where}, ${selector} number ${index} is ${color ?? "unseen"}`);
-      seen.add(selector);
-    }
-  }
-}
+import { checkColors, colors, paintOf } from "./lib/paint.mjs";
+import { openScene, returnWith, scenes, windUntil } from "./lib/playhouse.mjs";
 
 // `bringAbout` moves him, or winds the play, until the page has a match for a selector.
 async function checkBlur(tab, side, bringAbout) {
@@ -93,19 +18,11 @@ async function checkBlur(tab, side, bringAbout) {
 }
 
 async function backstage(tab) {
-  const open = async (number) => {
-    await tab.click(`[aria-label="Scene ${number + 1}"]`);
-    await tab.waitFor(`.${scenes[number]}`);
-
-    // The guides come once the curtain has lifted.
-    await tab.waitFor(".stage > .lamp ~ svg");
-  };
-
   await tab.click(".choices > :last-child");
   await tab.waitFor("nav");
   const seen = new Set();
   for (const number of [1, 2, 3, 4, 5, 6, 7, 8, 9, 0]) {
-    await open(number);
+    await openScene(tab, number);
     await checkColors(tab, `backstage in ${scenes[number]}`, seen);
   }
 
@@ -118,16 +35,6 @@ async function backstage(tab) {
 }
 
 async function audience(tab) {
-  const windUntil = (selector) => tab.run(async (selector) => {
-    const slider = document.querySelector("input");
-    while (!document.querySelector(selector)) {
-      if (slider.value == slider.max) throw new Error(`the play never shows ${selector}`);
-      slider.valueAsNumber += 40;
-      slider.dispatchEvent(new Event("input", { bubbles: true }));
-      await new Promise(requestAnimationFrame);
-    }
-  }, selector);
-
   const sitDown = async () => {
     await tab.visit();
     await tab.click(".choices > .primary");
@@ -139,19 +46,17 @@ async function audience(tab) {
   await sitDown();
   const seen = new Set();
   for (const scene of scenes) {
-    await windUntil(`.${scene}`);
+    await windUntil(tab, `.${scene}`);
     await checkColors(tab, `for the audience in ${scene}`, seen);
   }
 
   assert.equal(seen.size, Object.keys(colors).length);
   await sitDown();
-  await checkBlur(tab, "for the audience", (_, selector) => windUntil(selector));
+  await checkBlur(tab, "for the audience", (_, selector) => windUntil(tab, selector));
 }
 
 // The two sides are read at once, each in a browser of its own, to keep this under a minute.
 await Promise.all([backstage, audience].map((side) => withTab(async (tab) => {
-  await tab.visit();
-  await tab.run((takes) => localStorage.setItem("prince-and-lamp", JSON.stringify({ takes })), [...takes, ...roadHome]);
-  await tab.visit();
+  await returnWith(tab, [...takes, ...roadHome]);
   await side(tab);
 })));
