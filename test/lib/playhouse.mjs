@@ -26,3 +26,13 @@ export const windUntil = (tab, selector) => tab.run(async (selector) => {
     await new Promise(requestAnimationFrame);
   }
 }, selector);
+
+export const press = (tab, label) => tab.run(async (label) => {
+  [...document.querySelectorAll("button")].find((it) => (it.ariaLabel ?? it.textContent) == label).click();
+  await new Promise(requestAnimationFrame);
+}, label);
+
+// With no scheme, this turns high contrast off.
+export const forceColors = (tab, scheme) => tab.send("Emulation.setEmulatedMedia", {
+  features: scheme ? [{ name: "forced-colors", value: "active" }, { name: "prefers-color-scheme", value: scheme }] : [],
+});
