@@ -36,3 +36,33 @@ export const press = (tab, label) => tab.run(async (label) => {
 export const forceColors = (tab, scheme) => tab.send("Emulation.setEmulatedMedia", {
   features: scheme ? [{ name: "forced-colors", value: "active" }, { name: "prefers-color-scheme", value: scheme }] : [],
 });
+
+export const useScreen = async (tab, width, height, isPhone = true) => {
+  await tab.send("Emulation.setDeviceMetricsOverride", { width, height, deviceScaleFactor: 1, mobile: isPhone });
+  await tab.send("Emulation.setTouchEmulationEnabled", { enabled: isPhone });
+};
+
+// The play goes by its frames' times, so nothing moves while those stand still.
+export const stopTime = (tab) => tab.run(async () => {
+  const nextFrame = window.realFrame ??= requestAnimationFrame.bind(window);
+  const time = await new Promise(nextFrame);
+  window.requestAnimationFrame = (draw) => nextFrame(() => draw(time));
+  for (let i = 0; i < 2; i++) await new Promise(nextFrame);
+});
+
+export const startTime = (tab) => tab.run(() => { window.requestAnimationFrame = window.realFrame; });
+
+// Takes every animation to its end, or with `showsTitle` holds the curtain at its title card. Showing
+// the stage afresh starts its animations over, and leaves no edges from a partial repaint.
+export const settle = (tab, showsTitle = false) => tab.run((showsTitle) => {
+  for (const display of ["none", ""]) {
+    document.querySelector(".stage").style.display = display;
+    document.body.getBoundingClientRect();
+  }
+
+  for (const it of document.getAnimations()) {
+    if (showsTitle && it.effect.target.closest(".opening")) Object.assign(it, { currentTime: 300 }).pause();
+    else if (it.effect.getTiming().iterations == Infinity) it.cancel();
+    else it.finish();
+  }
+}, showsTitle);
