@@ -75,6 +75,11 @@ all ten. A link with more than seven scenes, but not ten whole ones, is damaged.
 - Each hint is hidden until it's asked for.
 - The audience sees at most twenty seconds of any wait, and the cut changes nothing that follows.
 
+## On any screen
+
+- With a high-contrast theme, the cloth is lit and all that's on it has its usual color. Buttons, and
+  the words around the stage, follow the theme.
+
 ## Its rules
 
 ### Proved

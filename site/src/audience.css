@@ -23,4 +23,7 @@
   .transport :global(.offer) { position: absolute; right: 2cqw; bottom: 100% }
 }
 
+/* A theme's slider could be lost among the crowd. */
+@media (forced-colors: active) { .transport { background: Canvas } }
+
 @keyframes appear { from { opacity: 0 } }

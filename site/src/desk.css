@@ -40,6 +40,12 @@
 .scale .current { background: #f0b95a; color: var(--ink) }
 .needle { position: absolute; top: -0.4em; margin-left: -0.45em; border: 0.45em solid #0000; border-top: 0.7em solid #fff }
 
+/* Left to itself, a theme would unmark the band that he's in, and draw the needle as a block. */
+@media (forced-colors: active) {
+  .scale .current { background: Highlight; color: HighlightText; forced-color-adjust: none }
+  .needle { border-top-color: CanvasText; forced-color-adjust: none }
+}
+
 .pad, .walking, .reaching { display: flex; gap: 0.35em }
 .walking { flex: 2 }
 .reaching { flex: 3.6 }

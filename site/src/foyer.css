@@ -8,7 +8,7 @@ h1 span { font-size: 0.55em; font-style: italic; font-weight: 400 }
 
 @media (orientation: landscape) {
   .bill { position: absolute; right: 17%; bottom: 28.5cqw; left: 41%; gap: 2cqw; padding: 0 }
-  h1 { color: var(--ink); font-size: 6.4cqw }
+  h1 { color: var(--ink); font-size: 6.4cqw; forced-color-adjust: none }
   h1 span { display: block; margin: 0.1em 0 0.05em }
   .choices { font-size: max(0.8rem, 1.65cqw) }
   .choices button { border-color: var(--ink); background: #fff3cfb0; color: var(--ink) }

@@ -21,6 +21,9 @@
 .proscenium { overflow: clip; overflow-clip-margin: 0.4cqw; border-bottom: 0.35cqw solid #5d3418 }
 .stage { position: relative; aspect-ratio: 1500 / 900; user-select: none }
 
+/* The game is played by the picture's colors, so a high-contrast theme has to leave them alone. */
+.stage { forced-color-adjust: none }
+
 @media (orientation: portrait) {
   .proscenium { overflow-clip-margin: 0px }
   .stage {
