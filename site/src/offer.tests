@@ -1,5 +1,5 @@
-import test_tabs { BrowserTab, css, open_tab, wait }
-import ./puppeteer { begin_at, play_scene, return_with, title }
+import test_tabs { BoundingBox, BrowserTab, css, open_tab, wait }
+import ./puppeteer { begin_at, is_in_window, on_phone, play_scene, return_with, title }
 import ./tale { Chapter }
 import ./walkthrough { takes }
 
@@ -94,4 +94,24 @@ test "the offer leaves the title on the cloth and room for the slider, on a phon
   for box in buttons {
     expect 0.0 <= box.x and box.x + box.width <= F64(width) and box.y + box.height <= F64(height)
   }
+}
+
+fn overlap(a: BoundingBox, b: BoundingBox) -> Bool {
+  a.x < b.x + b.width and b.x < a.x + a.width and a.y < b.y + b.height and b.y < a.y + a.height
+}
+
+test "on a phone that's on its side, the offer is clear of the audience's cloth, and can be taken" {
+  set_time_limit(120s)
+  (width, height) = each((568, 320), (640, 360), (667, 375), (844, 340), (844, 390))
+  (scenes, offer, opens) =
+    each((7, "Take the road home", "The Ferry"), (8, "Go on to scene 9", "The Portcullis"))
+
+  tab = on_phone(width, height, takes(scenes))
+  tab.tap("Watch your play")
+  expect is_in_window(tab.bounding_box(offer), width, height)
+  boxes = tab.bounding_boxes(css(".cloth, button, input"))
+  for i, box in boxes { expect not boxes[..i].any(other => overlap(box, other)) }
+  tab.tap(offer)
+  expect tab.name_of(css(".cloth")) == "The prince’s shadow, in {opens}"
+    and tab.count(css(".puppet")) == 1
 }

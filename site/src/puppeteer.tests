@@ -2,7 +2,7 @@
 import html
 import json
 import markup { Html }
-import test_tabs { BrowserTab, css, open_tab, wait }
+import test_tabs { BoundingBox, BrowserTab, css, open_blank_tab, open_tab, wait }
 import ./rules/optics { Depth }
 import ./tale { Chapter }
 import ./tracing { Extent }
@@ -29,6 +29,23 @@ pub fn return_with(takes: [Text]) -> BrowserTab {
   tab.store(:local, "prince-and-lamp", "\{\"takes\":{json.encode(takes)}}")
   tab.reload()
   tab
+}
+
+// Opens an address on a phone of this size, as someone who has played these takes before.
+pub fn on_phone(width: Int, height: Int, takes: [Text], address: Str = "/") -> BrowserTab {
+  tab = open_blank_tab()
+  tab.add_touch_screen()
+  tab.resize(width, height)
+  tab.set_frame_rate(4)
+  tab.visit(address)
+  tab.store(:local, "prince-and-lamp-muted", "true")
+  tab.store(:local, "prince-and-lamp", "\{\"takes\":{json.encode(takes)}}")
+  tab.reload()
+  tab
+}
+
+pub fn is_in_window(box: BoundingBox, width: Int, height: Int) -> Bool {
+  0.0 <= box.x <= F64(width) - box.width and 0.0 <= box.y <= F64(height) - box.height
 }
 
 // Opens a later scene, and waits for the curtain.
