@@ -79,6 +79,8 @@ all ten. A link with more than seven scenes, but not ten whole ones, is damaged.
 
 - With a high-contrast theme, the cloth is lit and all that's on it has its usual color. Buttons, and
   the words around the stage, follow the theme.
+- No button lies on the audience's cloth. A phone that's on its side has them beside the stage, with the
+  time slider and the clock below it. The slider is at least 80 pixels wide.
 
 ## Its rules
 

@@ -71,7 +71,7 @@ async function audience(tab) {
     await check(tab, `watching ${way} play, with ${count} scenes saved`);
     await windUntil(tab, ".the-end");
     await reword(tab, ".clock", "75:00 / 75:00");
-    await reword(tab, ".transport [aria-live]", "Too long for a link");
+    await reword(tab, ".copy", "Too long for a link");
     await check(tab, `at the end of ${way} long play, with ${count} scenes saved`);
   }
 }

@@ -16,6 +16,6 @@ nav button[aria-current] { background: #f0b95a; color: var(--ink) }
 }
 
 @media (orientation: landscape) and (max-height: 520px) {
-  header { height: 2.2rem }
+  header { --control-height: 2.2rem; height: 2.2rem }
   header:has(nav > :nth-child(8)) { margin-inline: -5rem }
 }

@@ -92,7 +92,7 @@ view CopyLink() {
     @outcome = none
   }
 
-  <button aria-live="polite" on.click={copy_link()}>
+  <button class="copy" aria-live="polite" on.click={copy_link()}>
     <Icon name={icons.link}/>
     {@outcome else "Copy link"}
   </button>
