@@ -3,7 +3,7 @@
 // either way, and in some larger windows.
 import assert from "node:assert/strict";
 import { keptSize, withTab } from "./lib/chromium.mjs";
-import { press, returnWith, settle, stopTime, useScreen, windUntil } from "./lib/playhouse.mjs";
+import { press, returnWith, scenes, settle, stopTime, useScreen, windUntil } from "./lib/playhouse.mjs";
 import { wordsShown } from "./lib/words.mjs";
 
 const upright = [
@@ -37,7 +37,9 @@ function faultsIn(width, height, words) {
     }
   }
 
-  for (const { text, lines } of words) {
+  for (const { text, lines, frame, isTitle } of words) {
+    if (!lines.every((it) => isInside(it, screen) && isInside(it, frame))) faults.push(`"${text}" is cut off`);
+    if (isTitle && lines.some((it) => Math.abs(it.left + it.right - width) > 2)) faults.push(`"${text}" isn't centered`);
     if (/^\d+:\d\d/.test(text) && lines.length > 1) faults.push("the clock is on more than one line");
   }
 
@@ -46,10 +48,10 @@ function faultsIn(width, height, words) {
 
 const faults = [];
 
-async function check(tab, where) {
+async function check(tab, where, showsTitle) {
   for (const size of [...phones, ...larger]) {
     await useScreen(tab, ...size);
-    await settle(tab);
+    await settle(tab, showsTitle);
     const found = await tab.run(faultsIn, ...size, await tab.run(wordsShown));
     faults.push(...found.map((it) => `${size.join("×")}, ${where}: ${it}`));
   }
@@ -76,5 +78,15 @@ async function audience(tab) {
   }
 }
 
-await withTab(audience);
+async function titles(tab) {
+  await returnWith(tab, keptSize);
+  await stopTime(tab);
+  await press(tab, "Watch your play");
+  for (const scene of scenes) {
+    await windUntil(tab, `.${scene}`);
+    await check(tab, `for the audience, at the title of ${scene}`, true);
+  }
+}
+
+await Promise.all([audience, titles].map(withTab));
 assert(faults.length == 0, faults.join("\n"));
