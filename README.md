@@ -81,6 +81,8 @@ all ten. A link with more than seven scenes, but not ten whole ones, is damaged.
   the words around the stage, follow the theme.
 - No button lies on the audience's cloth. A phone that's on its side has them beside the stage, with the
   time slider and the clock below it. The slider is at least 80 pixels wide.
+- An upright phone shows the part of the stage that's around him, and each scene's number and title are
+  centered in that part.
 
 ## Its rules
 

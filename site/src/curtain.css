@@ -1,4 +1,14 @@
-.curtain { position: absolute; inset: 0 0 auto; aspect-ratio: 1500 / 620; overflow: hidden; pointer-events: none }
+/* This covers just the part of the cloth that shows, wherever the stage has slid to. */
+.curtain {
+  --slid: inherit;
+  position: absolute;
+  inset: 0 auto auto 0;
+  width: 100cqw;
+  height: calc(100% * 620 / 900);
+  overflow: hidden;
+  translate: var(--slid);
+  pointer-events: none;
+}
 .fan { position: absolute; inset: 0; width: 100%; height: 100%; fill: var(--ink); opacity: 0 }
 
 .blackout {

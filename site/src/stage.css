@@ -17,6 +17,9 @@
 
 @property --focus { syntax: "<number>"; inherits: false; initial-value: 0 }
 
+/* How much of the stage is past the window's left edge. */
+@property --slid { syntax: "<length>"; inherits: false; initial-value: 0px }
+
 /* The stage is 1500 by 900 in the picture's units, and the cloth is the top 620 of that. */
 .proscenium { overflow: clip; overflow-clip-margin: 0.4cqw; border-bottom: 0.35cqw solid #5d3418 }
 .stage { position: relative; aspect-ratio: 1500 / 900; user-select: none }
@@ -28,7 +31,8 @@
   .proscenium { overflow-clip-margin: 0px }
   .stage {
     --width: clamp(100cqw, (100dvh - 25rem) * 1500 / 900, var(--widest, 180cqw));
+    --slid: clamp(0px, var(--focus) * var(--width) - 50cqw, var(--width) - 100cqw);
     width: var(--width);
-    translate: clamp(100cqw - var(--width), 50cqw - var(--focus) * var(--width), 0px);
+    translate: calc(-1 * var(--slid));
   }
 }
