@@ -1,0 +1,76 @@
+import test_tabs { BrowserTab, css, wait }
+import ./puppeteer { return_with }
+import ./walkthrough { takes }
+
+with test_tabs
+
+// The play is running, and the slider has the focus.
+fn watching_from(position: Int) -> BrowserTab {
+  tab = return_with(takes())
+  tab.click("Watch your play")
+  tab.type("Time", "{position}")
+  tab
+}
+
+fn paused_at(position: Int) -> BrowserTab {
+  tab = watching_from(position)
+  tab.click("Pause")
+  tab.focus("Time")
+  tab
+}
+
+fn time(tab: BrowserTab) -> Text { tab.texts(css(".clock")).join("").cut(' ').0 }
+
+fn position(tab: BrowserTab) -> Int { tab.value("Time").to_int() else panic("that isn't a tick") }
+
+fn length(tab: BrowserTab) -> Int {
+  tab.attribute("Time", "max")?.to_int() else panic("the slider has no end")
+}
+
+// The scene, his place and size, and the line that's being spoken.
+fn picture(tab: BrowserTab) -> List<Text?> {
+  [
+    tab.attribute(css(".cloth"), "class"),
+    tab.attribute(css(".shadow"), "transform"),
+    tab.attribute(css(".figure"), "transform"),
+    tab.texts(css(".line")).join(""),
+  ]
+}
+
+test "the arrows wind a paused play by five seconds, to the picture that playing gives" {
+  tab = paused_at(3600)
+  tab.press("left")
+  expect time(tab) == "0:55"
+  tab.press("right")
+  tab.press("right")
+  wait(1s)
+  expect time(tab) == "1:05" and tab.is_visible("Play")
+  wound = picture(tab)
+
+  tab.type("Time", "3300")
+  tab.click("Play")
+  while position(tab) < 3900 { wait(10ms) }
+  expect position(tab) == 3900 and picture(tab) == wound
+}
+
+test "the arrows stop at the play's two ends" {
+  tab = paused_at(180)
+  tab.press("left")
+  expect time(tab) == "0:00" and position(tab) == 0
+  tab.type("Time", "{length(tab) - 120}")
+  expect not tab.is_visible("The End")
+  tab.press("right")
+  expect tab.is_visible("The End") and position(tab) == length(tab)
+}
+
+test "the left arrow winds a running play back, and it runs on from there" {
+  tab = watching_from(3600)
+  for _ in 0..3 {
+    tab.press("left")
+    wait(200ms)
+  }
+
+  expect time(tab) == "0:45" and tab.is_visible("Pause")
+  wait(2s)
+  expect time(tab) == "0:47"
+}
