@@ -74,3 +74,49 @@ test "the left arrow winds a running play back, and it runs on from there" {
   wait(2s)
   expect time(tab) == "0:47"
 }
+
+type Repeats = Int where 0 <= it <= 30
+type Tick = Int where 0 <= it <= 7000
+type Step = hold_left(Repeats) | hold_right(Repeats) | drag_to(Tick) | play_or_pause | watch
+
+test "after any keys, drags and pauses, the play is where they put it, and runs unless it's paused" (
+  steps: List<Step>,
+) {
+  set_time_limit(120s)
+  tab = watching_from(3600)
+  tab.set_frame_rate(10)
+  end = length(tab)
+  var expected = 3600, was_paused = false
+  for step in steps {
+    match step {
+      :hold_left(repeats) | :hold_right(repeats) => {
+        (key, ticks) = if step is :hold_left(_) { ("left", -300) } else { ("right", 300) }
+        tab.focus("Time")
+        tab.key_down(key)
+        for _ in 0..repeats { tab.key_repeat(key) }
+        tab.key_up(key)
+        expected = (expected + ticks * (repeats + 1)).clamp(0, end)
+      }
+      :drag_to(tick) => {
+        tab.type("Time", "{tick}")
+        expected = tick
+      }
+      :play_or_pause => {
+        tab.click(css(".transport .primary"))
+        was_paused = not was_paused and expected < end
+        if expected == end { expected = 0 }
+      }
+      :watch => {
+        // A play that has just been started waits for up to two frames, of six ticks each.
+        wait(1s)
+        (least, most) = if was_paused { (0, 0) } else { (48, 60) }
+        expect min(expected + least, end) <= position(tab) <= min(expected + most, end)
+        expected = position(tab)
+      }
+    }
+
+    expect position(tab) == expected
+    expect tab.is_visible("Pause") == (not was_paused and expected < end)
+    expect tab.is_visible("The End") == (expected == end)
+  }
+}
