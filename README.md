@@ -7,7 +7,8 @@ back and it's small enough for doors, and sharp enough to carry things.
 
 When he has relit the sun, and again when he's home, you go round to the audience's side and watch
 the play that you just gave, with the hand, the rods and the lamp hidden. You can send it to a
-friend as a link.
+friend as a link. On its time slider, each press or repeat of ← or → winds it five seconds, and leaves
+it paused or running as it was.
 
 | To | Press | Or |
 |-|-|-|

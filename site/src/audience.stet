@@ -48,6 +48,20 @@ fn clock(ticks: Int) -> Text {
 
 expect clock(59) == "0:00" and clock(60 * 125) == "2:05"
 
+const ticks_a_press = 5 * ticks_a_second
+
+// The slider's own step is one tick, which suits a drag, but a running play would outrun a key.
+fn wind_by_key(event: KeyEvent) {
+  if event.ctrl or event.meta or event.alt { return }
+  match event.key {
+    "ArrowLeft" => show.wind_by(-ticks_a_press)
+    "ArrowRight" => show.wind_by(ticks_a_press)
+    else => return
+  }
+
+  event.prevent_default()
+}
+
 view Transport(position: Int, length: Int) {
   <div class="transport">
     <button class="primary" autofocus on.click={show.play_or_pause()}>
@@ -66,6 +80,7 @@ view Transport(position: Int, length: Int) {
       max={length}
       value={position}
       on.input={show.wind_to(value)}
+      on.keydown={wind_by_key(event)}
     />
     <span class="clock">"{clock(position)} / {clock(length)}"</span>
     <CopyLink/>

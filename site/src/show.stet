@@ -25,6 +25,11 @@ pub fn wind_to(position: Int) {
   if edit @reel is some(reel) { reel.wind_to(position) }
 }
 
+// A negative number of ticks winds it back.
+pub fn wind_by(ticks: Int) {
+  if edit @reel is some(reel) { reel.wind_to(reel.position() + ticks) }
+}
+
 // Playing a performance that's over starts it again.
 pub fn play_or_pause() {
   was_running = copy @is_running

@@ -1,3 +1,4 @@
+import random
 import test_tabs { BrowserTab, css, wait }
 import ./puppeteer { return_with }
 import ./walkthrough { takes }
@@ -49,6 +50,7 @@ test "the arrows wind a paused play by five seconds, to the picture that playing
 
   tab.type("Time", "3300")
   tab.click("Play")
+  wait(9900ms)
   while position(tab) < 3900 { wait(10ms) }
   expect position(tab) == 3900 and picture(tab) == wound
 }
@@ -75,22 +77,32 @@ test "the left arrow winds a running play back, and it runs on from there" {
   expect time(tab) == "0:47"
 }
 
-type Repeats = Int where 0 <= it <= 30
-type Tick = Int where 0 <= it <= 7000
-type Step = hold_left(Repeats) | hold_right(Repeats) | drag_to(Tick) | play_or_pause | watch
+type Step = hold(key: Text, ticks: Int, repeats: Int) | drag_to(Int) | play_or_pause | watch
 
-test "after any keys, drags and pauses, the play is where they put it, and runs unless it's paused" (
-  steps: List<Step>,
-) {
+// Thirty repeats are enough to cross the whole play.
+fn random_steps(seed: Int, end: Int) -> List<Step> {
+  var chance = random.new(seed)
+  List.filled_by(80, _ => {
+    repeats = chance.below(if chance.below(4) == 0 { 31 } else { 3 })
+    match chance.below(5) {
+      0 => :hold("left", -300, repeats)
+      1 => :hold("right", 300, repeats)
+      2 => :drag_to(chance.below(end + 1))
+      3 => :play_or_pause
+      else => :watch
+    }
+  })
+}
+
+test "after any keys, drags and pauses, the play is where they put it, and runs unless it's paused" {
   set_time_limit(120s)
   tab = watching_from(3600)
   tab.set_frame_rate(10)
   end = length(tab)
   var expected = 3600, was_paused = false
-  for step in steps {
+  for step in random_steps(each(1..=4), end) {
     match step {
-      :hold_left(repeats) | :hold_right(repeats) => {
-        (key, ticks) = if step is :hold_left(_) { ("left", -300) } else { ("right", 300) }
+      :hold(key, ticks, repeats) => {
         tab.focus("Time")
         tab.key_down(key)
         for _ in 0..repeats { tab.key_repeat(key) }
