@@ -1,7 +1,9 @@
-import test_tabs { BrowserTab, css, role, wait }
-import ./puppeteer { begin, begin_at, hold, play_moves, play_scene, shadow_height, shadow_x }
+import test_tabs { BrowserTab, becomes_true, css, role, wait }
+import ./puppeteer {
+  begin, begin_at, hold, on_phone, overlap, play_moves, play_scene, shadow_height, shadow_x,
+}
 import ./tale { Chapter }
-import ./walkthrough { Move, homeward }
+import ./walkthrough { Move, homeward, takes }
 
 with test_tabs
 
@@ -171,6 +173,20 @@ test "the page says why a piece is waiting, for as long as it waits" {
   play_moves(tab, chapter, moves)
   wait(10s)
   expect remark(tab) == why
+}
+
+test "on a small phone that's on its side, the reason why the lift waits is clear of the cloth" {
+  set_time_limit(120s)
+  tab = on_phone(640, 360, takes(9))
+  tab.set_frame_rate(15)
+  tab.tap("Go on to scene 10")
+  wait(1100ms)
+  tab.tap("Show a hint")
+  play_moves(tab, :home, [:right(960), :wait(0), :grow(240), :right(1170)])
+  expect becomes_true(10s, () => remark(tab).contains("his head has met the roof"))
+  for box in tab.bounding_boxes(css(".remark, .hint")) {
+    expect not overlap(box, tab.bounding_box(css(".cloth")))
+  }
 }
 
 test "he's told that the thorns have caught him on the ferry, and not that his stride was short" {

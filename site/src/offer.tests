@@ -1,5 +1,5 @@
-import test_tabs { BoundingBox, BrowserTab, css, open_tab, wait }
-import ./puppeteer { begin_at, is_in_window, on_phone, play_scene, return_with, title }
+import test_tabs { BrowserTab, css, open_tab, wait }
+import ./puppeteer { begin_at, is_in_window, on_phone, overlap, play_scene, return_with, title }
 import ./tale { Chapter }
 import ./walkthrough { takes }
 
@@ -94,10 +94,6 @@ test "the offer leaves the title on the cloth and room for the slider, on a phon
   for box in buttons {
     expect 0.0 <= box.x and box.x + box.width <= F64(width) and box.y + box.height <= F64(height)
   }
-}
-
-fn overlap(a: BoundingBox, b: BoundingBox) -> Bool {
-  a.x < b.x + b.width and b.x < a.x + a.width and a.y < b.y + b.height and b.y < a.y + a.height
 }
 
 test "on a phone that's on its side, the offer is clear of the audience's cloth, and can be taken" {

@@ -48,6 +48,10 @@ pub fn is_in_window(box: BoundingBox, width: Int, height: Int) -> Bool {
   0.0 <= box.x <= F64(width) - box.width and 0.0 <= box.y <= F64(height) - box.height
 }
 
+pub fn overlap(a: BoundingBox, b: BoundingBox) -> Bool {
+  a.x < b.x + b.width and b.x < a.x + a.width and a.y < b.y + b.height and b.y < a.y + a.height
+}
+
 // Opens a later scene, and waits for the curtain.
 pub fn begin_at(chapter: Chapter) -> BrowserTab {
   tab = return_with(takes(Int(chapter)))
