@@ -3,7 +3,9 @@
 // either way, and in some larger windows.
 import assert from "node:assert/strict";
 import { keptSize, withTab } from "./lib/chromium.mjs";
-import { press, returnWith, scenes, settle, stopTime, useScreen, windUntil } from "./lib/playhouse.mjs";
+import {
+  openScene, press, returnWith, scenes, settle, startTime, stopTime, useScreen, windUntil,
+} from "./lib/playhouse.mjs";
 import { wordsShown } from "./lib/words.mjs";
 
 const upright = [
@@ -11,7 +13,10 @@ const upright = [
 ];
 
 const phones = [...upright, ...upright.map(([width, height]) => [height, width])];
-const larger = [[560, 530], [660, 530], [768, 1024], [1024, 768], [1366, 650]];
+const larger = [[660, 530], [768, 1024], [1024, 768], [1366, 650]];
+
+// No phone is like this, but the audience's cloth has to be clear of buttons in any window.
+const nearlySquare = [560, 530];
 
 // Runs in the page, and says what's wrong there. A phone widens its window to fit what overflows,
 // so this is told the size.
@@ -27,19 +32,32 @@ function faultsIn(width, height, words) {
   const faults = [];
   const screen = { left: 0, top: 0, right: width, bottom: height };
   const cloth = boxOf(all(".cloth")[0]);
+
+  // The title screen's buttons are part of its picture, but have to leave the prince his full size.
+  const play = all(".bill")[0] ? { ...cloth.toJSON(), right: cloth.left + cloth.width * 330 / 1500 } : cloth;
   const controls = all("button, input").map((it) => ({ name: it.ariaLabel ?? it.textContent, box: boxOf(it) }));
   for (const [i, { name, box }] of controls.entries()) {
     if (!isInside(box, screen)) faults.push(`"${name}" isn't wholly in the window`);
     if (box.width < (name == "Time" ? 80 : 24) || box.height < 24) faults.push(`"${name}" is too small to use`);
-    if (overlap(box, cloth)) faults.push(`"${name}" lies on the cloth`);
+    if (overlap(box, play)) faults.push(`"${name}" hides the play`);
     for (const other of controls.slice(0, i)) {
       if (overlap(box, other.box)) faults.push(`"${name}" overlaps "${other.name}"`);
     }
   }
 
-  for (const { text, lines, frame, isTitle } of words) {
-    if (!lines.every((it) => isInside(it, screen) && isInside(it, frame))) faults.push(`"${text}" is cut off`);
-    if (isTitle && lines.some((it) => Math.abs(it.left + it.right - width) > 2)) faults.push(`"${text}" isn't centered`);
+  const page = { ...screen, bottom: document.documentElement.scrollHeight };
+  for (const [i, { text, color, lines, frame, button, ...it }] of words.entries()) {
+    const rule = (isRight, fault) => { if (!lines.every(isRight)) faults.push(`"${text}" ${fault}`); };
+    rule((line) => [it.mayNeedScrolling ? page : screen, button ?? frame].every((box) => isInside(line, box)), "is cut off");
+    rule((line) => line.bottom - line.top >= 8, "is too small to read");
+    if (it.isTitle) rule((line) => Math.abs(line.left + line.right - width) <= 2, "isn't centered");
+    if (!it.mayBeOnCloth) rule((line) => !overlap(line, cloth), "lies on the cloth");
+    if (!button && color[0] < 60 && it.mayBeOnCloth) rule((line) => isInside(line, cloth), "is dark, and off the cloth");
+    if (!button) rule((line) => !controls.some(({ box }) => overlap(line, box)), "is under a control");
+    for (const other of words.slice(0, i)) {
+      rule((line) => !other.lines.some((box) => overlap(line, box)), `overlaps "${other.text}"`);
+    }
+
     if (/^\d+:\d\d/.test(text) && lines.length > 1) faults.push("the clock is on more than one line");
   }
 
@@ -49,7 +67,7 @@ function faultsIn(width, height, words) {
 const faults = [];
 
 async function check(tab, where, showsTitle) {
-  for (const size of [...phones, ...larger]) {
+  for (const size of [...phones, ...larger, ...((await tab.has(".transport")) ? [nearlySquare] : [])]) {
     await useScreen(tab, ...size);
     await settle(tab, showsTitle);
     const found = await tab.run(faultsIn, ...size, await tab.run(wordsShown));
@@ -64,12 +82,67 @@ const reword = (tab, selector, words) => tab.run((selector, words) => {
   node.data = words;
 }, selector, words);
 
+// remarks.tests checks that the page has nothing longer to say than these.
+async function sayTheMost(tab) {
+  const longest = {
+    ".line": "One day the sun did not rise. “It is only a lamp,” said the old nurse, “and someone has let it go out.”",
+    ".hint": "Leave the cat on the lift. Wait at the bell as a giant, and run as the lift lands. Shrink, and take her in.",
+    ".remark": "The portcullis is waiting, since his head has met the roof. Move him toward the cloth.",
+    ".power": "Too blurred to lift, too sharp for thorns.",
+  };
+
+  for (const [selector, words] of Object.entries(longest)) {
+    if (await tab.has(`${selector}:not(:has(button))`)) await reword(tab, selector, words);
+  }
+}
+
+async function foyer(tab) {
+  const links = { "no link": "", "a link": `#play=${keptSize.join(".")}`, "a damaged link": "#play=c1" };
+  for (const [count, link] of [[0, "a damaged link"], [6, "a link"], [7, "no link"], [9, "a link"], [10, "no link"]]) {
+    await returnWith(tab, keptSize.slice(0, count));
+    await tab.visit(links[link]);
+    await stopTime(tab);
+    await check(tab, `on the title screen, with ${count} scenes saved and ${link}`);
+  }
+}
+
+async function backstage(tab) {
+  for (const count of [6, 10]) {
+    await returnWith(tab, keptSize.slice(0, count));
+    await stopTime(tab);
+    await tab.click(".choices > :last-child");
+    await tab.waitFor("nav");
+    await openScene(tab, 3);
+    await sayTheMost(tab);
+    await check(tab, `backstage at the longest title, with ${count} scenes saved`, true);
+  }
+
+  const holdUntil = async (code, selector) => {
+    await startTime(tab);
+    await tab.send("Input.dispatchKeyEvent", { type: "keyDown", code, key: code });
+    await tab.waitFor(selector);
+    await stopTime(tab);
+    await tab.send("Input.dispatchKeyEvent", { type: "keyUp", code, key: code });
+  };
+
+  await openScene(tab, 9);
+  await holdUntil("ArrowLeft", ".countdown");
+  await sayTheMost(tab);
+  await check(tab, "in the last race");
+
+  // The oil is the prop that begins nearest an edge.
+  await openScene(tab, 6);
+  await holdUntil("ArrowLeft", ".prompt");
+  await check(tab, "within reach of the oil");
+}
+
 async function audience(tab) {
   for (const [count, way] of [[7, "your"], [9, "your"], [10, "your"], [0, "their"]]) {
     await returnWith(tab, keptSize.slice(0, count));
     if (way == "their") await tab.visit(`#play=${keptSize.join(".")}`);
     await stopTime(tab);
     await press(tab, `Watch ${way} play`);
+    await sayTheMost(tab);
     await check(tab, `watching ${way} play, with ${count} scenes saved`);
     await windUntil(tab, ".the-end");
     await reword(tab, ".clock", "75:00 / 75:00");
@@ -88,5 +161,5 @@ async function titles(tab) {
   }
 }
 
-await Promise.all([audience, titles].map(withTab));
+await Promise.all([foyer, backstage, audience, titles].map(withTab));
 assert(faults.length == 0, faults.join("\n"));

@@ -26,7 +26,10 @@ export function wordsShown() {
       color: [...pen.getImageData(0, 0, 1, 1).data.subarray(0, 3)],
       lines: [...range.getClientRects()].map(lettersIn),
       frame: frame.getBoundingClientRect().toJSON(),
+      button: element.closest("button")?.getBoundingClientRect().toJSON(),
       isTitle: element.closest(".curtain") != null,
+      mayBeOnCloth: element.closest(".stage, .bill, .countdown") != null,
+      mayNeedScrolling: element.closest(".notes") != null,
       isDisabled: element.closest(":disabled") != null,
     });
   }
