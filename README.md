@@ -84,6 +84,9 @@ all ten. A link with more than seven scenes, but not ten whole ones, is damaged.
   time slider and the clock below it. The slider is at least 80 pixels wide.
 - An upright phone shows the part of the stage that's around him, and each scene's number and title are
   centered in that part.
+- On a phone from 320×568 to 412×915, held either way, all words can be read, all controls can be used,
+  and no button hides the play. The title screen's buttons may lie on its cloth, clear of the prince.
+  Where the header has no room for a scene's title, only its card gives it.
 
 ## Its rules
 

@@ -24,9 +24,16 @@ h1 span { font-size: 0.55em; font-style: italic; font-weight: 400 }
   }
 }
 
-/* Three buttons in a column would push the title off a small cloth. */
+/* Buttons in a column would push the title off a small cloth. Their row stops short of the prince. */
 @media (orientation: landscape) and (max-height: 600px) {
-  .bill:has(:global(.offer)) { justify-content: center }
-  .choices:has(:global(.offer)) { flex-wrap: nowrap; white-space: nowrap }
+  .bill { grid-template-columns: 100% }
+  .choices { flex-wrap: nowrap; justify-self: stretch; margin-inline: -16cqw }
+  .choices :global(button) { flex-shrink: 1; line-height: 1.15; white-space: normal }
   .choices:has(:global(.offer)) :global(button) { padding-inline: 0.8em }
+}
+
+/* On a phone the notes reach out past the stage, so that they stay below the cloth. */
+@media (orientation: landscape) and (max-height: 520px) {
+  .notes { inset: auto -6.5rem 2cqw; grid-template-columns: repeat(2, calc(30cqw + 6.5rem)) }
+  @container (width < 24rem) { .bill { bottom: 25cqw } }
 }

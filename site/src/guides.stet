@@ -44,7 +44,7 @@ view Pointer(x: Int, y: Int, turn: Int = 0) {
 }
 
 view LiftPrompt(x: Int, y: Int) {
-  <g class="prompt" transform="translate({x} {y})">
+  <g class="prompt" transform="translate({x} {y})" style.--x="{x}px" style.--y="{y}px">
     <path d="M0 0L8-8H66q8 0 8-8V-32q0-8-8-8H-66q-8 0-8 8V-16q0 8 8 8H-8Z"/>
     <text y="-17">"Space to lift"</text>
   </g>

@@ -12,6 +12,7 @@
   text-wrap: balance;
 }
 
+@media (orientation: portrait) and (max-height: 660px) { .line { height: 3.5rem; padding-bottom: 0.25rem; font-size: 0.85rem } }
 @media (orientation: landscape) { .line { height: 3.25rem } }
 @media (orientation: landscape) and (max-height: 520px) { .line { height: 2.4rem; font-size: 0.8rem } }
 
