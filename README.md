@@ -78,8 +78,8 @@ all ten. A link with more than seven scenes, but not ten whole ones, is damaged.
 
 ## On any screen
 
-- With a high-contrast theme, the cloth is lit and all that's on it has its usual color. Buttons, and
-  the words around the stage, follow the theme.
+- With a high-contrast theme, the cloth is lit and all that's on it has its usual color. Buttons, the
+  countdown and the words around the stage follow the theme.
 - No button lies on the audience's cloth. A phone that's on its side has them beside the stage, with the
   time slider and the clock below it. The slider is at least 80 pixels wide.
 - An upright phone shows the part of the stage that's around him, and each scene's number and title are
@@ -187,6 +187,12 @@ he's put back, and at what size, are only tested.
   lamp are drawn where they answer to his touch, and don't stop him.
 - In Chromium's own pixels, on both sides of the cloth, each shape has the color in that table as its
   scene opens. The shadow is dark and crisp at its smallest, and pale and soft at its largest.
+- A dark or a light high-contrast theme changes nothing on the cloth but its buttons and the countdown,
+  and leaves all words readable. That's read from Chromium's pixels on the title screen, as each scene
+  opens on both sides, and at "The End".
+- The rules of layout under "On any screen" are measured in all three rooms, with the longest words that
+  the page has, on nine phones held both ways and in a few larger windows.
+- The arrow keys wind the performance, in any order with drags and pauses, and stop at its ends.
 - The audience sees the cloth mirrored, and nothing from backstage. The tests list everything that
   may be on their side, and package.stet stops that screen from using the puppeteer's views.
 - The drawings keep this closely to the boxes, before they're blurred or given an outline.
@@ -204,6 +210,25 @@ he's put back, and at what size, are only tested.
 Colors are read only as each scene opens, so not those of a carried prop, the lowered bridge or the
 drum as a step. A piece that's coming or going is only measured once it has come to rest, which
 takes up to 1.6 seconds. The tests check which notes are played, but nobody has listened to them.
+Phones and themes are only emulated, and a real phone's fonts may be wider than the tests' are.
+
+## Limits
+
+The owner has settled that these stay as they are.
+
+- The curtain waits until a scene's last line has been read, so after a briskly played scene the lines
+  lag behind the action, and the audience can see him stand still for some eight seconds more.
+- After a scene is finished again at another size, the audience sees his size snap at its curtain,
+  and the page gives no warning of that.
+- A fall can change his size, since he's put back at the size that he had on firm ground.
+- The hints don't allow for the size that he comes on at.
+- A link of ten scenes that's cut just before or after its seventh dot plays as a whole one of seven,
+  and the friend isn't told.
+- If the browser refuses the clipboard, there's no other way to get the link.
+- While a friend's link is in the address bar, the title screen has no "Watch your play", and one's own
+  is reached by "Perform again" and then the eye.
+- On an upright phone, scene 9's portcullis can be out of view from its bell, though the hint says to
+  watch it.
 
 ## Choices where the brief was silent
 
@@ -214,9 +239,10 @@ takes up to 1.6 seconds. The tests check which notes are played, but nobody has 
 - Space presses a button that has been tabbed to. Moving him by key gives Space back to him, and Tab
   does nothing while he's being moved.
 - The bells and the great lamp aren't solid, since he has to reach into them.
-- The audience sees every stumble and fall, but no more than half a second of a pause in which
-  nothing moves. While scenery moves, a wait of up to eighteen seconds is kept whole, and a longer
-  one loses whole round trips. Holding a key that does nothing counts as waiting.
+- The audience sees every stumble and fall. A pause of the puppeteer's in which nothing moves is cut to
+  half a second, though the curtain has a wait of its own, under "Limits". While scenery moves, a wait
+  of up to eighteen seconds is kept whole, and a longer one loses whole round trips. Holding a key that
+  does nothing counts as waiting.
 - The ferry's round trip takes ten seconds and the lift's nine, with two at each end. The bells give
   3.1 seconds in scene 9 and 6 in scene 10, from when he last touches them.
 - In scene 10 the bell is in the garden and its portcullis is at the top of the lift. The hint has him
