@@ -221,6 +221,7 @@ The owner has settled that these stay as they are.
 - After a scene is finished again at another size, the audience sees his size snap at its curtain,
   and the page gives no warning of that.
 - A fall can change his size, since he's put back at the size that he had on firm ground.
+- A fall can put him back where he stood to lift a thing.
 - The hints don't allow for the size that he comes on at.
 - A link of ten scenes that's cut just before or after its seventh dot plays as a whole one of seven,
   and the friend isn't told.
@@ -229,6 +230,7 @@ The owner has settled that these stay as they are.
   is reached by "Perform again" and then the eye.
 - On an upright phone, scene 9's portcullis can be out of view from its bell, though the hint says to
   watch it.
+- In a nearly square window, such as 560×530, a long remark can touch the cloth.
 
 ## Choices where the brief was silent
 
