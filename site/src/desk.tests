@@ -1,13 +1,12 @@
 import test_tabs { BrowserTab, becomes_true, css, role, wait }
 import ./puppeteer {
-  begin, begin_at, hold, on_phone, overlap, play_moves, play_scene, shadow_height, shadow_x,
+  begin, begin_at, hold, on_phone, overlap, play_moves, play_scene, remark, shadow_height, shadow_x,
+  transform_of,
 }
 import ./tale { Chapter }
 import ./walkthrough { Move, homeward, takes }
 
 with test_tabs
-
-fn remark(tab: BrowserTab) -> Text { tab.texts(css(".remark")).join("") }
 
 fn gauge(tab: BrowserTab) -> List<Text> {
   reading = tab.attribute(css(".scale"), "aria-valuenow") else panic("the gauge has no reading")
@@ -91,6 +90,15 @@ test "he's warned before a prop slips, and told when it has" {
   expect remark(tab) == "Any nearer the lamp, and he’ll drop the water jar."
   hold(tab, "down", 800ms)
   expect remark(tab) == "He has grown too blurred to hold the water jar."
+}
+
+test "he's told that he has left one thing to take another" {
+  tab = begin_at(:summit)
+  play_moves(tab, :summit, [:left(120), :lift, :grow(225), :right(300), :lift])
+  wait(100ms)
+  expect remark(tab) == "One thing at a time: he leaves the oil, and takes the star."
+  expect transform_of(tab, ".lying:has(.oil)") == transform_of(tab, ".shadow")
+  expect gauge(tab)[2] == "He’s carrying the star."
 }
 
 fn hint(tab: BrowserTab) -> Text { tab.texts(css(".hint")).join("") }

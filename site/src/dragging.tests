@@ -1,5 +1,5 @@
 import test_tabs { BrowserTab, css, wait }
-import ./puppeteer { begin, begin_at, play_moves, shadow_height, shadow_x, transform_of }
+import ./puppeteer { begin, begin_at, hold, play_moves, shadow_height, shadow_x, transform_of }
 import ./tale { Chapter }
 import ./walkthrough { Move }
 
@@ -82,4 +82,31 @@ test "a drag that's held still, or only trembles, leaves a rider on his spot and
   expect (right, down) == (if chapter == :river { (500.0, 0.0) } else { (0.0, -210.0) })
   expect transform_of(tab, ".shadow") == (start.0.0 + right, start.0.1 + down)
   expect shadow_height(tab) == start.1
+}
+
+test "a key that's held wins over a drag, which he follows once the key is let go" {
+  tab = begin()
+  tab.set_frame_rate(15)
+  hold(tab, "up", 2s)
+  point(tab, 700.0, 300.0)
+  tab.pointer_down()
+  point(tab, 780.0, 300.0)
+  hold(tab, "left", 1s)
+  expect shadow_x(tab).is_near(65.0, 12.0)
+  wait(2s)
+
+  // At his smallest, the shadow goes a quarter as far again as the puppet.
+  expect shadow_x(tab).is_near(330.0, 4.0)
+}
+
+test "a touch that's interrupted lifts nothing, and a tap then does" {
+  tab = begin_at(:well)
+  play_moves(tab, :well, [:shrink(153), :right(260)])
+  tab.finger_down(css(".stage"), 50.0, 50.0)
+  tab.cancel_touch()
+  wait(100ms)
+  expect tab.count(css(".carried")) == 0
+  tab.tap(css(".stage"))
+  wait(100ms)
+  expect tab.count(css(".carried .jar")) == 1
 }

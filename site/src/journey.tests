@@ -1,7 +1,7 @@
 // He keeps his size from one scene to the next, however the next is opened.
 import test_tabs { BrowserTab, css, open_tab, wait }
 import ./puppeteer {
-  begin, begin_at, hold, play_moves, play_scene, puppet_depth, return_with, shadow_blur,
+  begin, begin_at, choices, hold, play_moves, play_scene, puppet_depth, return_with, shadow_blur,
   shadow_height, title, transform_of,
 }
 import ./walkthrough { Move, moves_for, takes }
@@ -192,4 +192,13 @@ test "he keeps his size when the browser can't save it, or another tab has clear
   hold(tab, "up", 2s)
   tab.click("Start this scene again")
   expect_entrance(tab, (110.0, 540.0), 400.0)
+}
+
+test "if another tab clears what's saved during scene 7, its end leads to the title screen" {
+  tab = begin_at(:summit)
+  open_tab("/").store(:local, "prince-and-lamp", none)
+  play_scene(tab, :summit)
+  expect tab.has_text(css(".line"), "And that was morning")
+  wait(5s)
+  expect title(tab) == "The Prince and the Lamp" and choices(tab) == ["Begin"]
 }

@@ -1,13 +1,13 @@
 import test_tabs { BrowserTab, css, open_tab, wait }
-import ./puppeteer { begin_at, is_in_window, on_phone, overlap, play_scene, return_with, title }
+import ./puppeteer {
+  begin_at, choices, is_in_window, on_phone, overlap, play_scene, return_with, title,
+}
 import ./tale { Chapter }
 import ./walkthrough { takes }
 
 with test_tabs
 
 const old_journey: [u8] = embed "../../test/journey.txt"
-
-fn choices(tab: BrowserTab) -> List<Text> { tab.texts(css(".choices button")) }
 
 // From the audience's side, the scene that the play ends with and the link to it.
 fn ending_and_link(tab: BrowserTab) -> (Chapter?, Text) {

@@ -64,6 +64,10 @@ pub fn begin_at(chapter: Chapter) -> BrowserTab {
 
 pub fn title(tab: BrowserTab) -> Text { tab.texts(css("h1")).join("") }
 
+pub fn choices(tab: BrowserTab) -> List<Text> { tab.texts(css(".choices button")) }
+
+pub fn remark(tab: BrowserTab) -> Text { tab.texts(css(".remark")).join("") }
+
 pub fn hold(tab: BrowserTab, key: Str, time: Duration) {
   tab.key_down(key)
   wait(time)

@@ -1,4 +1,5 @@
 import ./rules/cue { Cue, Event, Pull }
+import ./rules/notation
 import ./rules/play { Play }
 import ./walkthrough { Move, cues_for, entering, homeward, make, moves_for, shuttle_clock }
 
@@ -60,6 +61,16 @@ test "he keeps the key through a fall, though he was blurred when he last stood 
   for _ in 0..60 { events.append(play.step(Cue {})) }
   expect events == [:fell] and play.props.carried?.thing == :key
   expect play.shadow().feet.x < 620 and play.shadow().feet.y == 540
+}
+
+test "a fall puts him back where he stood to lift a thing, if he wouldn't fit where it lay" {
+  // He leaves the pomegranate by the tower, goes back over the chasm blurred, returns, lifts it,
+  // shrinks and falls in.
+  cues = notation.read("d27c52j1c80g34c16j1b20d57b55c54g16j1g33b32a24") else panic("it's no take")
+  var play = Play(Chapter.orchard.script().scene), events = List<Event>()
+  for cue in cues { events.append(play.step(cue)) }
+  expect events.last() == :fell and play.props.carried?.thing == :pomegranate
+  expect play.shadow().feet == Point { x: 752, y: 540 } and play.shadow().height == 245
 }
 
 test "the jar can't be carried up the cliff without the drum" {
