@@ -1,4 +1,5 @@
 @import "stet/look";
+@import "./sideways.css";
 
 @palette { color: #e8a33d; gray: warm }
 
@@ -10,6 +11,15 @@
   --parchment: #ecd7b4;
   --font-sans: "Iowan Old Style", "Palatino Linotype", Palatino, Georgia, "Liberation Serif", serif;
   --font-heading: var(--font-sans);
+
+  /* These are in the picture's units, like the constants of the same names in rules/geometry.stet and
+     stage.stet. The cloth is the top of the stage, and is as wide as it is. */
+  --cloth-width: 1500;
+  --cloth-height: 620;
+  --stage-height: 900;
+
+  /* How far down the stage the cloth ends. */
+  --hem: calc(100% * var(--cloth-height) / var(--stage-height));
 }
 
 body { display: grid; place-items: start center; min-height: 100dvh; margin: 0; background: var(--night) }
@@ -18,11 +28,7 @@ main { position: relative; container-type: inline-size; width: 100%; outline: 0;
 
 @media (orientation: landscape) {
   body { align-items: center }
-  main { width: min(100vw - 2rem, (100dvh - 6.75rem) * 1500 / 900) }
-}
-
-@media (orientation: landscape) and (max-height: 520px) {
-  main { width: min(100vw - 14.5rem, (100dvh - 4.75rem) * 1500 / 900) }
+  main { width: min(100vw - 2rem, (100dvh - 6.75rem) * var(--cloth-width) / var(--stage-height)) }
 }
 
 .layer { position: absolute; inset: 0; width: 100%; height: 100% }
@@ -33,7 +39,7 @@ main { position: relative; container-type: inline-size; width: 100%; outline: 0;
 .cloth {
   position: absolute;
   inset: 0 0 auto;
-  aspect-ratio: 1500 / 620;
+  aspect-ratio: var(--cloth-width) / var(--cloth-height);
   overflow: hidden;
   outline: 0.35cqw solid #5d3418;
   background: radial-gradient(ellipse 72% 125% at 50% 88%, #fff3cf, #fbd68b 42%, #e9a24f 74%, #a9542a);

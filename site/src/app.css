@@ -21,8 +21,3 @@ header > :first-child:not(:last-child) { margin-right: auto }
   nav:has(> :nth-child(8)) { display: grid; grid-template-columns: repeat(5, auto); gap: 0.15rem 0.5rem }
   h1 { position: absolute; opacity: 0; pointer-events: none }
 }
-
-@media (orientation: landscape) and (max-height: 520px) {
-  header { --control-height: 2.2rem; height: 2.2rem }
-  header:has(nav) { margin-inline: -7rem }
-}

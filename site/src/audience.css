@@ -1,5 +1,5 @@
 .mirror { position: absolute; inset: 0; scale: -1 1 }
-.floor { position: absolute; inset: 68.9% 0 0; background: radial-gradient(ellipse 62% 115% at 50% 0, #b8642a, #57240f 55%, var(--night)) }
+.floor { position: absolute; inset: var(--hem) 0 0; background: radial-gradient(ellipse 62% 115% at 50% 0, #b8642a, #57240f 55%, var(--night)) }
 
 .the-end {
   position: absolute;
@@ -19,31 +19,20 @@
 
 @media (orientation: landscape) {
   .the-end { inset: 20% auto auto 54%; color: var(--ink); font-size: 6.4cqw }
-  /* However many rows this takes, they hang below the hem, which is 280 of 1500 above the stage's foot. */
-  .transport { position: absolute; inset: calc(100% - 100cqw * 280 / 1500) 0 auto; padding: 1.2cqw 2cqw }
+  /* However many rows this takes, they hang below the hem. */
+  .transport {
+    --below-hem: calc(100cqw * (var(--stage-height) - var(--cloth-height)) / var(--cloth-width));
+    position: absolute;
+    inset: calc(100% - var(--below-hem)) 0 auto;
+    padding: 1.2cqw 2cqw;
+  }
 }
 
-/* With room to spare there's one row, and the offer stands above it. */
+/* With room to spare there's one row, and the offer stands above it. A window that's no higher
+   than this is laid out by sideways.css. */
 @media (orientation: landscape) and (width > 720px) and (height > 520px) {
   .transport { inset: auto 0 0; flex-wrap: nowrap }
   .transport :global(.offer) { position: absolute; right: 2cqw; bottom: 100% }
-}
-
-/* A phone on its side has its buttons beside the stage, as it does backstage. */
-@media (orientation: landscape) and (max-height: 520px) {
-  .transport {
-    inset: auto -7rem 0;
-    display: grid;
-    grid-template-columns: 6.5rem 1fr auto 6.5rem;
-    gap: 0.35rem 1rem;
-    align-content: end;
-    height: 3.25rem;
-    padding: 0 0 0.25rem;
-  }
-  .transport > * { grid-row: 3 }
-  .transport :global(button) { height: 2.75rem; padding: 0 0.5rem; font-size: 0.8rem; line-height: 1.15; white-space: normal }
-  .transport .copy { grid-area: 2 / 4 }
-  .transport :global(.offer) { grid-area: 1 / 4 }
 }
 
 /* A theme's slider could be lost among the crowd. */

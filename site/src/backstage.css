@@ -16,7 +16,7 @@
 .lamp { position: absolute; left: 45%; bottom: 0; width: 10%; overflow: visible }
 .halo {
   position: absolute;
-  inset: 68.9% 20% 0;
+  inset: var(--hem) 20% 0;
   background: radial-gradient(ellipse 50% 82% at 50% 82%, #ffc56b80, #e8802a2e 35%, #0000);
   animation: flicker 2.3s ease-in-out infinite;
 }

@@ -4,7 +4,7 @@
   position: absolute;
   inset: 0 auto auto 0;
   width: 100cqw;
-  height: calc(100% * 620 / 900);
+  height: var(--hem);
   overflow: hidden;
   translate: var(--slid);
   pointer-events: none;

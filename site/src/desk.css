@@ -88,16 +88,3 @@
   }
   .pad button { min-height: 0; pointer-events: auto }
 }
-
-/* A phone on its side has its buttons under each thumb, beside the stage. The advice is there too,
-   since it wouldn't fit below the cloth. */
-@media (orientation: landscape) and (max-height: 520px) {
-  .desk { grid-template-columns: 37% 36%; font-size: 0.7rem }
-  .tools { grid-column: 2 }
-  .advice { position: absolute; right: calc(100% + 0.5rem); bottom: 5.2rem; width: 6.5rem; line-height: 1.2 }
-  .ask { padding-inline: 0.6em }
-  .walking, .reaching { position: absolute; bottom: 0.5rem; width: 6.5rem }
-  .walking { right: calc(100% + 0.5rem) }
-  .reaching { left: calc(100% + 0.5rem); flex-direction: column; width: 5rem }
-  .pad button { flex: auto; height: 4.2rem; font-size: 0.8rem }
-}

@@ -31,9 +31,3 @@ h1 span { font-size: 0.55em; font-style: italic; font-weight: 400 }
   .choices :global(button) { flex-shrink: 1; line-height: 1.15; white-space: normal }
   .choices:has(:global(.offer)) :global(button) { padding-inline: 0.8em }
 }
-
-/* On a phone the notes reach out past the stage, so that they stay below the cloth. */
-@media (orientation: landscape) and (max-height: 520px) {
-  .notes { inset: auto -6.5rem 2cqw; grid-template-columns: repeat(2, calc(30cqw + 6.5rem)) }
-  @container (width < 24rem) { .bill { bottom: 25cqw } }
-}

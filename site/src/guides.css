@@ -7,7 +7,7 @@
   --size: max(1, 700px / var(--width, 100cqw));
   scale: var(--size);
   translate:
-    clamp(74px * var(--size) - var(--x), 0px, 1500px - 74px * var(--size) - var(--x))
+    clamp(74px * var(--size) - var(--x), 0px, 1px * var(--cloth-width) - 74px * var(--size) - var(--x))
     max(0px, 40px * var(--size) - var(--y));
 }
 

@@ -14,16 +14,14 @@
 
 @media (orientation: portrait) and (max-height: 660px) { .line { height: 3.5rem; padding-bottom: 0.25rem; font-size: 0.85rem } }
 @media (orientation: landscape) { .line { height: 3.25rem } }
-@media (orientation: landscape) and (max-height: 520px) { .line { height: 2.4rem; font-size: 0.8rem } }
 
 @property --focus { syntax: "<number>"; inherits: false; initial-value: 0 }
 
 /* How much of the stage is past the window's left edge. */
 @property --slid { syntax: "<length>"; inherits: false; initial-value: 0px }
 
-/* The stage is 1500 by 900 in the picture's units, and the cloth is the top 620 of that. */
 .proscenium { overflow: clip; overflow-clip-margin: 0.4cqw; border-bottom: 0.35cqw solid #5d3418 }
-.stage { position: relative; aspect-ratio: 1500 / 900; user-select: none }
+.stage { position: relative; aspect-ratio: var(--cloth-width) / var(--stage-height); user-select: none }
 
 /* The game is played by the picture's colors, so a high-contrast theme has to leave them alone. */
 .stage { forced-color-adjust: none }
@@ -31,7 +29,7 @@
 @media (orientation: portrait) {
   .proscenium { overflow-clip-margin: 0px }
   .stage {
-    --width: clamp(100cqw, (100dvh - 25rem) * 1500 / 900, var(--widest, 180cqw));
+    --width: clamp(100cqw, (100dvh - 25rem) * var(--cloth-width) / var(--stage-height), var(--widest, 180cqw));
     --slid: clamp(0px, var(--focus) * var(--width) - 50cqw, var(--width) - 100cqw);
     width: var(--width);
     translate: calc(-1 * var(--slid));
