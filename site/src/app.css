@@ -7,9 +7,13 @@ nav button[aria-current] { background: #f0b95a; color: var(--ink) }
 
 header > :first-child:not(:last-child) { margin-right: auto }
 
-/* The scene's title makes way for the scenes' numbers. Where it has no room, its card has to do. */
+/* The scene's title makes way for the scenes' numbers. */
 @container (width < 44rem) { h1:has(+ nav) { font-size: 0.9rem } }
-@container (width < 39rem) { h1:has(+ nav > :nth-child(8)) { position: absolute; opacity: 0; pointer-events: none } }
+
+/* The heading has no room in a narrow window, or in a narrow header that has all ten numbers. Only a
+   screen reader then finds it. That takes two rules, since no query can ask about both widths. */
+@media (max-width: 560px) { h1 { position: absolute; opacity: 0; pointer-events: none } }
+@container (width < 39rem) { h1:has(+ .with-road-home) { position: absolute; opacity: 0; pointer-events: none } }
 
 @media (max-width: 350px) { header { --control-height: 2.2rem } }
 
@@ -17,7 +21,6 @@ header > :first-child:not(:last-child) { margin-right: auto }
   header { gap: 0 }
   nav { gap: 0.15rem; margin-right: auto }
   /* With the road home there are too many scenes for one row. */
-  header:has(nav > :nth-child(8)) { height: 3.9rem }
-  nav:has(> :nth-child(8)) { display: grid; grid-template-columns: repeat(5, auto); gap: 0.15rem 0.5rem }
-  h1 { position: absolute; opacity: 0; pointer-events: none }
+  header:has(.with-road-home) { height: 3.9rem }
+  nav.with-road-home { display: grid; grid-template-columns: repeat(5, auto); gap: 0.15rem 0.5rem }
 }

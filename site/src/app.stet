@@ -68,7 +68,7 @@ view Tool(label: Str, children: view(), ...button) {
 }
 
 view Scenes() {
-  <nav aria-label="Scenes">
+  <nav aria-label="Scenes" class.with-road-home={saved.first_unplayed is none}>
     for chapter in Chapter.all {
       if chapter.is_homeward() and saved.first_unplayed is not none { continue }
       is_reached = Int(chapter) <= saved.acts.size

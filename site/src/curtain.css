@@ -1,5 +1,6 @@
 /* This covers just the part of the cloth that shows, wherever the stage has slid to. */
 .curtain {
+  /* stage.css keeps this from being inherited, so the curtain has to ask for it. */
   --slid: inherit;
   position: absolute;
   inset: 0 auto auto 0;

@@ -15,9 +15,10 @@
 @media (orientation: portrait) and (max-height: 660px) { .line { height: 3.5rem; padding-bottom: 0.25rem; font-size: 0.85rem } }
 @media (orientation: landscape) { .line { height: 3.25rem } }
 
+/* `--focus` is how far across the stage he is, and `--slid` is how much of the stage is past the
+   window's left edge. They change in every frame as he walks, so they aren't inherited, or every shape
+   on the stage would be restyled each time. */
 @property --focus { syntax: "<number>"; inherits: false; initial-value: 0 }
-
-/* How much of the stage is past the window's left edge. */
 @property --slid { syntax: "<length>"; inherits: false; initial-value: 0px }
 
 .proscenium { overflow: clip; overflow-clip-margin: 0.4cqw; border-bottom: 0.35cqw solid #5d3418 }
@@ -29,6 +30,7 @@
 @media (orientation: portrait) {
   .proscenium { overflow-clip-margin: 0px }
   .stage {
+    /* booth.css may set `--widest`, and guides.css reads `--width`. */
     --width: clamp(100cqw, (100dvh - 25rem) * var(--cloth-width) / var(--stage-height), var(--widest, 180cqw));
     --slid: clamp(0px, var(--focus) * var(--width) - 50cqw, var(--width) - 100cqw);
     width: var(--width);
