@@ -44,7 +44,7 @@ view Header() {
       <Tool label="Start this scene again" on.click={house.go_backstage(journey.chapter)}>
         <Icon name={icons.rotate_ccw}/>
       </Tool>
-      if saved.first_unplayed is none {
+      if saved.is_way_out_finished {
         <Tool label="Watch your play" on.click={house.take_a_seat()}><Icon name={icons.eye}/></Tool>
       }
     }
@@ -68,20 +68,20 @@ view Tool(label: Str, children: view(), ...button) {
 }
 
 view Scenes() {
-  <nav aria-label="Scenes" class.with-road-home={saved.first_unplayed is none}>
+  <nav aria-label="Scenes" class.with-road-home={saved.is_way_out_finished}>
     for chapter in Chapter.all {
-      if chapter.is_homeward() and saved.first_unplayed is not none { continue }
+      if chapter.is_homeward() and not saved.is_way_out_finished { continue }
       is_reached = Int(chapter) <= saved.acts.size
 
       <button
         class="plain"
-        aria-label="Scene {Int(chapter) + 1}"
+        aria-label="Scene {chapter.number()}"
         aria-current={if chapter == journey.chapter { "step" }}
         data-tip={if is_reached { chapter.title }}
         disabled={not is_reached}
         on.click={house.go_backstage(chapter)}
       >
-        {Int(chapter) + 1}
+        {chapter.number()}
       </button>
     }
   </nav>

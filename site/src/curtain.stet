@@ -29,7 +29,7 @@ pub view Curtain(chapter: Chapter, is_opening: Bool, is_closing: Bool) {
   <div class="curtain" class.opening={is_opening} class.closing={is_closing} aria-hidden="true">
     <svg class="fan" viewBox="-200 -300 400 630"><path fill-rule="evenodd" d={fan()}/></svg>
     <div class="blackout">
-      <small>"Scene {Int(chapter) + 1}"</small>
+      <small>"Scene {chapter.number()}"</small>
       <strong>{chapter.title}</strong>
     </div>
   </div>

@@ -4,7 +4,7 @@ import ./cloth { Cloth }
 import ./house
 import ./invitation { Invitation }
 import ./metronome { every_tick }
-import ./offer { Offer }
+import ./offer { Offer, label_for }
 import ./rules/cue { Cue }
 import ./rules/play { Play }
 import ./saved
@@ -18,7 +18,7 @@ table demonstration(tick: Int) -> Cue {
   else      => Cue {}
 }
 
-table greeting(visitor: Invitation, is_sun_lit: Bool) -> Str {
+table greeting(visitor: Invitation, is_way_out_finished: Bool) -> Str {
   :absent   | false => "A shadow play in seven scenes, and you are the puppeteer."
   :absent   | true  => "A shadow play in seven scenes, and three more on the road home."
   :damaged  | _     => "The performance in this link is damaged, or was cut short. You can still put on your own."
@@ -41,7 +41,7 @@ pub view Foyer() {
     await every_tick(() => tick())
   }
 
-  <Line words={greeting(house.invited, saved.first_unplayed is none)}/>
+  <Line words={greeting(house.invited, saved.is_way_out_finished)}/>
   <Stage focus={@play.shadow().feet.x}>
     <Cloth chapter={:palace} play={@play}/>
     <Backstage play={@play}/>
@@ -64,19 +64,15 @@ pub view Foyer() {
 view Choices() {
   if house.invited is :whole(reel) {
     <button class="primary" autofocus on.click={house.watch(reel)}>"Watch their play"</button>
-  } else if saved.first_unplayed is none {
+  } else if saved.is_way_out_finished {
     <button class="primary" autofocus on.click={house.take_a_seat()}>"Watch your play"</button>
   }
 
   <Offer/>
 
-  is_only_choice = house.invited is not :whole(_) and saved.first_unplayed is not none
+  is_only_choice = house.invited is not :whole(_) and not saved.is_way_out_finished
 
   <button class.primary={is_only_choice} autofocus={is_only_choice} on.click={house.go_on()}>
-    match saved.first_unplayed {
-      some(:palace) => "Begin"
-      some(chapter) => "Go on to scene {Int(chapter) + 1}"
-      none => "Perform again"
-    }
+    if saved.progress is :on_the_way_out(next) { {label_for(next)} } else { "Perform again" }
   </button>
 }

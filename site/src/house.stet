@@ -33,8 +33,10 @@ fn enter(next: Room) {
 // A button that kept the focus would take the Space key for itself.
 pub fn free_the_keys() { Window.focus("house") }
 
-// Someone who's part of the way through goes on from there.
-pub fn go_on() { go_backstage(saved.first_unplayed else :palace) }
+// Someone who's on the way out goes on from there, and anyone else starts it again.
+pub fn go_on() {
+  go_backstage(if saved.progress is :on_the_way_out(next) { next } else { :palace })
+}
 
 pub fn go_to_foyer() { enter(:foyer) }
 

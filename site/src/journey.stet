@@ -91,12 +91,13 @@ pub action finish() {
   skip if running
 
   saved.keep(@chapter, @recording.opening.place.depth, @recording.cues)
+
+  // An epilogue needs time to be read.
   if @script.epilogue is not none { await sleep(6s) }
   @is_closing = true
   await sleep(850ms)
 
-  // The way out and the road home each end with an epilogue, and then with the performance.
-  if @script.epilogue is none and @chapter.next() is some(next) {
+  if not @chapter.leads_to_performance() and @chapter.next() is some(next) {
     open(next)
   } else {
     house.take_a_seat()

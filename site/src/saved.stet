@@ -20,13 +20,26 @@ pub fn toggle_sound() { @muting.set(not @is_muted) }
 
 pub live acts = read_acts(@slot.value.takes)
 
-live next_chapter = Chapter.all.get(@acts.size)
+// How far the journey has got. `next` is the first scene that hasn't been finished.
+pub type Progress = on_the_way_out(next: Chapter) | on_the_road_home(next: Chapter) | home
 
-// This is none once the way out has been played, and so there's a performance to watch.
-pub live first_unplayed = if @next_chapter?.is_homeward() == false { @next_chapter } else { none }
+fn progress_after(scenes: Int) -> Progress {
+  next = Chapter.all.get(scenes) else return :home
+  if next.is_homeward() { :on_the_road_home(next) } else { :on_the_way_out(next) }
+}
 
-// This is none until then, and again once he's home.
-pub live on_offer = if @first_unplayed is none { @next_chapter } else { none }
+expect [0, 6, 7, 9, 10].map(progress_after) == [
+  :on_the_way_out(:palace),
+  :on_the_way_out(:summit),
+  :on_the_road_home(:river),
+  :on_the_road_home(:home),
+  :home,
+]
+
+pub live progress = progress_after(@acts.size)
+
+// From then on there's a performance to watch, and the road home is open.
+pub live is_way_out_finished = @progress is not :on_the_way_out(_)
 
 // A scene that's played again replaces its old take, and leaves the others alone.
 pub fn keep(chapter: Chapter, first_depth: Depth, cues: [Cue]) {

@@ -23,9 +23,17 @@ pub table Chapter | title: Str {
 // The way out is a play in itself. Any scenes after these are the road home.
 pub const outward_scenes = 7
 
+// Scenes are counted from 1 wherever they're shown.
+pub fn Chapter.number(self) -> Int { Int(self) + 1 }
+
 pub fn Chapter.is_homeward(self) -> Bool { Int(self) >= outward_scenes }
 
 pub fn Chapter.next(self) -> Chapter? { Chapter.all.get(Int(self) + 1) }
+
+// The performance follows the last scene of the way out, and the last of the road home.
+pub fn Chapter.leads_to_performance(self) -> Bool {
+  @number() == outward_scenes or @number() == Chapter.all.size
+}
 
 // How far from the lamp he comes on in the first scene, and in a take that doesn't say.
 pub fn Chapter.set_depth(self) -> Depth { @script().scene.entrance.depth }
