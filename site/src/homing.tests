@@ -107,7 +107,7 @@ fn Player.finish_home(edit self) {
 
 // As in rescue.tests, this returns what the stray cues led to.
 fn expect_rescue(chapter: Chapter, strayed: [Cue], depth: Depth? = none) -> List<Event> {
-  first_depth = depth else chapter.set_depth()
+  first_depth = depth else chapter.default_depth()
   var player = Player { play: entering(chapter, first_depth) }
   events = player.hold(strayed)
   if player.play.errand() is none { return events }

@@ -1,5 +1,5 @@
 // A whole performance, written into the part of a link that follows the "#".
-import ./reel { Reel, read_acts, write_take }
+import ./reel { Reel, read_acts, write_act }
 import ./rules/cue { ticks_a_second }
 import ./rules/notation
 import ./tale { Chapter }
@@ -17,7 +17,7 @@ pub type Invitation = absent | damaged | whole(Reel)
 // This is none for a performance that's too long for `read` to accept.
 pub fn write(reel: Reel) -> Text? {
   if reel.acts.sum(act => act.cues.size) > most_ticks { return none }
-  prefix + reel.acts.map(act => write_take(act.chapter, act.first_depth, act.cues)).join(".")
+  prefix + reel.acts.map(act => write_act(act.chapter, act.first_depth, act.cues)).join(".")
 }
 
 pub fn read(fragment: Str) -> Invitation {

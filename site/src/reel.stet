@@ -61,9 +61,9 @@ pub fn Act.of(chapter: Chapter, first_depth: Depth, cues: [Cue]) -> Act? {
 fn Act.opening(self) -> Play { opening_at(@chapter, @first_depth) }
 
 // Each take has its own depth, so that it still plays when the scene before it is played again. The
-// set depth goes unsaid, as it did before there was any other.
-pub fn write_take(chapter: Chapter, first_depth: Depth, cues: [Cue]) -> Text {
-  notation.write_take(if first_depth == chapter.set_depth() { none } else { first_depth }, cues)
+// default depth goes unsaid, as it did before there was any other.
+pub fn write_act(chapter: Chapter, first_depth: Depth, cues: [Cue]) -> Text {
+  notation.write_take(if first_depth == chapter.default_depth() { none } else { first_depth }, cues)
 }
 
 // Reads a take for each scene in order, and stops at the first that's missing or damaged.
@@ -75,7 +75,7 @@ pub fn read_acts(takes: [Text]) -> List<Act> {
     written = takes.get(i) else break
     (depth, cues) = notation.read_take(written) else break
     if chapter == :palace and depth is not none { break }
-    acts.push(Act.of(chapter, depth else chapter.set_depth(), cues) else break)
+    acts.push(Act.of(chapter, depth else chapter.default_depth(), cues) else break)
   }
 
   acts
@@ -89,7 +89,7 @@ pub fn depth_for(chapter: Chapter, acts: [Act]) -> Depth? {
     }
   }
 
-  if chapter == :palace { chapter.set_depth() } else { acts.get(Int(chapter) - 1)?.last_depth }
+  if chapter == :palace { chapter.default_depth() } else { acts.get(Int(chapter) - 1)?.last_depth }
 }
 
 pub type Reel {

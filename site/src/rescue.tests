@@ -93,7 +93,7 @@ pub fn roaming(start: Play) -> List<Shadow> {
 // Plays the cues, or as many as come before the scene's end, and expects that the rest of the scene
 // can then be played, as a take that the page would keep. It returns what the cues led to.
 fn expect_rescue(chapter: Chapter, strayed: [Cue], depth: Depth? = none) -> List<Event> {
-  first_depth = depth else chapter.set_depth()
+  first_depth = depth else chapter.default_depth()
   var play = entering(chapter, first_depth), cues = List<Cue>(), events = List<Event>()
   for cue in strayed {
     if play.errand() is none { break }

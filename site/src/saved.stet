@@ -1,7 +1,7 @@
 // What the browser keeps between visits.
 import json { Json }
 import storage
-import ./reel { read_acts, write_take }
+import ./reel { read_acts, write_act }
 import ./rules/cue { Cue }
 import ./rules/optics { Depth }
 import ./tale { Chapter }
@@ -43,7 +43,7 @@ pub live is_way_out_finished = @progress is not :on_the_way_out(_)
 
 // A scene that's played again replaces its old take, and leaves the others alone.
 pub fn keep(chapter: Chapter, first_depth: Depth, cues: [Cue]) {
-  written = write_take(chapter, first_depth, cues)
+  written = write_act(chapter, first_depth, cues)
   @slot.change(it => {
     while it.takes.size <= Int(chapter) { it.takes.push("") }
     it.takes[Int(chapter)] = written

@@ -35,8 +35,9 @@ pub fn Chapter.leads_to_performance(self) -> Bool {
   @number() == outward_scenes or @number() == Chapter.all.size
 }
 
-// How far from the lamp he comes on in the first scene, and in a take that doesn't say.
-pub fn Chapter.set_depth(self) -> Depth { @script().scene.entrance.depth }
+// How far from the lamp he comes on in the first scene, and in a take that doesn't say. It gives
+// him what README.md calls the scene's set size.
+pub fn Chapter.default_depth(self) -> Depth { @script().scene.entrance.depth }
 
 // The storyteller's line and the puppeteer's hint for one errand.
 pub data Passage { line: Text, hint: Text }

@@ -1,5 +1,5 @@
 // A way through each scene, for the tests of the tale and of the page.
-import ./reel { write_take }
+import ./reel { write_act }
 import ./rules/cue { Cue }
 import ./rules/notation
 import ./rules/optics { Depth }
@@ -57,9 +57,9 @@ pub fn entering(chapter: Chapter, depth: Depth) -> Play {
   Play(chapter.script().scene.entered_at(depth))
 }
 
-// Every cue of the way through a scene, one for each tick, from its set depth or from another.
+// Every cue of the way through a scene, one for each tick, from its default depth or from another.
 pub fn cues_for(chapter: Chapter, start: [Cue] = [], depth: Depth? = none) -> List<Cue> {
-  var play = entering(chapter, depth else chapter.set_depth()), cues = List<Cue>()
+  var play = entering(chapter, depth else chapter.default_depth()), cues = List<Cue>()
   for cue in start { _ = play.step(cue) }
   for move in moves_for(chapter) { cues.append(make(edit play, move)) }
   cues
@@ -82,7 +82,7 @@ pub const homeward = Chapter.all.filter(chapter => chapter.is_homeward())
 pub data Leg { chapter: Chapter, depth: Depth, cues: List<Cue> }
 
 pub fn legs(scenes: Int = 7) -> List<Leg> {
-  var played = List<Leg>(), depth = Chapter.palace.set_depth()
+  var played = List<Leg>(), depth = Chapter.palace.default_depth()
   for chapter in Chapter.all[..scenes] {
     var play = entering(chapter, depth), cues = List<Cue>()
     for move in moves_for(chapter) { cues.append(make(edit play, move)) }
@@ -95,7 +95,7 @@ pub fn legs(scenes: Int = 7) -> List<Leg> {
 
 // The journey as it would be saved, after the way out or after some other number of scenes.
 pub fn takes(scenes: Int = 7) -> List<Text> {
-  legs(scenes).map(leg => write_take(leg.chapter, leg.depth, leg.cues))
+  legs(scenes).map(leg => write_act(leg.chapter, leg.depth, leg.cues))
 }
 
 pub fn shuttle_clock(play: Play) -> Int {

@@ -222,7 +222,7 @@ fn Play.steer(edit self, cue: Cue, edit events: List<Event>) {
   }
 
   if cue.pull != :toward_lamp { @ticks_warned = 0 }
-  if cue.pull is some(pull) { @draw(pull, edit events) }
+  if cue.pull is some(pull) { @pull(pull, edit events) }
   before = copy @place
   if cue.walk is some(side) { @walk(side, edit events) }
   is_moving = @place != before
@@ -268,7 +268,7 @@ fn Play.move_to(edit self, place: Place) -> Bool {
 fn Play.landing(self) -> Point? { @scene.resting_point(@shadow().feet, @done) }
 
 // A shadow that grows against a wall is eased away from it. Under a roof it stops growing.
-fn Play.draw(edit self, pull: Pull, edit events: List<Event>) {
+fn Play.pull(edit self, pull: Pull, edit events: List<Event>) {
   spec from = stance_of(old @place)
   spec drawn = from.pulled(pull)
   spec is_resting = old @props.carried is not none and must_warn(old self, pull)
