@@ -73,6 +73,14 @@ test "a fall puts him back where he stood to lift a thing, if he wouldn't fit wh
   expect play.shadow().feet == Point { x: 752, y: 540 } and play.shadow().height == 245
 }
 
+test "a fall can put him back astride a narrow chasm, with his middle two units from its edge" {
+  var play = played(:orchard, [:grow(215), :right(630), :shrink(150)])
+  expect stand(edit play, 60) == [:fell]
+
+  // The chasm is from 590 to 680.
+  expect play.shadow().feet == Point { x: 588, y: floor } and play.shadow().height == 215
+}
+
 test "the jar can't be carried up the cliff without the drum" {
   var play = played(:well, [:right(260), :lift, :grow(248)])
   push_right(edit play)

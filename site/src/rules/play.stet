@@ -1,6 +1,7 @@
 // One scene as it's being played. Every movement is only a proposal, which `move_to` accepts if the
 // shadow has room there. In each tick the scenery moves first, and then he does.
 import ./cue { Cue, Event, Pull, Side }
+import ./footing { Footing }
 import ./gait { Gait }
 import ./geometry { Point, cloth_height }
 import ./promises {
@@ -21,16 +22,13 @@ const lost_below = cloth_height + 200
 // While he's carrying something, a pull rests at the limit of sharpness for this many ticks.
 const ticks_of_warning = 30
 
-// After a fall he's put back at least this far from the edge, and from where any piece moves.
-const safe_margin = 40
-
 pub type Play {
   pub readonly scene: Frozen<Scene>,
   pub readonly place: Place,
   pub readonly props: Props,
   pub readonly done: Size = 0,
   pub readonly gait: Gait = Gait {},
-  footing: Place,
+  footing: Footing,
   pub readonly ticks_warned: Int where 0 <= it <= ticks_of_warning = 0,
   fall_speed: Int where 0 <= it <= fastest_fall = 0,
 }
@@ -48,9 +46,9 @@ pub type Play {
   }
   // He has room where he is, and there's always somewhere to put him back after a fall.
   claim stance_of(@place).fits(@scene, @done)
-  claim stance_of(@footing).fits(@scene, @done)
+  claim stance_of(@footing.place).fits(@scene, @done)
   // He'd be sharp enough there to keep what he's carrying.
-  claim if @props.carried is not none { @footing.shadow().focus() == :sharp }
+  claim if @props.carried is not none { @footing.place.shadow().focus() == :sharp }
 
 pub fn Play.new(take scene: Scene) -> Play {
   require scene.has_room(scene.entrance.shadow(), 0)
@@ -59,7 +57,7 @@ pub fn Play.new(take scene: Scene) -> Play {
 
   place = copy scene.entrance
   props = Props(scene.props)
-  Play { scene: Frozen.of(scene), place, props, footing: place }
+  Play { scene: Frozen.of(scene), place, props, footing: Footing(place) }
 }
 
 pub fn Play.shadow(self) -> Shadow { @place.shadow() }
@@ -184,10 +182,10 @@ fn Play.nudge(edit self, index: Int, right: Int, down: Int) -> Bool {
   along = @place.shifted(right: right, down: down)
   proof focus_follows_depth(@place)
   proof focus_follows_depth(along)
-  proof focus_follows_depth(@footing)
+  proof focus_follows_depth(@footing.place)
   place = if @rides(index) and scene.has_room(along.shadow(), @done) { along } else { copy @place }
   if not scene.has_room(place.shadow(), @done) { return false }
-  if not scene.has_room(@footing.shadow(), @done) { @footing = place }
+  @footing.note_scenery(place, scene, @done)
   @place = place
   @props.ride(@scene.pieces[index].rect, right, down)
   @scene = Frozen.of(scene)
@@ -241,7 +239,7 @@ fn Play.steer(edit self, cue: Cue, edit events: List<Event>) {
   }
 
   if not is_climbing { @fall(edit events) }
-  @gait.advance(cue.walk, is_moving, @fall_speed == 0 and not @is_over_ground(@place))
+  @gait.advance(cue.walk, is_moving, @fall_speed == 0 and not @is_over_ground())
 }
 
 fn Play.has_room(self, place: Place) -> Bool {
@@ -392,32 +390,20 @@ fn Play.fall(edit self, edit events: List<Event>) {
     invariant stance_of(@place).y == from.y + fallen
 
     if not @move_to(@place.shifted(down: 1)) {
-      @land()
+      @fall_speed = 0
+      @footing.note_standing(@place, @scene, @done)
       return
     }
   }
 
   if @shadow().feet.y > lost_below {
-    _ = @move_to(copy @footing)
+    _ = @move_to(copy @footing.place)
     @fall_speed = 0
     events.push(:fell)
   }
 }
 
-fn Play.land(edit self) {
-  @fall_speed = 0
-  span = @shadow().half_width + safe_margin
-  is_firm = [-span, 0, span].all(right => @is_over_ground(@place.shifted(right: right)))
-  if is_firm and not @is_near_track(@place) { @footing = @place }
-}
-
-fn Play.is_near_track(self, place: Place) -> Bool {
-  @scene.has_track_in(place.shadow().body().widened(safe_margin))
-}
-
-fn Play.is_over_ground(self, place: Place) -> Bool {
-  @scene.is_solid_at(place.shadow().feet, @done)
-}
+fn Play.is_over_ground(self) -> Bool { @scene.is_solid_at(@shadow().feet, @done) }
 
 fn Play.use_hand(edit self) -> Event {
   // A sharp shadow always gets a thing that's in reach.
@@ -436,18 +422,9 @@ fn Play.use_hand(edit self) -> Event {
   thing = near.prop.thing
   if @shadow().focus() != :sharp { return :too_blurred_to_lift(thing) }
 
-  if @footing.shadow().focus() != :sharp { @footing = @sharp_footing(near.at) }
+  @footing.note_lifting(@place, near.at, @scene, @done)
   @props.lift(near, @landing())
   in_hand.map(other => Event.swapped(from: other, to: thing)) else :lifted(thing)
-}
-
-// He was blurred on the last firm ground, so a fall now puts him back where the thing lay. Where
-// scenery moves, that may be no place to stand, and he goes back to that ground at this size.
-fn Play.sharp_footing(self, thing_at: Point) -> Place {
-  at_thing = Place.behind(thing_at, @place.depth)
-  if @has_room(at_thing) and not @is_near_track(at_thing) { return at_thing }
-  shrunk = @footing.at_depth(@place.depth)
-  if @scene.has_moving_pieces() and @has_room(shrunk) { shrunk } else { @place }
 }
 
 // An errand that would bring a piece on where he's standing waits until he has stepped clear.
@@ -461,9 +438,9 @@ fn Play.try_errand(edit self) -> Event? {
     if offered != wanted { return :not_wanted(offered) }
   }
 
-  proof focus_follows_depth(@footing)
+  proof focus_follows_depth(@footing.place)
   if not @scene.has_room(@shadow(), @done + 1) { return :in_the_way }
-  if not @scene.has_room(@footing.shadow(), @done + 1) { @footing = @place }
+  @footing.note_scenery(@place, @scene, @done + 1)
   if errand.needs is not none { @props.give() }
   @done += 1
   @props.uncover(@scene, @done)
