@@ -1,27 +1,26 @@
 // Finishes a scene of the road home from wherever he has got to. Time and a riding prop make too
-// many moments for the search in rescue.tests, so this does what a patient player would.
-import random
-import ./reel { Act, Reel, read_acts }
-import ./rescue { straying }
+// many moments for the search in search.tests, so this does what a patient player would.
+import ./reel { Reel, read_acts }
 import ./rules/cue { Cue, Event }
-import ./rules/geometry { Point }
+import ./rules/holding { hand, held, idle, left, right }
 import ./rules/notation
-import ./rules/optics { Depth }
 import ./rules/play { Play }
 import ./rules/take { Take }
 import ./tale { Chapter }
-import ./walkthrough { Move, cues_for, entering, homeward, make, moves_for, takes }
+import ./walkthrough { Move, cues_for, homeward, make, moves_for, takes, wandering }
 
-type Player { play: Play, cues: List<Cue> = [] }
+// `cues` are those that have led to `play`.
+pub data Player { play: Play, cues: List<Cue> = [] }
 
 fn Player.x(self) -> Int { @play.shadow().feet.x }
-fn Player.prop_x(self) -> Int? { @play.props.lying.first()?.at.x }
+pub fn Player.prop_x(self) -> Int? { @play.props.lying.first()?.at.x }
 
-fn Player.make(edit self, moves: [Move]) {
+pub fn Player.make(edit self, moves: [Move]) {
   for move in moves { @cues.append(make(edit @play, move)) }
 }
 
-fn Player.hold(edit self, cues: [Cue]) -> List<Event> {
+// Plays the cues, or as many as come before the scene's end, and returns what they led to.
+pub fn Player.follow(edit self, cues: [Cue]) -> List<Event> {
   var events = List<Event>()
   for cue in cues {
     if @play.errand() is none { break }
@@ -38,7 +37,7 @@ fn Player.fetch(edit self) {
     there = @prop_x() else return
     is_near = @play.in_reach() is not none
     walk = if there < @x() { left } else { right }
-    _ = @hold([if is_near { hand } else { walk }])
+    _ = @follow([if is_near { hand } else { walk }])
   }
 
   panic("he can't get the prop at {@prop_x() else 0}, from {@x()}")
@@ -56,10 +55,10 @@ fn Player.cross_river(edit self) {
 
 fn Player.finish_river(edit self) {
   // If he's afloat, this either lands him or gets him fished out.
-  _ = @hold(held(idle, 60))
+  _ = @follow(held(idle, 60))
   if 360 < @x() < 1140 {
     @make([:wait(0)])
-    while @x() > 300 and not @hold([left]).has(:fell) {}
+    while @x() > 300 and not @follow([left]).has(:fell) {}
   }
 
   @make([:shrink(200)])
@@ -89,7 +88,7 @@ fn Player.finish_home(edit self) {
   @make([:shrink(170)])
   for _ in 0..3 {
     @make([:left(1000)])
-    _ = @hold(held(idle, 40))
+    _ = @follow(held(idle, 40))
   }
 
   @make([:shrink(170), :right(1000)])
@@ -105,83 +104,14 @@ fn Player.finish_home(edit self) {
   @make([:right(1500)])
 }
 
-// As in rescue.tests, this returns what the stray cues led to.
-fn expect_rescue(chapter: Chapter, strayed: [Cue], depth: Depth? = none) -> List<Event> {
-  first_depth = depth else chapter.default_depth()
-  var player = Player { play: entering(chapter, first_depth) }
-  events = player.hold(strayed)
-  if player.play.errand() is none { return events }
+pub fn Player.finish(edit self, chapter: Chapter) {
+  if @play.errand() is none { return }
   match chapter {
-    :river => player.finish_river()
-    :town => player.finish_town()
-    else => player.finish_home()
+    :river => @finish_river()
+    :town => @finish_town()
+    :home => @finish_home()
+    else => panic("that scene isn't on the road home")
   }
-
-  expect Act.of(chapter, first_depth, player.cues) is not none
-  events
-}
-
-const idle = Cue {}
-const left = Cue { walk: :left }
-const right = Cue { walk: :right }
-const grow = Cue { pull: :toward_lamp }
-const shrink = Cue { pull: :toward_cloth }
-const hand = Cue { uses_hand: true }
-
-fn held(cue: Cue, ticks: Int) -> List<Cue> { List.filled(ticks, cue) }
-
-test "the road home can still be finished after a mishap at any second of the way through" {
-  set_time_limit(120s)
-  chapter = each(homeward)
-  mishaps: List<List<Cue>> = [
-    [hand],
-    held(idle, 420),
-    held(grow, 120),
-    held(shrink, 90) + held(right, 200) + [hand],
-    held(shrink, 90) + held(left, 200) + [hand],
-    held(grow, 120) + held(right, 200),
-  ]
-
-  way = cues_for(chapter)
-  var events = List<Event>()
-  for tick in 0..way.size by 60 {
-    for mishap in mishaps { events.append(expect_rescue(chapter, way[..tick] + mishap)) }
-  }
-
-  // The mishaps have to be real ones.
-  expect events.has(:fell) == (chapter != :town) and events.has(:barred)
-  expect events.any(event => event is :put_down(_)) == (chapter != :town)
-  expect events.any(event => event is :let_slip(_)) == (chapter != :town)
-}
-
-test "the cat can be got back from under the shut portcullis, or from behind it" {
-  var player = Player { play: Play(Chapter.home.script().scene) }
-  player.make(moves_for(:home)[..12] + [:shrink(125), :lift, :wait(270), :right(each(1372, 1385))])
-  player.make([:lift, :left(1330), :wait(0)])
-  expect player.play.scene.is_solid_at(Point { x: player.prop_x() else 0, y: 329 }, 1)
-  _ = expect_rescue(:home, player.cues)
-}
-
-// Part of the way through, and then up to thirty random stretches.
-fn wandering(chapter: Chapter, seed: u32) -> List<Cue> {
-  var chance = random.new(seed), cues = cues_for(chapter)
-  cues.truncate(chance.below(cues.size))
-  cues + straying(edit chance)
-}
-
-test "the road home can still be finished after wandering off from any point of it" (seed: u32) {
-  set_time_limit(120s)
-  chapter = homeward[seed % 3]
-  _ = expect_rescue(chapter, wandering(chapter, seed))
-}
-
-test "the road home can still be finished after coming on at any size and wandering off" (
-  seed: u32,
-  depth: Depth,
-) {
-  set_time_limit(120s)
-  var chance = random.new(seed)
-  _ = expect_rescue(homeward[seed % 3], straying(edit chance), depth: depth)
 }
 
 test "however he wanders, a fall puts him back on fixed ground, with what he carries" (seed: u32) {

@@ -1,4 +1,4 @@
-import ./rescue { roaming }
+import ./search { roaming }
 import ./tracing { Extent, outline }
 import ./walkthrough { turning_points }
 

@@ -1,6 +1,6 @@
 // How closely each cut-out keeps to the box that the rules use. README.md gives these figures.
 import ./art/lace { Spot }
-import ./rescue { roaming }
+import ./search { roaming }
 import ./tale { Chapter }
 import ./tracing { Extent, outline }
 import ./walkthrough { turning_points }

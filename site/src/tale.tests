@@ -1,4 +1,5 @@
 import ./rules/cue { Cue, Event, Pull }
+import ./rules/holding { grow, hold, idle, right }
 import ./rules/notation
 import ./rules/play { Play }
 import ./walkthrough { Move, cues_for, entering, homeward, make, moves_for, shuttle_clock }
@@ -7,10 +8,6 @@ fn played(chapter: Chapter, moves: [Move]) -> Play {
   var play = Play(chapter.script().scene)
   for move in moves { _ = make(edit play, move) }
   play
-}
-
-fn push_right(edit play: Play) {
-  for _ in 0..600 { _ = play.step(Cue { walk: :right }) }
 }
 
 test "every scene can be finished without a fall or a dropped prop" {
@@ -39,13 +36,13 @@ test "every scene can be finished, whatever size he comes on at" {
 test "no scene can be finished by walking right at one size" {
   chapter = each(Chapter.all)
   var play = played(chapter, [each(Move.shrink(125), Move.grow(245), Move.grow(400))])
-  push_right(edit play)
+  _ = hold(edit play, right, 600)
   expect play.errand() is not none
 }
 
 test "the key can't be carried over the gorge without the bridge" {
   var play = played(:gorge, [:shrink(140), :right(340), :lift, :right(520), :grow(248)])
-  push_right(edit play)
+  _ = hold(edit play, right, 600)
   expect play.props.carried?.thing == :key
   expect play.shadow().feet.x < 790
 }
@@ -57,9 +54,7 @@ test "he keeps the key through a fall, though he was blurred when he last stood 
     :shrink(140), :lift, :right(660),
   ])
 
-  var events = List<Event>()
-  for _ in 0..60 { events.append(play.step(Cue {})) }
-  expect events == [:fell] and play.props.carried?.thing == :key
+  expect hold(edit play, idle, 60) == [:fell] and play.props.carried?.thing == :key
   expect play.shadow().feet.x < 620 and play.shadow().feet.y == 540
 }
 
@@ -75,7 +70,7 @@ test "a fall puts him back where he stood to lift a thing, if he wouldn't fit wh
 
 test "a fall can put him back astride a narrow chasm, with his middle two units from its edge" {
   var play = played(:orchard, [:grow(215), :right(630), :shrink(150)])
-  expect stand(edit play, 60) == [:fell]
+  expect hold(edit play, idle, 60) == [:fell]
 
   // The chasm is from 590 to 680.
   expect play.shadow().feet == Point { x: 588, y: floor } and play.shadow().height == 215
@@ -83,14 +78,14 @@ test "a fall can put him back astride a narrow chasm, with his middle two units 
 
 test "the jar can't be carried up the cliff without the drum" {
   var play = played(:well, [:right(260), :lift, :grow(248)])
-  push_right(edit play)
+  _ = hold(edit play, right, 600)
   expect play.props.carried?.thing == :jar
   expect play.shadow().feet.y == 540
 }
 
 test "the tiger isn't frightened by a shadow that only just climbed the stair" {
   var play = played(:stair, [:grow(230), :right(380), :shrink(130), :right(740), :grow(300)])
-  push_right(edit play)
+  _ = hold(edit play, right, 600)
   expect play.done == 1 and play.shadow().feet.y == 410
 }
 
@@ -116,7 +111,7 @@ test "however he's moved, he never jumps, sticks in the air, or leaves a prop in
   }
 
   // The ferry may take most of a round trip to sweep him off.
-  _ = stand(edit play, if chapter == :river { 600 } else { 60 })
+  _ = hold(edit play, idle, if chapter == :river { 600 } else { 60 })
   expect not play.scene.has_room(play.place.shifted(down: 1).shadow(), play.done)
   for it in play.props.lying {
     expect not play.scene.is_buried(Point { x: it.at.x, y: it.at.y - 1 }, play.done)
@@ -162,12 +157,6 @@ test "wherever his feet can be, there's ground for a thing to land on, except ov
   }
 }
 
-fn stand(edit play: Play, ticks: Int) -> List<Event> {
-  var events = List<Event>()
-  for _ in 0..ticks { events.append(play.step(Cue {})) }
-  events
-}
-
 fn rect_of(play: Play, kind: Kind) -> Rect {
   play.scene.pieces.first_where(piece => piece.kind == kind)?.rect else panic("it isn't there")
 }
@@ -193,7 +182,7 @@ test "misty, he and the mirror ride through the thorns, each on the same spot of
 
 test "at any sharp size the thorns sweep him off the ferry, and he's put back with the mirror" {
   var play = played(:river, boarding + [each(Move.shrink(125), Move.grow(0), Move.grow(248))])
-  events = stand(edit play, 400)
+  events = hold(edit play, idle, 400)
   expect events.has(:caught_by_thorns) and events.last() == :fell
   expect play.shadow().body().right < 360 and play.shadow().feet.y == floor
   expect play.props.carried?.thing == :glass
@@ -236,7 +225,7 @@ fn time_left(play: Play) -> Int {
 
 test "at the largest sharp size he loses the race, and he goes back and wins it at full size" {
   var play = played(:town, [:left(170), :grow(248), :right(1160), :dash(200)])
-  push_right(edit play)
+  _ = hold(edit play, right, 600)
   expect is_shut(play) and play.shadow().body().right <= 1303
   for move in [Move.left(180), Move.grow(400), Move.right(930), Move.dash(200), Move.right(1500)] {
     _ = make(edit play, move)
@@ -257,7 +246,7 @@ test "no shadow that stays sharp gets under the portcullis" {
     start = Place.behind(Point { x: gate_bell.right - 1 + half_width, y: floor }, depth)
     var play =
       Play(Scene { ..scene, entrance: Place { ..start, across: start.across + depth - 1 } })
-    expect stand(edit play, 60).has(:rang)
+    expect hold(edit play, idle, 60).has(:rang)
     runners[depth] = play
   }
 
@@ -290,24 +279,24 @@ test "a giant who shrinks late is under the portcullis with half a second to spa
 
 test "a giant who shrinks only when the doorway stops him still gets through" {
   var play = played(:town, [:left(170), :grow(400), :right(1190), :shrink(200)])
-  push_right(edit play)
+  _ = hold(edit play, right, 600)
   expect play.errand() is none
 }
 
 test "the portcullis comes down as far as his head and waits, and then shuts behind him" {
   var play = played(:town, [:left(170), :grow(400), :right(900), :dash(150), :right(1350)])
-  expect stand(edit play, 600).last() == :holding_up(:portcullis)
+  expect hold(edit play, idle, 600).last() == :holding_up(:portcullis)
   expect rect_of(play, :portcullis).bottom == play.shadow().body().top
   _ = make(edit play, :right(1450))
-  expect not stand(edit play, 30).has(:holding_up(:portcullis)) and is_shut(play)
+  expect not hold(edit play, idle, 30).has(:holding_up(:portcullis)) and is_shut(play)
 }
 
 test "the lift waits when his head meets the roof, where he can't grow, and goes on as he shrinks" {
   var play = played(:home, [:right(960), :wait(0), :grow(each(200, 251, 400)), :right(1170)])
-  expect stand(edit play, 600).last() == :too_tall_to_ride(:lift)
+  expect hold(edit play, idle, 600).last() == :too_tall_to_ride(:lift)
   expect play.shadow().body().top == 140 and play.shadow().feet.y == rect_of(play, :lift).top
   before = copy play.place
-  for _ in 0..30 { _ = play.step(Cue { pull: :toward_lamp }) }
+  _ = hold(edit play, grow, 30)
   expect play.place == before
   for move in [Move.shrink(190), Move.wait(300)] { _ = make(edit play, move) }
   expect play.shadow().feet.y == 330
@@ -327,7 +316,7 @@ test "home can't be reached without the cat or the bell, at a walk, or after mis
     ),
   )
 
-  push_right(edit play)
+  _ = hold(edit play, right, 600)
   expect play.shadow().feet.y == 330 and play.shadow().body().right > 1360 and play.done == 1
 }
 
@@ -341,7 +330,7 @@ test "a giant can set off for the lift at any time within a second, and still be
 test "a giant who walks along the moving ferry goes his own pace and the ferry's" {
   var play = played(:river, [:right(200), :grow(400), :wait(0), :right(470), :wait(205)])
   (feet, deck) = (play.shadow().feet.x, rect_of(play, :ferry).left)
-  for _ in 0..10 { _ = play.step(Cue { walk: :right }) }
+  _ = hold(edit play, right, 10)
   ride = rect_of(play, :ferry).left - deck
   expect ride > 40 and play.shadow().feet.x - feet == 88 + ride
 }

@@ -1,6 +1,8 @@
-// A way through each scene, for the tests of the tale and of the page.
+// A way through each scene, and ways to stray from it, for the tests of the tale and of the page.
+import random
 import ./reel { write_act }
 import ./rules/cue { Cue }
+import ./rules/holding { grow, hand, held, idle, left, right, shrink }
 import ./rules/notation
 import ./rules/optics { Depth }
 import ./rules/play { Play }
@@ -65,6 +67,26 @@ pub fn cues_for(chapter: Chapter, start: [Cue] = [], depth: Depth? = none) -> Li
   cues
 }
 
+// Up to thirty random stretches.
+pub fn straying(edit chance: random.Rng) -> List<Cue> {
+  var cues = List<Cue>()
+  for _ in 0..chance.below(30) {
+    walk = [left, right, idle][chance.below(3)].walk
+    pull = [grow, shrink, idle][chance.below(3)].pull
+    cues.append(held(Cue { walk, pull }, chance.below(90)))
+    if chance.below(3) == 0 { cues.push(hand) }
+  }
+
+  cues
+}
+
+// Part of the way through, and then up to thirty random stretches.
+pub fn wandering(chapter: Chapter, seed: u32) -> List<Cue> {
+  var chance = random.new(seed), cues = cues_for(chapter)
+  cues.truncate(chance.below(cues.size))
+  cues + straying(edit chance)
+}
+
 // The scene as it opens, and then just after each of its errands.
 pub fn turning_points(chapter: Chapter) -> List<Play> {
   var play = Play(chapter.script().scene), points: List<Play> = [play]
@@ -121,12 +143,12 @@ fn is_made(move: Move, play: Play, ticks: Int) -> Bool {
 
 fn cue_for(move: Move) -> Cue {
   match move {
-    :right(_) => Cue { walk: :right }
-    :left(_) => Cue { walk: :left }
-    :grow(_) => Cue { pull: :toward_lamp }
-    :shrink(_) => Cue { pull: :toward_cloth }
-    :lift => Cue { uses_hand: true }
-    :wait(_) => Cue {}
+    :right(_) => right
+    :left(_) => left
+    :grow(_) => grow
+    :shrink(_) => shrink
+    :lift => hand
+    :wait(_) => idle
     :dash(_) => Cue { walk: :right, pull: :toward_cloth }
   }
 }

@@ -1,12 +1,9 @@
 import ./geometry { Rect }
+import ./holding { grow, hand, hold, idle, right, shrink }
 import ./scene { Kind, Prop, Thing }
 import ./track { Track, Way }
 
 const floor = 540
-const right = Cue { walk: :right }
-const grow = Cue { pull: :toward_lamp }
-const shrink = Cue { pull: :toward_cloth }
-const hand = Cue { uses_hand: true }
 
 fn piece(kind: Kind, left: Int, top: Int, right_edge: Int, bottom: Int) -> Piece {
   Piece { kind, rect: Rect { left, top, right: right_edge, bottom } }
@@ -31,12 +28,6 @@ fn lying(play: Play) -> List<(Thing, Int, Int)> {
 }
 
 fn zone(from: Int, to: Int) -> Rect { Rect { left: from, top: 0, right: to, bottom: floor } }
-
-fn hold(edit play: Play, cue: Cue, ticks: Int) -> List<Event> {
-  var events = List<Event>()
-  for _ in 0..ticks { events.append(play.step(cue)) }
-  events
-}
 
 test "in a second, a shadow that's twice the size goes twice as far" {
   for (depth, distance) in [(800, 165), (400, 330)] {
@@ -78,7 +69,7 @@ test "a wide stride crosses a chasm, and a short one falls and is put back" {
 
   var child = stage(300, 500, banks)
   expect hold(edit child, right, 60).is_empty()
-  expect hold(edit child, Cue {}, 60) == [:fell]
+  expect hold(edit child, idle, 60) == [:fell]
   expect child.shadow().feet == Point { x: 405, y: floor }
 }
 
@@ -172,7 +163,7 @@ test "a thing that he snatches as he falls comes back with him, to where it lay"
   _ = hold(edit play, shrink, 5)
   while play.shadow().feet.y == floor { _ = play.step(right) }
   expect play.step(hand) == [:lifted(:key)]
-  expect hold(edit play, Cue {}, 60) == [:fell]
+  expect hold(edit play, idle, 60) == [:fell]
   expect play.props.carried?.thing == :key and play.shadow().feet == Point { x: 495, y: floor }
 }
 
@@ -196,8 +187,6 @@ test "a step waits for him to stand clear, and a thing that it would cover ends 
   expect hold(edit play, right, 30) == List.filled(22, Event.in_the_way) + [:errand_done]
   expect lying(play) == [(:jar, 200, 480)]
 }
-
-const idle = Cue {}
 
 // It rests for a second at each end, and takes two to cross.
 fn shuttle(left: Int, right_edge: Int, way: Way, length: Int) -> Piece {
