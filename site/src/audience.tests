@@ -1,7 +1,7 @@
 import test_tabs { BrowserTab, css, wait }
 import ./puppeteer {
   begin, elements_in, expect_children, is_in_window, on_phone, play_scene, return_with,
-  shadow_height, shadow_x, title,
+  shadow_height, shadow_x, slider_end, time, title, wind_to_end,
 }
 import ./walkthrough { finishing_from, outward, takes }
 
@@ -15,8 +15,6 @@ fn seated(scenes: Int = 7) -> BrowserTab {
   tab.click("Watch your play")
   tab
 }
-
-fn time(tab: BrowserTab) -> Text { tab.texts(css(".clock")).join("").cut(' ').0 }
 
 // This lists all that may be there, so anything from backstage fails it, whatever its name.
 // cloth.tests does the same for what's on the cloth.
@@ -52,8 +50,7 @@ test "playing or paused, the audience's side has nothing on it but the cloth and
   set_time_limit(120s)
   tab = seated(scenes: each(7, 10))
   tab.set_frame_rate(10)
-  length = tab.attribute(css("input"), "max")?.to_int() else panic("the slider has no end")
-  for position in 0..length - 10 by 200 {
+  for position in 0..slider_end(tab) - 10 by 200 {
     tab.type("Time", "{position}")
     wait(100ms)
     expect_only_the_auditorium(tab)
@@ -62,7 +59,7 @@ test "playing or paused, the audience's side has nothing on it but the cloth and
     tab.click("Play")
   }
 
-  tab.type("Time", "{length}")
+  wind_to_end(tab)
   expect tab.is_visible("The End")
   expect_only_the_auditorium(tab)
 }
@@ -109,7 +106,7 @@ test "it can be paused, wound on, and watched again when it's over" {
   expect tab.texts(css(".clock")) == ["0:03 / 2:03"]
   expect tab.has_text(css(".line"), "One day the sun did not rise")
 
-  tab.type("Time", tab.attribute(css("input"), "max") else panic("the slider has no end"))
+  wind_to_end(tab)
   expect tab.is_visible("The End")
   tab.click("Watch again")
   wait(1100ms)

@@ -1,7 +1,7 @@
 import test_tabs { BrowserTab, becomes_true, css, role, wait }
 import ./puppeteer {
-  begin, begin_at, hold, on_phone, overlap, play_moves, play_scene, remark, shadow_height, shadow_x,
-  transform_of,
+  band, begin, begin_at, hold, on_phone, overlap, play_moves, play_scene, remark, shadow_height,
+  shadow_x, transform_of,
 }
 import ./tale { Chapter }
 import ./walkthrough { Move, homeward, takes }
@@ -11,7 +11,7 @@ with test_tabs
 fn gauge(tab: BrowserTab) -> List<Text> {
   reading = tab.attribute(css(".scale"), "aria-valuenow") else panic("the gauge has no reading")
   expect (tab.attribute(css(".needle"), "style") else "").contains("left: {reading}%")
-  [reading] + tab.texts(css(".scale .current")) + tab.texts(css(".power"))
+  [reading, band(tab)] + tab.texts(css(".power"))
 }
 
 test "the gauge follows the shadow from sharp to misty" {

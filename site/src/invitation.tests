@@ -1,5 +1,5 @@
 import test_tabs { css, open_tab, wait }
-import ./puppeteer { begin, return_with, shadow_height, title }
+import ./puppeteer { begin, copy_link, return_with, shadow_height, title }
 import ./rules/cue { Cue }
 import ./walkthrough { finishing_from, legs, takes }
 
@@ -29,11 +29,8 @@ test "a friend sees the performance that was copied, and keeps a journey of thei
     with test_tabs {
   tab = return_with(["d99" + finishing_from(:palace, "d99")] + takes()[1..])
   tab.click("Watch your play")
-  tab.click("Copy link")
-  wait(100ms)
+  fragment = copy_link(tab)
   expect tab.is_visible("Copied")
-  (address, some(fragment)) = (tab.copied() else "").cut('#') else panic("no link was copied")
-  expect address.starts_with("http")
 
   friend = open_tab("/#{fragment}", browser: "friend")
   friend.click("Turn the sound off")

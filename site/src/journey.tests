@@ -1,14 +1,13 @@
 // He keeps his size from one scene to the next, however the next is opened.
 import test_tabs { BrowserTab, css, open_tab, wait }
 import ./puppeteer {
-  begin, begin_at, choices, hold, play_moves, play_scene, puppet_depth, return_with, shadow_blur,
-  shadow_height, title, transform_of,
+  band, begin, begin_at, choices, copy_link, hold, play_moves, play_scene, puppet_depth,
+  return_with, shadow_blur, shadow_height, slider_end, title, transform_of, wind_to_end,
 }
 import ./walkthrough { Move, moves_for, takes }
+import ./written_down { old_journey }
 
 with test_tabs
-
-fn gauge(tab: BrowserTab) -> Text { tab.texts(css(".scale .current")).join("") }
 
 // Plays the open scene, with one more change of size before its last walk. The next scene's curtain
 // hasn't lifted yet when this returns.
@@ -28,7 +27,7 @@ test "he finishes scene 1 at his smallest, and comes on so in scene 2, while sce
   tab = begin()
   expect_entrance(tab, (230.0, 540.0), 238.0)
   finish_after(tab, :palace, [:shrink(125)])
-  expect title(tab) == "The Elephant’s Toll" and gauge(tab) == "sharp"
+  expect title(tab) == "The Elephant’s Toll" and band(tab) == "sharp"
   expect_entrance(tab, (130.0, 540.0), 125.0)
   tab.click("Scene 1")
   expect_entrance(tab, (230.0, 540.0), 238.0)
@@ -38,7 +37,7 @@ test "he finishes scene 3 at full size, and comes on so in scene 4, and when it'
   tab = begin_at(:wood)
   finish_after(tab, :wood, [:grow(400)])
   for _ in 0..2 {
-    expect title(tab) == "The Bell and the Bridge" and gauge(tab) == "misty"
+    expect title(tab) == "The Bell and the Bridge" and band(tab) == "misty"
     expect_entrance(tab, (110.0, 540.0), 400.0)
     expect puppet_depth(tab) == 250 and shadow_blur(tab) == "8.16"
     wait(1100ms)
@@ -103,9 +102,8 @@ test "when a scene is finished again, the next opens at the new size, and the la
 // than these steps, and he stands still for it.
 fn openings_seen(tab: BrowserTab) -> List<F64> {
   tab.click("Pause")
-  length = tab.attribute(css("input"), "max")?.to_int() else panic("the slider has no end")
   var heights = List<F64>()
-  for position in 0..length by 90 {
+  for position in 0..slider_end(tab) by 90 {
     tab.type("Time", "{position}")
     next = Chapter.all.get(heights.size) else break
     if tab.count(css(".cloth.{next.name}")) == 1 { heights.push(shadow_height(tab)) }
@@ -137,9 +135,7 @@ test "the audience sees him keep his size, watching or winding, and so does a fr
 
   seen = openings_seen(tab)
   expect seen.size == 7 and (seen[0], seen[1], seen[3]) == (238.0, 125.0, 400.0)
-  tab.click("Copy link")
-  wait(100ms)
-  (_, some(fragment)) = (tab.copied() else "").cut('#') else panic("no link was copied")
+  fragment = copy_link(tab)
   for ending in ["", "."] {
     friend = open_tab("/#{fragment}{ending}", browser: "friend{ending.size}")
     friend.click("Turn the sound off")
@@ -148,15 +144,13 @@ test "the audience sees him keep his size, watching or winding, and so does a fr
   }
 }
 
-const old_journey: [u8] = embed "../../test/journey.txt"
-
 test "an earlier version's journey is shown at its set sizes, and goes on at the sizes it ended at" {
-  tab = return_with(old_journey.utf8_lossy().lines().map(line => Text(line)))
+  tab = return_with(old_journey)
   tab.click("Watch your play")
   expect openings_seen(tab) == [238.0, 153.0, 166.0, 166.0, 142.0, 153.0, 153.0]
 
   // The slider's end shows the size at which he lit the lamp.
-  tab.type("Time", tab.attribute(css("input"), "max") else panic("the slider has no end"))
+  wind_to_end(tab)
   height = shadow_height(tab)
   tab.click("Take the road home")
   expect shadow_height(tab) == height and height != 166.0

@@ -1,22 +1,19 @@
 import test_tabs { BrowserTab, css, open_tab, wait }
 import ./puppeteer {
-  begin_at, choices, is_in_window, on_phone, overlap, play_scene, return_with, title,
+  begin_at, choices, copy_link, is_in_window, on_phone, overlap, play_scene, return_with, title,
+  wind_to_end,
 }
 import ./tale { Chapter }
 import ./walkthrough { takes }
+import ./written_down { old_journey }
 
 with test_tabs
 
-const old_journey: [u8] = embed "../../test/journey.txt"
-
 // From the audience's side, the scene that the play ends with and the link to it.
 fn ending_and_link(tab: BrowserTab) -> (Chapter?, Text) {
-  tab.type("Time", tab.attribute(css("input"), "max") else panic("the slider has no end"))
+  wind_to_end(tab)
   expect tab.is_visible("The End")
-  tab.click("Copy link")
-  wait(100ms)
-  (_, some(fragment)) = (tab.copied() else "").cut('#') else panic("no link was copied")
-  (Chapter.all.first_where(it => tab.count(css(".cloth.{it.name}")) == 1), fragment)
+  (Chapter.all.first_where(it => tab.count(css(".cloth.{it.name}")) == 1), copy_link(tab))
 }
 
 test "the road home is offered from the seventh scene's end until the tenth's" {
@@ -45,9 +42,8 @@ test "after scene 7 the audience sees seven scenes, and is offered the road home
 
 test "an old journey goes on home, and its play grows to ten scenes only when he's there" {
   set_time_limit(120s)
-  old_takes = old_journey.utf8_lossy().lines().map(line => Text(line))
-  old_link = "play=" + old_takes.join(".")
-  tab = return_with(old_takes)
+  old_link = "play=" + old_journey.join(".")
+  tab = return_with(old_journey)
   for (way_in, chapter) in [
     ("Take the road home", Chapter.river),
     ("Go on to scene 9", Chapter.town),

@@ -9,9 +9,11 @@ import ./tracing { Extent }
 import ./walkthrough { Move, entering, make, moves_for, takes }
 
 // Sound would move a test to Chromium, where a whole scene takes several times as long.
+fn mute(tab: BrowserTab) { tab.store(:local, "prince-and-lamp-muted", "true") }
+
 pub fn open_quietly() -> BrowserTab {
   tab = open_tab("/")
-  tab.store(:local, "prince-and-lamp-muted", "true")
+  mute(tab)
   tab
 }
 
@@ -24,21 +26,20 @@ pub fn begin() -> BrowserTab {
 }
 
 // Opens the page as someone who has played these takes before.
-pub fn return_with(takes: [Text]) -> BrowserTab {
-  tab = open_quietly()
-  tab.store(:local, "prince-and-lamp", "\{\"takes\":{json.encode(takes)}}")
-  tab.reload()
-  tab
-}
+pub fn return_with(takes: [Text]) -> BrowserTab { reload_with(open_tab("/"), takes) }
 
-// Opens an address on a phone of this size, as someone who has played these takes before.
+// Does the same on a phone of this size.
 pub fn on_phone(width: Int, height: Int, takes: [Text], address: Str = "/") -> BrowserTab {
   tab = open_blank_tab()
   tab.add_touch_screen()
   tab.resize(width, height)
   tab.set_frame_rate(4)
   tab.visit(address)
-  tab.store(:local, "prince-and-lamp-muted", "true")
+  reload_with(tab, takes)
+}
+
+fn reload_with(tab: BrowserTab, takes: [Text]) -> BrowserTab {
+  mute(tab)
   tab.store(:local, "prince-and-lamp", "\{\"takes\":{json.encode(takes)}}")
   tab.reload()
   tab
@@ -68,9 +69,30 @@ pub fn choices(tab: BrowserTab) -> List<Text> { tab.texts(css(".choices button")
 
 pub fn remark(tab: BrowserTab) -> Text { tab.texts(css(".remark")).join("") }
 
-pub fn hold(tab: BrowserTab, key: Str, time: Duration) {
+// The part of the gauge that's marked, which is "sharp", "soft" or "misty".
+pub fn band(tab: BrowserTab) -> Text { tab.texts(css(".scale .current")).join("") }
+
+// How far into the performance the clock says it is.
+pub fn time(tab: BrowserTab) -> Text { tab.texts(css(".clock")).join("").cut(' ').0 }
+
+pub fn slider_end(tab: BrowserTab) -> Int {
+  tab.attribute("Time", "max")?.to_int() else panic("the slider has no end")
+}
+
+pub fn wind_to_end(tab: BrowserTab) { tab.type("Time", "{slider_end(tab)}") }
+
+// Presses "Copy link", and gives the part of the link that follows the "#".
+pub fn copy_link(tab: BrowserTab) -> Text {
+  tab.click("Copy link")
+  wait(100ms)
+  (address, some(fragment)) = (tab.copied() else "").cut('#') else panic("no link was copied")
+  expect address.starts_with("http")
+  fragment
+}
+
+pub fn hold(tab: BrowserTab, key: Str, duration: Duration) {
   tab.key_down(key)
-  wait(time)
+  wait(duration)
   tab.key_up(key)
 }
 

@@ -1,5 +1,6 @@
 import random
 import ./walkthrough { entering, finishing_from, legs, outward, takes }
+import ./written_down { kept_size, old_journey, old_road_home }
 
 fn whole_reel() -> Reel {
   Reel.of(read_acts(takes(Chapter.all.size))) else panic("a walkthrough doesn't finish")
@@ -73,20 +74,13 @@ test "a damaged take loses its scene and those after it, and leaves no performan
   expect Reel.of(read_acts(damaged)) is none
 }
 
-// The walkthrough's takes are worked out afresh from the rules, so they can't show that a change
-// has spoiled what people have saved. These were written down once, with their falls and dropped
-// props.
-const old_journey: [u8] = embed "../../test/journey.txt"
-
 test "a journey that an earlier version saved still plays to its end" {
-  acts = read_acts(old_journey.utf8_lossy().lines().map(line => Text(line)))
+  acts = read_acts(old_journey)
   expect acts.map(act => act.chapter) == outward
 }
 
-const old_road_home: [u8] = embed "../../test/road_home.txt"
-
 test "a road home that was written down, with its near misses, plays and winds to the same moments" {
-  written = (old_journey.utf8_lossy() + old_road_home.utf8_lossy()).lines().map(line => Text(line))
+  written = old_journey + old_road_home
   var watched = Reel.of(read_acts(written)) else panic("the journey isn't whole")
   expect watched.acts.map(act => act.chapter) == Chapter.all
   watched.wind_to(watched.start_of(:river))
@@ -108,10 +102,8 @@ test "a road home that was written down, with its near misses, plays and winds t
   }
 }
 
-const kept_size: [u8] = embed "../../test/kept_size.txt"
-
 test "a journey that was written down with its sizes still plays, each scene from the last one's" {
-  acts = read_acts(kept_size.utf8_lossy().lines().map(line => Text(line)))
+  acts = read_acts(kept_size)
   expect acts.map(act => act.chapter) == Chapter.all
   for act in acts { expect depth_for(act.chapter, acts) == act.first_depth }
 }
@@ -128,7 +120,7 @@ fn stirred(sum: Int, play: Play, events: [Event]) -> Int {
 // These sums were written down before any scenery could move.
 test "an earlier version's journey, and wandering off from it, play tick for tick as they did" {
   set_time_limit(120s)
-  acts = read_acts(old_journey.utf8_lossy().lines().map(line => Text(line)))
+  acts = read_acts(old_journey)
   var reel = Reel.of(acts) else panic("the old journey isn't whole")
   var chance = random.new(1), watched = 0, wandered = 0
   while not reel.is_over() {

@@ -1,6 +1,6 @@
 import random
 import test_tabs { BrowserTab, css, wait }
-import ./puppeteer { return_with }
+import ./puppeteer { return_with, slider_end, time }
 import ./walkthrough { takes }
 
 with test_tabs
@@ -20,13 +20,7 @@ fn paused_at(position: Int) -> BrowserTab {
   tab
 }
 
-fn time(tab: BrowserTab) -> Text { tab.texts(css(".clock")).join("").cut(' ').0 }
-
 fn position(tab: BrowserTab) -> Int { tab.value("Time").to_int() else panic("that isn't a tick") }
-
-fn length(tab: BrowserTab) -> Int {
-  tab.attribute("Time", "max")?.to_int() else panic("the slider has no end")
-}
 
 // The scene, his place and size, and the line that's being spoken.
 fn picture(tab: BrowserTab) -> List<Text?> {
@@ -59,10 +53,10 @@ test "the arrows stop at the play's two ends" {
   tab = paused_at(180)
   tab.press("left")
   expect time(tab) == "0:00" and position(tab) == 0
-  tab.type("Time", "{length(tab) - 120}")
+  tab.type("Time", "{slider_end(tab) - 120}")
   expect not tab.is_visible("The End")
   tab.press("right")
-  expect tab.is_visible("The End") and position(tab) == length(tab)
+  expect tab.is_visible("The End") and position(tab) == slider_end(tab)
 }
 
 test "the left arrow winds a running play back, and it runs on from there" {
@@ -98,7 +92,7 @@ test "after any keys, drags and pauses, the play is where they put it, and runs 
   set_time_limit(120s)
   tab = watching_from(3600)
   tab.set_frame_rate(10)
-  end = length(tab)
+  end = slider_end(tab)
   var expected = 3600, was_paused = false
   for step in random_steps(each(1..=4), end) {
     match step {
