@@ -1,7 +1,8 @@
 #!/usr/bin/env node
 // With a high-contrast theme, dark or light, the shadow is still dark on a lit cloth.
 import assert from "node:assert/strict";
-import { keptSize, withTab } from "./lib/chromium.mjs";
+import { withTab } from "./lib/chromium.mjs";
+import { keptSize } from "./lib/journeys.mjs";
 import { checkColors, paintOf } from "./lib/paint.mjs";
 import { forceColors, openScene, press, returnWith, waitForCurtain, windUntil } from "./lib/playhouse.mjs";
 

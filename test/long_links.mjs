@@ -1,7 +1,8 @@
 #!/usr/bin/env node
 // A stranger's link that asks for days of movement has to be refused without using much memory.
 import assert from "node:assert/strict";
-import { keptSize, roadHome, takes, withTab } from "./lib/chromium.mjs";
+import { withTab } from "./lib/chromium.mjs";
+import { keptSize, oldJourney, oldRoadHome } from "./lib/journeys.mjs";
 
 const mostMegabytes = 100;
 
@@ -9,11 +10,11 @@ const mostMegabytes = 100;
 const links = {
   "one long take": "a99".repeat(143_000),
   "a take that's damaged at its very end": "a99".repeat(143_000) + "z",
-  "seven long takes": takes.map((take) => "a99".repeat(20_000) + take).join("."),
-  "a long take after a whole journey": [...takes, "a99".repeat(143_000)].join("."),
-  "a long take on the road home": [...takes, "a99".repeat(142_000) + roadHome.join(".")].join("."),
-  "a long take that begins with a depth": [takes[0], "250" + "a99".repeat(143_000)].join("."),
-  "a depth that goes on and on": [takes[0], "2".repeat(430_000)].join("."),
+  "seven long takes": oldJourney.map((take) => "a99".repeat(20_000) + take).join("."),
+  "a long take after a whole journey": [...oldJourney, "a99".repeat(143_000)].join("."),
+  "a long take on the road home": [...oldJourney, "a99".repeat(142_000) + oldRoadHome.join(".")].join("."),
+  "a long take that begins with a depth": [oldJourney[0], "250" + "a99".repeat(143_000)].join("."),
+  "a depth that goes on and on": [oldJourney[0], "2".repeat(430_000)].join("."),
   "takes of just under an hour each": Array(66).fill("a99".repeat(2_160)).join("."),
   "nothing but empty takes": ".".repeat(430_000),
 };
@@ -31,7 +32,7 @@ for (const [name, link] of Object.entries(links)) {
 // brings the link close to the hour.
 const wait = "a99".repeat(1_980);
 const longest = [
-  [...takes, ...roadHome.slice(0, 2), wait + roadHome[2]].join("."),
+  [...oldJourney, ...oldRoadHome.slice(0, 2), wait + oldRoadHome[2]].join("."),
   [...keptSize.slice(0, 9), keptSize[9].replace(/^\d+/, (depth) => depth + wait)].join(".") + ".",
 ];
 

@@ -2,9 +2,10 @@
 // Reads the cloth's pixels, on both sides, so that no style sheet can hide a shape, give it the
 // color of another kind of shape, or turn off the blur.
 import assert from "node:assert/strict";
-import { roadHome, takes, withTab } from "./lib/chromium.mjs";
+import { withTab } from "./lib/chromium.mjs";
+import { oldJourney, oldRoadHome } from "./lib/journeys.mjs";
 import { checkColors, colors, paintOf } from "./lib/paint.mjs";
-import { openScene, returnWith, scenes, windUntil } from "./lib/playhouse.mjs";
+import { holdUntil, openScene, returnWith, scenes, windUntil } from "./lib/playhouse.mjs";
 
 // `bringAbout` moves him, or winds the play, until the page has a match for a selector.
 async function checkBlur(tab, side, bringAbout) {
@@ -27,11 +28,7 @@ async function backstage(tab) {
   }
 
   assert.equal(seen.size, Object.keys(colors).length);
-  await checkBlur(tab, "backstage", async (code, selector) => {
-    await tab.send("Input.dispatchKeyEvent", { type: "keyDown", code, key: code });
-    await tab.waitFor(selector);
-    await tab.send("Input.dispatchKeyEvent", { type: "keyUp", code, key: code });
-  });
+  await checkBlur(tab, "backstage", (code, selector) => holdUntil(tab, code, selector));
 }
 
 async function audience(tab) {
@@ -57,6 +54,6 @@ async function audience(tab) {
 
 // The two sides are read at once, each in a browser of its own, to keep this under a minute.
 await Promise.all([backstage, audience].map((side) => withTab(async (tab) => {
-  await returnWith(tab, [...takes, ...roadHome]);
+  await returnWith(tab, [...oldJourney, ...oldRoadHome]);
   await side(tab);
 })));

@@ -2,9 +2,11 @@
 // Holds each screen of the page to the same rules of layout, on phones from 320×568 to 412×915 held
 // either way, and in some larger windows.
 import assert from "node:assert/strict";
-import { keptSize, withTab } from "./lib/chromium.mjs";
+import { readFileSync } from "node:fs";
+import { withTab } from "./lib/chromium.mjs";
+import { keptSize } from "./lib/journeys.mjs";
 import {
-  openScene, press, returnWith, scenes, settle, startTime, stopTime, useScreen, windUntil,
+  holdUntil, openScene, press, returnWith, scenes, settle, stopTime, useScreen, windUntil,
 } from "./lib/playhouse.mjs";
 import { wordsShown } from "./lib/words.mjs";
 
@@ -82,17 +84,13 @@ const reword = (tab, selector, words) => tab.run((selector, words) => {
   node.data = words;
 }, selector, words);
 
-// remarks.tests checks that the page has nothing longer to say than these.
-async function sayTheMost(tab) {
-  const longest = {
-    ".line": "One day the sun did not rise. “It is only a lamp,” said the old nurse, “and someone has let it go out.”",
-    ".hint": "Leave the cat on the lift. Wait at the bell as a giant, and run as the lift lands. Shrink, and take her in.",
-    ".remark": "The portcullis is waiting, since his head has met the roof. Move him toward the cloth.",
-    ".power": "Too blurred to lift, too sharp for thorns.",
-  };
+// These are listed by the class of the element that says them. remarks.tests checks that the page has
+// nothing longer to say.
+const longestWords = JSON.parse(readFileSync("test/longest_words.json", "utf8"));
 
-  for (const [selector, words] of Object.entries(longest)) {
-    if (await tab.has(`${selector}:not(:has(button))`)) await reword(tab, selector, words);
+async function sayTheMost(tab) {
+  for (const [name, words] of Object.entries(longestWords)) {
+    if (await tab.has(`.${name}:not(:has(button))`)) await reword(tab, `.${name}`, words);
   }
 }
 
@@ -117,22 +115,14 @@ async function backstage(tab) {
     await check(tab, `backstage at the longest title, with ${count} scenes saved`, true);
   }
 
-  const holdUntil = async (code, selector) => {
-    await startTime(tab);
-    await tab.send("Input.dispatchKeyEvent", { type: "keyDown", code, key: code });
-    await tab.waitFor(selector);
-    await stopTime(tab);
-    await tab.send("Input.dispatchKeyEvent", { type: "keyUp", code, key: code });
-  };
-
   await openScene(tab, 9);
-  await holdUntil("ArrowLeft", ".countdown");
+  await holdUntil(tab, "ArrowLeft", ".countdown");
   await sayTheMost(tab);
   await check(tab, "in the last race");
 
   // The oil is the prop that begins nearest an edge.
   await openScene(tab, 6);
-  await holdUntil("ArrowLeft", ".prompt");
+  await holdUntil(tab, "ArrowLeft", ".prompt");
   await check(tab, "within reach of the oil");
 }
 

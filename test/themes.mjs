@@ -2,21 +2,16 @@
 // In every room and scene, a high-contrast theme changes no pixel of the cloth, and leaves all words
 // and controls standing out from what's behind them.
 import assert from "node:assert/strict";
-import { keptSize, withTab } from "./lib/chromium.mjs";
+import { withTab } from "./lib/chromium.mjs";
+import { keptSize } from "./lib/journeys.mjs";
+import { photograph, readPictures } from "./lib/pictures.mjs";
 import {
-  forceColors, openScene, press, returnWith, scenes, settle, startTime, stopTime, useScreen, windUntil,
+  forceColors, holdUntil, openScene, press, returnWith, scenes, settle, stopTime, useScreen, windUntil,
 } from "./lib/playhouse.mjs";
 import { wordsShown } from "./lib/words.mjs";
 
 // Runs in the page. It compares the usual picture with the theme's, and says what's wrong.
-async function faultsIn(pictures, words) {
-  const [usual, themed] = await Promise.all(pictures.map(async (base64) => {
-    const bitmap = await createImageBitmap(new Blob([Uint8Array.from(atob(base64), (it) => it.charCodeAt())]));
-    const pen = new OffscreenCanvas(bitmap.width, bitmap.height).getContext("2d", { willReadFrequently: true });
-    pen.drawImage(bitmap, 0, 0);
-    return pen;
-  }));
-
+function faultsIn([usual, themed], words) {
   const boxesOf = (selector) => [...document.querySelectorAll(selector)].map((it) => it.getBoundingClientRect());
   const pixelsOf = (pen, { left, top, right, bottom }) => {
     const [x, y] = [Math.max(left, 0) + 1, top + 1];
@@ -60,15 +55,16 @@ const faults = [];
 
 async function tour(tab, width, height) {
   async function check(where, showsTitle) {
-    const photograph = async (scheme) => {
+    const photographWith = async (scheme) => {
       await forceColors(tab, scheme);
       await settle(tab, showsTitle);
-      return (await tab.send("Page.captureScreenshot", { optimizeForSpeed: true })).data;
+      return photograph(tab);
     };
 
-    const usual = await photograph();
+    const usual = await photographWith();
     for (const scheme of ["dark", "light"]) {
-      const found = await tab.run(faultsIn, [usual, await photograph(scheme)], await tab.run(wordsShown));
+      const themed = await photographWith(scheme);
+      const found = await readPictures(tab, faultsIn, [usual, themed], await tab.run(wordsShown));
       faults.push(...found.map((it) => `${width}×${height}, ${scheme}, ${where}: ${it}`));
     }
   }
@@ -99,11 +95,7 @@ async function tour(tab, width, height) {
     await check(`backstage in ${scene}`);
   }
 
-  // He stays at the bell, which keeps the countdown showing.
-  await startTime(tab);
-  await tab.send("Input.dispatchKeyEvent", { type: "keyDown", code: "ArrowLeft", key: "ArrowLeft" });
-  await tab.waitFor(".countdown");
-  await stopTime(tab);
+  await holdUntil(tab, "ArrowLeft", ".countdown");
   await check("in the last race");
 }
 

@@ -8,11 +8,6 @@ import { tmpdir } from "node:os";
 import { extname, join } from "node:path";
 import { setTimeout as sleep } from "node:timers/promises";
 
-const linesOf = (file) => readFileSync(file, "utf8").trim().split("\n");
-export const takes = linesOf("test/journey.txt");
-export const roadHome = linesOf("test/road_home.txt");
-export const keptSize = linesOf("test/kept_size.txt");
-
 const types = { ".html": "text/html", ".js": "text/javascript", ".css": "text/css" };
 
 function serve(request, response) {

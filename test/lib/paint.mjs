@@ -1,5 +1,6 @@
 // Reads the colors that Chromium has really painted.
 import assert from "node:assert/strict";
+import { photograph, readPictures } from "./pictures.mjs";
 
 // This is README.md's table of colors.
 const isBlack = ([r, g, b]) => r < 60 && g < 40 && b < 40;
@@ -13,14 +14,8 @@ export const colors = {
 
 // Runs in the page. It compares pictures with and without a shape, and gives the colors that the
 // shape adds, commonest first, how much light it stops at most, and the width of its sharpest edge.
-async function compare(...pictures) {
-  const [shown, hidden] = await Promise.all(pictures.map(async (base64) => {
-    const bitmap = await createImageBitmap(new Blob([Uint8Array.from(atob(base64), (it) => it.charCodeAt())]));
-    const pen = new OffscreenCanvas(bitmap.width, bitmap.height).getContext("2d");
-    pen.drawImage(bitmap, 0, 0);
-    return pen.getImageData(0, 0, bitmap.width, bitmap.height);
-  }));
-
+function compare(pens) {
+  const [shown, hidden] = pens.map((pen) => pen.getImageData(0, 0, pen.canvas.width, pen.canvas.height));
   const tally = new Map();
   let darkest = 0, steepest = 0, before = null;
   for (let at = 0; at < shown.data.length; at += 4) {
@@ -43,7 +38,7 @@ async function compare(...pictures) {
 }
 
 export async function paintOf(tab, selector, index = 0) {
-  const photograph = async (visibility) => {
+  const photographShape = async (visibility) => {
     const clip = await tab.run((selector, index, visibility) => {
       for (const it of document.getAnimations()) {
         if (it.effect.getTiming().iterations == Infinity) it.cancel(); else it.finish();
@@ -55,11 +50,11 @@ export async function paintOf(tab, selector, index = 0) {
       return { x, y, width, height: Math.min(height, innerHeight - y), scale: 1 };
     }, selector, index, visibility);
 
-    return (await tab.send("Page.captureScreenshot", { clip, optimizeForSpeed: true })).data;
+    return photograph(tab, clip);
   };
 
-  const hidden = await photograph("hidden");
-  return tab.run(compare, await photograph(""), hidden);
+  const hidden = await photographShape("hidden");
+  return readPictures(tab, compare, [await photographShape(""), hidden]);
 }
 
 export async function checkColors(tab, where, seen) {

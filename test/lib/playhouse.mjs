@@ -37,10 +37,11 @@ export const forceColors = (tab, scheme) => tab.send("Emulation.setEmulatedMedia
   features: scheme ? [{ name: "forced-colors", value: "active" }, { name: "prefers-color-scheme", value: scheme }] : [],
 });
 
-export const useScreen = async (tab, width, height, isPhone = true) => {
-  await tab.send("Emulation.setDeviceMetricsOverride", { width, height, deviceScaleFactor: 1, mobile: isPhone });
-  await tab.send("Emulation.setTouchEmulationEnabled", { enabled: isPhone });
-};
+// Every size is emulated as a phone or a tablet, with a touch screen.
+export async function useScreen(tab, width, height) {
+  await tab.send("Emulation.setDeviceMetricsOverride", { width, height, deviceScaleFactor: 1, mobile: true });
+  await tab.send("Emulation.setTouchEmulationEnabled", { enabled: true });
+}
 
 // The play goes by its frames' times, so nothing moves while those stand still.
 export const stopTime = (tab) => tab.run(async () => {
@@ -50,7 +51,16 @@ export const stopTime = (tab) => tab.run(async () => {
   for (let i = 0; i < 2; i++) await new Promise(nextFrame);
 });
 
-export const startTime = (tab) => tab.run(() => { window.requestAnimationFrame = window.realFrame; });
+const startTime = (tab) => tab.run(() => { if (window.realFrame) window.requestAnimationFrame = window.realFrame; });
+
+// Holds a key until the page has a match for the selector, and stops time there.
+export async function holdUntil(tab, code, selector) {
+  await startTime(tab);
+  await tab.send("Input.dispatchKeyEvent", { type: "keyDown", code, key: code });
+  await tab.waitFor(selector);
+  await stopTime(tab);
+  await tab.send("Input.dispatchKeyEvent", { type: "keyUp", code, key: code });
+}
 
 // Takes every animation to its end, or with `showsTitle` holds the curtain at its title card. Showing
 // the stage afresh starts its animations over, and leaves no edges from a partial repaint.
