@@ -1,6 +1,6 @@
 #!/usr/bin/env node
 // Reads the cloth's pixels, on both sides, so that no style sheet can hide a shape, give it the
-// color of another kind of shape, or turn off the blur.
+// color of another kind of shape, or turn off the blur. This uses no high-contrast theme.
 import assert from "node:assert/strict";
 import { withTab } from "./lib/chromium.mjs";
 import { oldJourney, oldRoadHome } from "./lib/journeys.mjs";
