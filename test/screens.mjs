@@ -1,6 +1,6 @@
 #!/usr/bin/env node
 // Holds each screen of the page to the same rules of layout, on phones from 320×568 to 412×915 held
-// either way, and in some larger windows.
+// either way, and in some larger windows. All have touch screens. site/src/layout.tests has the rest.
 import assert from "node:assert/strict";
 import { readFileSync } from "node:fs";
 import { withTab } from "./lib/chromium.mjs";
@@ -25,11 +25,13 @@ const nearlySquare = [560, 530];
 function faultsIn(width, height, words) {
   const all = (selector) => [...document.querySelectorAll(selector)];
   const boxOf = (element) => element.getBoundingClientRect();
-  const overlap = (a, b) =>
-    Math.min(a.right, b.right) - Math.max(a.left, b.left) > 0.5 &&
-    Math.min(a.bottom, b.bottom) - Math.max(a.top, b.top) > 0.5;
-  const isInside = (a, b) =>
-    a.left > b.left - 0.5 && a.right < b.right + 0.5 && a.top > b.top - 0.5 && a.bottom < b.bottom + 0.5;
+
+  // Words may be out by half a pixel, and controls by none.
+  const overlap = (a, b, slack = 0.5) =>
+    Math.min(a.right, b.right) - Math.max(a.left, b.left) > slack &&
+    Math.min(a.bottom, b.bottom) - Math.max(a.top, b.top) > slack;
+  const isInside = (a, b, slack = 0.5) =>
+    Math.max(b.left - a.left, a.right - b.right, b.top - a.top, a.bottom - b.bottom) <= slack;
 
   const faults = [];
   const screen = { left: 0, top: 0, right: width, bottom: height };
@@ -37,13 +39,15 @@ function faultsIn(width, height, words) {
 
   // The title screen's buttons are part of its picture, but have to leave the prince his full size.
   const play = all(".bill")[0] ? { ...cloth.toJSON(), right: cloth.left + cloth.width * 330 / 1500 } : cloth;
-  const controls = all("button, input").map((it) => ({ name: it.ariaLabel ?? it.textContent, box: boxOf(it) }));
-  for (const [i, { name, box }] of controls.entries()) {
-    if (!isInside(box, screen)) faults.push(`"${name}" isn't wholly in the window`);
+  const controls = all("button, input").map((it) => ({ it, name: it.ariaLabel ?? it.textContent, box: boxOf(it) }));
+  for (const [i, { it, name, box }] of controls.entries()) {
+    const touched = document.elementFromPoint(box.left + box.width / 2, box.top + box.height / 2);
+    if (!isInside(box, screen, 0)) faults.push(`"${name}" isn't wholly in the window`);
+    if (!it.contains(touched)) faults.push(`"${name}" can't be touched`);
     if (box.width < (name == "Time" ? 80 : 24) || box.height < 24) faults.push(`"${name}" is too small to use`);
-    if (overlap(box, play)) faults.push(`"${name}" hides the play`);
+    if (overlap(box, play, 0)) faults.push(`"${name}" hides the play`);
     for (const other of controls.slice(0, i)) {
-      if (overlap(box, other.box)) faults.push(`"${name}" overlaps "${other.name}"`);
+      if (overlap(box, other.box, 0)) faults.push(`"${name}" overlaps "${other.name}"`);
     }
   }
 
@@ -105,7 +109,7 @@ async function foyer(tab) {
 }
 
 async function backstage(tab) {
-  for (const count of [6, 10]) {
+  for (const count of [6, 7, 10]) {
     await returnWith(tab, keptSize.slice(0, count));
     await stopTime(tab);
     await tab.click(".choices > :last-child");
@@ -127,7 +131,7 @@ async function backstage(tab) {
 }
 
 async function audience(tab) {
-  for (const [count, way] of [[7, "your"], [9, "your"], [10, "your"], [0, "their"]]) {
+  for (const [count, way] of [[7, "your"], [8, "your"], [9, "your"], [10, "your"], [0, "their"]]) {
     await returnWith(tab, keptSize.slice(0, count));
     if (way == "their") await tab.visit(`#play=${keptSize.join(".")}`);
     await stopTime(tab);

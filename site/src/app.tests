@@ -1,7 +1,7 @@
 import test_tabs { css, open_tab, role, wait }
 import ./puppeteer {
-  begin, begin_at, hold, is_in_window, on_phone, open_quietly, play_moves, play_scene, return_with,
-  shadow_height, shadow_x, title,
+  begin, begin_at, hold, open_quietly, play_moves, play_scene, return_with, shadow_height, shadow_x,
+  title,
 }
 import ./tale { Chapter }
 import ./walkthrough { moves_for, takes }
@@ -175,27 +175,6 @@ test "in every room, the keyboard is told all that a resting pointer is" {
     wait(500ms)
     expect tab.texts(role(:tooltip)) == [tip]
   }
-}
-
-test "the shadow and every button stay in the window, on a phone or a laptop" {
-  set_time_limit(120s)
-  (width, height) = each((360, 640), (844, 390), (1366, 650))
-  tab = return_with(takes())
-  tab.resize(width, height)
-  tab.click("Perform again")
-  wait(1100ms)
-  tab.set_frame_rate(15)
-  play_moves(tab, :palace, moves_for(:palace)[..5])
-  expect not tab.overflows_horizontally(css("html"))
-  for box in tab.bounding_boxes(css("button, .shadow")) {
-    expect 0.0 <= box.x and box.x + box.width <= F64(width) and box.y + box.height <= F64(height)
-  }
-}
-
-test "on the narrowest phone, every button is in the window, with all ten scenes to choose from" {
-  tab = on_phone(320, 568, takes())
-  tab.tap("Perform again")
-  for box in tab.bounding_boxes(css("button")) { expect is_in_window(box, 320, 568) }
 }
 
 test "clicking about at random never breaks the page" {

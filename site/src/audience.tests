@@ -1,7 +1,7 @@
 import test_tabs { BrowserTab, css, wait }
 import ./puppeteer {
-  begin, elements_in, expect_children, is_in_window, on_phone, play_scene, return_with,
-  shadow_height, shadow_x, slider_end, time, title, wind_to_end,
+  begin, elements_in, expect_children, play_scene, return_with, shadow_height, shadow_x, slider_end,
+  time, title, wind_to_end,
 }
 import ./walkthrough { finishing_from, outward, takes }
 
@@ -138,44 +138,4 @@ fn across_cloth(tab: BrowserTab) -> F64 {
   cloth = tab.bounding_box(css(".cloth"))
   shadow = tab.bounding_box(css(".shadow"))
   (shadow.x + shadow.width / 2.0 - cloth.x) * 1500.0 / cloth.width
-}
-
-test "on a phone that's on its side, the player or a friend can wind it, and the cloth is no smaller" {
-  set_time_limit(120s)
-  (width, height, least_cloth) = each(
-    (568, 320, 336.0),
-    (640, 360, 408.0),
-    (667, 375, 435.0),
-    (844, 340, 440.0),
-    (844, 390, 523.0),
-  )
-
-  (saved, address, way_in): (List<Text>, Text, Text) =
-    each((takes(), "/", "Watch your play"), ([], "/#play={takes().join(".")}", "Watch their play"))
-
-  tab = on_phone(width, height, saved, address)
-  tab.tap(way_in)
-  tab.tap("Pause")
-  expect_room_to_wind(tab, width, height)
-  expect tab.bounding_box(css(".cloth")).width >= least_cloth
-
-  slider = tab.bounding_box("Time")
-  tab.finger_down("Time", 8.0, slider.height / 2.0)
-  tab.finger_move("Time", slider.width / 2.0, slider.height / 2.0)
-  tab.finger_up()
-  expect ["1:00", "1:01", "1:02"].has(time(tab))
-
-  tab.press_in("Time", "end")
-  tab.tap("Copy link")
-  wait(100ms)
-  expect tab.is_visible("Watch again") and tab.is_visible("Copied")
-  expect_room_to_wind(tab, width, height)
-}
-
-// A line of the clock is 24 high.
-fn expect_room_to_wind(tab: BrowserTab, width: Int, height: Int) {
-  expect tab.bounding_box("Time").width >= 80.0 and tab.bounding_box(css(".clock")).height <= 24.0
-  for box in tab.bounding_boxes(css("button, input, .clock")) {
-    expect is_in_window(box, width, height)
-  }
 }

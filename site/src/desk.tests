@@ -1,10 +1,10 @@
-import test_tabs { BrowserTab, becomes_true, css, role, wait }
+import test_tabs { BrowserTab, css, role, wait }
 import ./puppeteer {
-  band, begin, begin_at, hold, on_phone, overlap, play_moves, play_scene, remark, shadow_height,
-  shadow_x, transform_of,
+  band, begin, begin_at, hold, play_moves, play_scene, remark, shadow_height, shadow_x,
+  transform_of,
 }
 import ./tale { Chapter }
-import ./walkthrough { Move, homeward, takes }
+import ./walkthrough { Move, homeward }
 
 with test_tabs
 
@@ -143,21 +143,6 @@ test "backstage counts down from the bell's last touch" {
   expect tab.count(role(:timer)) == 0
 }
 
-test "on a phone the time left is in the window, it moves no button, and the lift shows from the bell" {
-  set_time_limit(120s)
-  (width, height) = each((360, 640), (390, 844), (844, 390))
-  tab = begin_at(:home)
-  tab.resize(width, height)
-  tab.set_frame_rate(15)
-  buttons = tab.bounding_boxes(css("button"))
-  hold(tab, "left", 700ms)
-  expect tab.bounding_boxes(css("button")) == buttons
-  for box in buttons + [tab.bounding_box(role(:timer)), tab.bounding_box(css(".lift"))] {
-    expect 0.0 <= box.x and box.x + box.width <= F64(width)
-    expect 0.0 <= box.y and box.y + box.height <= F64(height)
-  }
-}
-
 test "the page says why a piece is waiting, for as long as it waits" {
   (chapter, moves, why): (Chapter, List<Move>, Text) = each(
     (
@@ -181,20 +166,6 @@ test "the page says why a piece is waiting, for as long as it waits" {
   play_moves(tab, chapter, moves)
   wait(10s)
   expect remark(tab) == why
-}
-
-test "on a small phone that's on its side, the reason why the lift waits is clear of the cloth" {
-  set_time_limit(120s)
-  tab = on_phone(640, 360, takes(9))
-  tab.set_frame_rate(15)
-  tab.tap("Go on to scene 10")
-  wait(1100ms)
-  tab.tap("Show a hint")
-  play_moves(tab, :home, [:right(960), :wait(0), :grow(240), :right(1170)])
-  expect becomes_true(10s, () => remark(tab).contains("his head has met the roof"))
-  for box in tab.bounding_boxes(css(".remark, .hint")) {
-    expect not overlap(box, tab.bounding_box(css(".cloth")))
-  }
 }
 
 test "he's told that the thorns have caught him on the ferry, and not that his stride was short" {

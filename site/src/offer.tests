@@ -1,7 +1,6 @@
 import test_tabs { BrowserTab, css, open_tab, wait }
 import ./puppeteer {
-  begin_at, choices, copy_link, is_in_window, on_phone, overlap, play_scene, return_with, title,
-  wind_to_end,
+  begin_at, choices, copy_link, on_phone, play_scene, return_with, title, wind_to_end,
 }
 import ./tale { Chapter }
 import ./walkthrough { takes }
@@ -76,33 +75,13 @@ test "an old journey goes on home, and its play grows to ten scenes only when he
     and not cut_short.is_visible("Watch their play")
 }
 
-test "the offer leaves the title on the cloth and room for the slider, on a phone or a laptop" {
+test "on a phone that's on its side, a tap takes the offer" {
   set_time_limit(120s)
-  (width, height) = each((360, 640), (844, 390), (1366, 650))
-  tab = return_with(takes())
-  tab.resize(width, height)
-  tab.set_frame_rate(4)
-  expect tab.bounding_box(css("h1")).y >= tab.bounding_box(css(".cloth")).y
-  var buttons = tab.bounding_boxes(css("button"))
-  tab.click("Watch your play")
-  expect tab.bounding_box(css("input")).width >= 80.0
-  buttons.append(tab.bounding_boxes(css("button")))
-  for box in buttons {
-    expect 0.0 <= box.x and box.x + box.width <= F64(width) and box.y + box.height <= F64(height)
-  }
-}
-
-test "on a phone that's on its side, the offer is clear of the audience's cloth, and can be taken" {
-  set_time_limit(120s)
-  (width, height) = each((568, 320), (640, 360), (667, 375), (844, 340), (844, 390))
   (scenes, offer, opens) =
     each((7, "Take the road home", "The Ferry"), (8, "Go on to scene 9", "The Portcullis"))
 
-  tab = on_phone(width, height, takes(scenes))
+  tab = on_phone(568, 320, takes(scenes))
   tab.tap("Watch your play")
-  expect is_in_window(tab.bounding_box(offer), width, height)
-  boxes = tab.bounding_boxes(css(".cloth, button, input"))
-  for i, box in boxes { expect not boxes[..i].any(other => overlap(box, other)) }
   tab.tap(offer)
   expect tab.name_of(css(".cloth")) == "The prince’s shadow, in {opens}"
     and tab.count(css(".puppet")) == 1

@@ -2,7 +2,7 @@
 import html
 import json
 import markup { Html }
-import test_tabs { BoundingBox, BrowserTab, css, open_blank_tab, open_tab, wait }
+import test_tabs { BrowserTab, css, open_blank_tab, open_tab, wait }
 import ./rules/optics { Depth }
 import ./tale { Chapter }
 import ./tracing { Extent }
@@ -43,14 +43,6 @@ fn reload_with(tab: BrowserTab, takes: [Text]) -> BrowserTab {
   tab.store(:local, "prince-and-lamp", "\{\"takes\":{json.encode(takes)}}")
   tab.reload()
   tab
-}
-
-pub fn is_in_window(box: BoundingBox, width: Int, height: Int) -> Bool {
-  0.0 <= box.x <= F64(width) - box.width and 0.0 <= box.y <= F64(height) - box.height
-}
-
-pub fn overlap(a: BoundingBox, b: BoundingBox) -> Bool {
-  a.x < b.x + b.width and b.x < a.x + a.width and a.y < b.y + b.height and b.y < a.y + a.height
 }
 
 // Opens a later scene, and waits for the curtain.
