@@ -188,6 +188,14 @@ test "a step waits for him to stand clear, and a thing that it would cover ends 
   expect lying(play) == [(:jar, 200, 480)]
 }
 
+test "if a piece comes on where a fall would put him back, he's put back where he was then" {
+  // The ground is firm only from 290 to 309, and he's clear of the step from 310.
+  step = Piece { ..piece(:step, 200, 480, 260, floor), stay: :after(1) }
+  var play = stage(250, 500, [ground(200, 400), step], errands: [Errand { zone: zone(200, 400) }])
+  expect hold(edit play, right, 50).has(:errand_done)
+  expect hold(edit play, idle, 60) == [:fell] and play.shadow().feet == Point { x: 311, y: floor }
+}
+
 // It rests for a second at each end, and takes two to cross.
 fn shuttle(left: Int, right_edge: Int, way: Way, length: Int) -> Piece {
   home = Rect { left, top: floor, right: right_edge, bottom: floor + 30 }
