@@ -1,7 +1,7 @@
 import test_tabs { css, open_tab, role, wait }
 import ./puppeteer {
-  begin, begin_at, hold, open_quietly, play_moves, play_scene, return_with, shadow_height, shadow_x,
-  title,
+  begin, begin_at, hold, open_quietly, play_moves, play_scene, remark, return_with, shadow_height,
+  shadow_x, title,
 }
 import ./tale { Chapter }
 import ./walkthrough { moves_for, takes }
@@ -35,6 +35,25 @@ test "finishing a scene opens the next, and that's remembered after a reload" {
   tab.reload()
   tab.click("Go on to scene 2")
   expect title(tab) == "The Elephant’s Toll" and shadow_x(tab) == 130.0
+}
+
+test "README.md's example finishes scene 1, though each key is held a little too long or short" {
+  error = Duration.from_ms(each(-300, 0, 300))
+  tab = begin()
+  for (key, time) in [
+    ("up", 2s),
+    ("right", 3s),
+    ("down", 2s),
+    ("right", 2s),
+    ("up", 2s),
+    ("right", 3s),
+  ] {
+    hold(tab, key, time + error)
+    expect not remark(tab).contains("fish him out")
+  }
+
+  wait(1s)
+  expect title(tab) == "The Elephant’s Toll"
 }
 
 test "starting a scene again puts everything back, and Space then lifts as usual" {
