@@ -56,7 +56,8 @@ crashes. The wider tests go this far.
 - Two written-down journeys are replayed. The older one's way out, and some 200 strayings from it, are
   compared tick for tick. A small change could still miss them.
 - Chromium measures the drawings, and reads the cloth's pixels on both sides as each scene opens.
-  High-contrast themes are also read on the title screen and at "The End".
+  High-contrast themes are also read on the title screen and at "The End". The tests list all that may be
+  on the cloth, and on the audience's side.
 - Layout is measured in all three rooms, with the page's longest words, on nine phones held both ways
   and in a few larger windows.
 
@@ -77,7 +78,8 @@ The owner has settled that each "Limit" stays as it is.
 
 - **Proved:** Its size, position and blur are what similar triangles give from the puppet's place, to
   within one unit. Nearer the lamp, it's never smaller or sharper, and no slower but for that rounding.
-- Its blur makes it sharp, soft or misty, as the gauge shows.
+- Its blur makes it sharp or misty, with a soft band between that has the powers of neither. The gauge
+  shows which.
 - **Proved:** It's never inside solid scenery, whether it grows, walks, rides or falls, or the scenery
   changes or moves.
 - **Proved:** It's among thorns only while it's misty, and thorns never stop a misty shadow from walking.
@@ -278,7 +280,8 @@ out a phone that's on its side.
 The scripts in test/ run the built site in Chromium. screens.mjs checks the layout on touch screens, and
 leaves the rest to site/src/layout.tests. colors_and_blur.mjs reads the cloth's usual pixels,
 high_contrast.mjs reads them under a theme, and long_links.mjs measures memory. The older written-down
-journey is in journey.txt and road_home.txt, and the newer is in kept_size.txt. Both have to go on playing.
+journey is in journey.txt and road_home.txt, and the newer is in kept_size.txt. Both have to go on
+playing.
 
 The page uses Stet's look, icons, tooltips and storage. It leaves widgets/shortcuts, which runs a command
 for each press, since these keys are held.
